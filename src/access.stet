@@ -5,7 +5,7 @@ import json { Json }
 import keys
 import sql { Row }
 import server/auth
-import server/http { Staff }
+import server/http { MaybeStaff, Staff }
 import server/row_ids { Id }
 import server/tables
 
@@ -14,7 +14,11 @@ import server/tables
 // The library's "staff" are those who may reach everyone's rows, which here is payroll.
 pub type Payroll = Staff<Text>
 
-// In order of rank, since the library knows a role by its number.
+// Anyone who's signed in, whether or not they're in payroll.
+pub type User = MaybeStaff<Text>
+
+// In order of rank, since the library knows a role by its number. Supervising isn't a role, since
+// it's granted for one department at a time.
 pub type Role = employee | payroll
 pub Role is Json
 pub Role is Row
@@ -63,10 +67,28 @@ pub Departments is row_ids.Table {
   fn column() -> row_ids.Column { Departments.whole().ids_in("id") }
 }
 
+pub type Supervisors {}
+Supervisors is tables.Shared { name = "supervisor" }
+
+// ## Accounts and departments
+
 pub fn accounts_for_payroll(payroll: Payroll) -> sql.Writable<Accounts, sql.Everyone> {
   Accounts.whole().for_staff(payroll)
 }
 
+pub fn visible_accounts(user: User) -> sql.Rows<Accounts> {
+  if user.staff is some(payroll) { return accounts_for_payroll(payroll).read_only() }
+  Accounts.readable(user.caller.owner())
+}
+
+pub fn departments() -> sql.Rows<Department> { Departments.readable() }
+
 pub fn departments_for_payroll(payroll: Payroll) -> sql.Writable<Departments, sql.Everyone> {
   Departments.whole().for_staff(payroll)
+}
+
+pub fn supervisors() -> sql.Rows<Supervisors> { Supervisors.rows().read_only() }
+
+pub fn supervisors_for_payroll(_: Payroll) -> sql.Writable<Supervisors, sql.Everyone> {
+  Supervisors.rows()
 }

@@ -1,18 +1,33 @@
 // Payroll adds accounts, and hands out their tokens.
+import error
 import json { Json }
 import sql { Row }
 import server/auth
-import server/db { Tx }
+import server/db { Page, Tx }
 import server/http { Created }
+import server/owned
 import server/row
 import server/verbs { Verbs }
-import ./access { Payroll, Role }
+import ./access { Payroll, Role, User }
 
 pub fn add_routes(edit router: http.Router<Text>) {
+  router.read("GET /accounts", list_accounts)
   router.change("POST /accounts", add_account)
 
   // A token is never stored, so a retry can't be sent the same one. It gets a new one.
   router.change("POST /accounts/:id/token", replace_token, key: :ignored)
+  router.change("DELETE /accounts/:id/token", revoke_token)
+}
+
+data Account is Json, Row { id: Int, name: Text, role: Role }
+
+fn list_accounts(user: User, paging: owned.Wanted<500>) -> Page<Account> {
+  db.page<Account>(access.visible_accounts(user), "id", paging.page())
+}
+
+// Fails with 404 if there's no such account.
+pub fn must_exist(payroll: Payroll, edit tx: Tx, id: Int) {
+  _ = error.found(tx.find<Account>(access.accounts_for_payroll(payroll), id))
 }
 
 type Name = Text where 1 <= it.char_count() <= 100
@@ -34,4 +49,11 @@ fn replace_token(payroll: Payroll, edit tx: Tx, id: Int) -> http.Response {
     "update {access.accounts_for_payroll(payroll)} set token_hash = {token.hash} where id = {id}"
   )
   http.json_with_token(201, "token", token)
+}
+
+// For someone who has left. Their shifts and pay stay in the reports.
+fn revoke_token(payroll: Payroll, edit tx: Tx, id: Int) {
+  tx.must_change(
+    "update {access.accounts_for_payroll(payroll)} set token_hash = null where id = {id}"
+  )
 }

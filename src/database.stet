@@ -28,5 +28,15 @@ pub Migrations is db.Schema {
       "create_department",
       "create table department (id bigserial primary key, name text not null unique)",
     ),
+    db.step(
+      "create_supervisor",
+      """
+        create table supervisor (
+          department_id bigint not null references department,
+          account_id bigint not null references account,
+          primary key (account_id, department_id));
+        create index supervisor_by_department on supervisor (department_id)
+        """,
+    ),
   ]
 }

@@ -1,13 +1,31 @@
-// The departments that shifts are worked for and charged to.
+// The departments that shifts are worked for and charged to, and who supervises them.
 import error
 import json { Json }
-import server/db { Tx }
+import sql { Row }
+import server/db { Page, Tx }
 import server/http { Created }
+import server/owned
 import server/verbs { Verbs }
-import ./access { Department, Payroll }
+import ./access { Department, Payroll, User }
+import ./accounts
 
 pub fn add_routes(edit router: http.Router<Text>) {
+  router.read("GET /departments", list_departments)
   router.change("POST /departments", add_department)
+  router.change("PUT /departments/:id/supervisors/:account_id", add_supervisor)
+  router.change("DELETE /departments/:id/supervisors/:account_id", remove_supervisor)
+}
+
+data Listed is Json, Row { id: Int, name: Text, supervisor_ids: List<Int> }
+
+fn list_departments(_: User, paging: owned.Wanted<500>) -> Page<Listed> {
+  rows: sql.Rows<Listed> = """
+    select id, name, array(
+      select account_id from {access.supervisors()}
+      where supervisor.department_id = department.id order by account_id) as supervisor_ids
+    from {access.departments()}
+    """
+  db.page<Listed>(rows, "id", paging.page())
 }
 
 type Name = Text where 1 <= it.char_count() <= 100
@@ -19,4 +37,20 @@ fn add_department(payroll: Payroll, edit tx: Tx, new: NewDepartment) -> Created<
     on conflict (name) do nothing returning *
     """)
   Created(added else fail error.conflict("a department has that name", code: "name_taken"))
+}
+
+fn add_supervisor(payroll: Payroll, edit tx: Tx, id: Int, account_id: Int) {
+  _ = error.found(tx.find<Department>(access.departments(), id))
+  accounts.must_exist(payroll, edit tx, account_id)
+  tx.execute("""
+    insert into {access.supervisors_for_payroll(payroll)} (department_id, account_id)
+    values ({id}, {account_id}) on conflict (account_id, department_id) do nothing
+    """)
+}
+
+fn remove_supervisor(payroll: Payroll, edit tx: Tx, id: Int, account_id: Int) {
+  tx.must_change("""
+    delete from {access.supervisors_for_payroll(payroll)}
+    where department_id = {id} and account_id = {account_id}
+    """)
 }

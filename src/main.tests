@@ -31,6 +31,14 @@ fn hire(name: Str) -> Person {
   Person { id, client: with_token(name, token) }
 }
 
+fn add_department(name: Str) -> Int {
+  payroll().post("/departments", json.object().text("name", name).finish()).int_at("id")
+}
+
+fn appoint(person: Person, department_id: Int) {
+  expect payroll().put("/departments/{department_id}/supervisors/{person.id}", "").status() == 204
+}
+
 // ## Accounts and departments
 
 test "only payroll hands out tokens, and a new token ends the last one" {
@@ -51,5 +59,31 @@ test "only payroll adds a department, and each has its own name" {
     expect payroll().post("/departments", kitchen).body == `{"id":1,"name":"Kitchen"}`
     expect payroll().post("/departments", kitchen).text_at("code") == "name_taken"
     expect payroll().post("/departments", `{"name":""}`).status() == 400
+  })
+}
+
+test "an employee sees only their own account, until their token is revoked" {
+  with_server(() => {
+    ann = hire("ann")
+    expect payroll().get("/accounts").int_at("items.size") == 2
+    expect ann.client.get("/accounts").json_at("items")
+      == `[{"id":2,"name":"ann","role":"employee"}]`
+    expect payroll().delete("/accounts/{ann.id}/token").status() == 204
+    expect ann.client.get("/accounts").status() == 401
+  })
+}
+
+test "payroll appoints and removes a department's supervisors" {
+  with_server(() => {
+    (sam, kitchen) = (hire("sam"), add_department("Kitchen"))
+    path = "/departments/{kitchen}/supervisors/{sam.id}"
+    expect sam.client.put(path, "").status() == 403
+    expect payroll().put("/departments/99/supervisors/{sam.id}", "").status() == 404
+    expect payroll().put("/departments/{kitchen}/supervisors/99", "").status() == 404
+
+    for _ in 0..2 { appoint(sam, kitchen) }
+    expect sam.client.get("/departments").json_at("items.0.supervisor_ids") == "[{sam.id}]"
+    expect payroll().delete(path).status() == 204
+    expect sam.client.get("/departments").json_at("items.0.supervisor_ids") == "[]"
   })
 }
