@@ -70,6 +70,12 @@ pub Departments is row_ids.Table {
 pub type Supervisors {}
 Supervisors is tables.Shared { name = "supervisor" }
 
+pub type Calendars {}
+Calendars is tables.Shared { name = "calendar" }
+
+pub type OvertimeRules {}
+OvertimeRules is tables.Shared { name = "overtime_rules" }
+
 // ## Accounts and departments
 
 pub fn accounts_for_payroll(payroll: Payroll) -> sql.Writable<Accounts, sql.Everyone> {
@@ -91,4 +97,19 @@ pub fn supervisors() -> sql.Rows<Supervisors> { Supervisors.rows().read_only() }
 
 pub fn supervisors_for_payroll(_: Payroll) -> sql.Writable<Supervisors, sql.Everyone> {
   Supervisors.rows()
+}
+
+// ## Policy
+// Everyone may read it, and only payroll may change it.
+
+pub fn calendar() -> sql.Rows<Calendars> { Calendars.rows().read_only() }
+
+pub fn calendar_for_payroll(_: Payroll) -> sql.Writable<Calendars, sql.Everyone> {
+  Calendars.rows()
+}
+
+pub fn overtime_rules() -> sql.Rows<OvertimeRules> { OvertimeRules.rows().read_only() }
+
+pub fn overtime_rules_for_payroll(_: Payroll) -> sql.Writable<OvertimeRules, sql.Everyone> {
+  OvertimeRules.rows()
 }

@@ -38,5 +38,22 @@ pub Migrations is db.Schema {
         create index supervisor_by_department on supervisor (department_id)
         """,
     ),
+    db.step(
+      "create_policy",
+      """
+        create table calendar (
+          is_only_row boolean primary key default true check (is_only_row),
+          time_zone text not null,
+          week_starts_on text not null);
+        create table overtime_rules (
+          effective_on date primary key,
+          daily_threshold_minutes integer check (daily_threshold_minutes between 1 and 1440),
+          weekly_threshold_minutes integer check (weekly_threshold_minutes between 1 and 10080),
+          daily_multiplier numeric(4, 2) not null check (daily_multiplier between 1 and 10),
+          weekly_multiplier numeric(4, 2) not null check (weekly_multiplier between 1 and 10),
+          daily_warning_minutes integer not null check (daily_warning_minutes between 0 and 1440),
+          weekly_warning_minutes integer not null check (weekly_warning_minutes between 0 and 10080))
+        """,
+    ),
   ]
 }

@@ -15,10 +15,12 @@ import ./access { Role }
 import ./accounts
 import ./database
 import ./departments
+import ./policy
 
 fn add_routes(edit router: http.Router<Text>) {
   accounts.add_routes(edit router)
   departments.add_routes(edit router)
+  policy.add_routes(edit router)
   router.health("/healthz", () => true)
 }
 

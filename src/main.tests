@@ -3,7 +3,7 @@
 import json
 import keys { FakeKeys }
 import server/db { Schema }
-import server/scenarios { TestClient, anonymous, as_user }
+import server/scenarios { Reply, TestClient, anonymous, as_user }
 import server/test_db
 
 with scenarios
@@ -37,6 +37,17 @@ fn add_department(name: Str) -> Int {
 
 fn appoint(person: Person, department_id: Int) {
   expect payroll().put("/departments/{department_id}/supervisors/{person.id}", "").status() == 204
+}
+
+fn set_calendar(time_zone: Str = "UTC", week_starts_on: Str = "monday") -> Reply {
+  body = json.object().text("time_zone", time_zone).text("week_starts_on", week_starts_on).finish()
+  payroll().put("/calendar", body)
+}
+
+const eight_and_forty: Str = `{"daily_threshold_minutes":480,"weekly_threshold_minutes":2400}`
+
+fn set_rules(effective_on: Str, body: Str = eight_and_forty) {
+  expect payroll().put("/overtime-rules/{effective_on}", body).status() == 204
 }
 
 // ## Accounts and departments
@@ -85,5 +96,52 @@ test "payroll appoints and removes a department's supervisors" {
     expect sam.client.get("/departments").json_at("items.0.supervisor_ids") == "[{sam.id}]"
     expect payroll().delete(path).status() == 204
     expect sam.client.get("/departments").json_at("items.0.supervisor_ids") == "[]"
+  })
+}
+
+// ## Policy
+
+test "payroll sets the calendar" {
+  with_server(() => {
+    ann = hire("ann")
+    expect ann.client.get("/calendar").status() == 404
+    expect set_calendar("Mars/Olympus").text_at("field") == "time_zone"
+    expect set_calendar().status() == 204
+    expect set_calendar("America/Chicago", "sunday").status() == 204
+
+    chosen = ann.client.get("/calendar").body
+    expect chosen == `{"time_zone":"America/Chicago","week_starts_on":"sunday"}`
+    expect ann.client.put("/calendar", chosen).status() == 403
+  })
+}
+
+test "payroll sets overtime rules, and replaces those of the same date" {
+  with_server(() => {
+    ann = hire("ann")
+    expect ann.client.put("/overtime-rules/2027-01-04", eight_and_forty).status() == 403
+    set_rules("2027-01-04")
+    set_rules("2027-01-04", `{"daily_threshold_minutes":null,"weekly_threshold_minutes":2100}`)
+    listed = ann.client.get("/overtime-rules")
+    expect listed.int_at("items.size") == 1
+    expect listed.json_at("items.0.daily_threshold_minutes") == "null"
+    expect listed.int_at("items.0.weekly_threshold_minutes") == 2100
+    expect listed.json_at("items.0.weekly_multiplier") == "1.50"
+  })
+}
+
+test "overtime rules that are incomplete or out of range are refused" {
+  with_server(() => {
+    for body in [
+      `{"weekly_threshold_minutes":2400}`,
+      `{"daily_threshold_minutes":480}`,
+      `{"daily_threshold_minutes":0,"weekly_threshold_minutes":2400}`,
+      `{"daily_threshold_minutes":480,"weekly_threshold_minutes":10081}`,
+      `{"daily_threshold_minutes":480,"weekly_threshold_minutes":2400,"daily_multiplier":0.99}`,
+      `{"daily_threshold_minutes":480,"weekly_threshold_minutes":2400,"daily_multiplier":1.555}`,
+    ] {
+      expect payroll().put("/overtime-rules/2027-01-04", body).status() == 400
+    }
+
+    expect payroll().put("/overtime-rules/1999-12-31", eight_and_forty).status() == 404
   })
 }

@@ -1,0 +1,121 @@
+// What payroll sets for everyone: the calendar, and the overtime rules.
+import error
+import json { Json }
+import sql { Row }
+import time { Date }
+import server/db { Page, Tx }
+import server/http
+import server/owned
+import server/verbs { Verbs }
+import ./access { Payroll, User }
+import ./classify { Thresholds }
+import ./pricing { Multiplier, Multipliers }
+import ./weeks { Calendar, Week, Weekday, WorkDate }
+
+pub fn add_routes(edit router: http.Router<Text>) {
+  router.query("GET /calendar", show_calendar)
+  router.change("PUT /calendar", set_calendar)
+  router.read("GET /overtime-rules", list_rules)
+  router.change("PUT /overtime-rules/:effective_on", set_rules)
+}
+
+// ## The calendar
+// It has no default, since a wrong time zone would quietly move minutes to other days.
+
+data CalendarChoice is Json, Row { time_zone: Text, week_starts_on: Weekday }
+
+fn saved_choice(edit tx: Tx) -> CalendarChoice? {
+  tx.one<CalendarChoice>("select * from {access.calendar()}")
+}
+
+fn show_calendar(_: User, edit tx: Tx) -> CalendarChoice { error.found(saved_choice(edit tx)) }
+
+fn set_calendar(payroll: Payroll, edit tx: Tx, choice: CalendarChoice) {
+  _ = error.check_field(
+    "time_zone",
+    Calendar.of(choice.time_zone, choice.week_starts_on),
+    "must be an IANA name, such as America/Chicago",
+  )
+  tx.execute("""
+    insert into {access.calendar_for_payroll(payroll)} (time_zone, week_starts_on)
+    values ({choice.time_zone}, {choice.week_starts_on})
+    on conflict (is_only_row) do update
+    set time_zone = excluded.time_zone, week_starts_on = excluded.week_starts_on
+    """)
+}
+
+pub fn calendar(edit tx: Tx) -> Calendar {
+  choice = saved_choice(edit tx)
+    else fail error.conflict("payroll hasn't set the calendar", code: "no_calendar")
+  Calendar.of(choice.time_zone, choice.week_starts_on) else panic("a saved time zone was checked")
+}
+
+// ## Overtime rules
+
+type DailyThreshold = Int where 1 <= it <= 24 * 60
+type WeeklyThreshold = Int where 1 <= it <= 7 * 24 * 60
+type DailyMargin = Int where 0 <= it <= 24 * 60
+type WeeklyMargin = Int where 0 <= it <= 7 * 24 * 60
+
+pub data Rules {
+  effective_on: Date,
+  daily_threshold_minutes: DailyThreshold?,
+  weekly_threshold_minutes: WeeklyThreshold?,
+  daily_multiplier: Multiplier,
+  weekly_multiplier: Multiplier,
+  daily_warning_minutes: DailyMargin,
+  weekly_warning_minutes: WeeklyMargin,
+}
+
+Rules is Json { writes_null = true }
+Rules is Row
+
+pub fn Rules.thresholds(self) -> Thresholds {
+  Thresholds { daily: @daily_threshold_minutes, weekly: @weekly_threshold_minutes }
+}
+
+pub fn Rules.multipliers(self) -> Multipliers {
+  Multipliers { daily: @daily_multiplier, weekly: @weekly_multiplier }
+}
+
+// A threshold can be null but can't be left out, so that overtime isn't turned off by an oversight.
+data NewRules is Json {
+  daily_threshold_minutes: DailyThreshold??,
+  weekly_threshold_minutes: WeeklyThreshold??,
+  daily_multiplier: Multiplier = 1.5,
+  weekly_multiplier: Multiplier = 1.5,
+  daily_warning_minutes: DailyMargin = 60,
+  weekly_warning_minutes: WeeklyMargin = 240,
+}
+
+fn list_rules(_: User, paging: owned.Wanted<500>) -> Page<Rules> {
+  db.page<Rules>(access.overtime_rules(), "effective_on", paging.page())
+}
+
+fn set_rules(payroll: Payroll, edit tx: Tx, effective_on: WorkDate, new: NewRules) {
+  daily = error.check_field("daily_threshold_minutes", new.daily_threshold_minutes, "is needed")
+  weekly = error.check_field("weekly_threshold_minutes", new.weekly_threshold_minutes, "is needed")
+  table = access.overtime_rules_for_payroll(payroll)
+  tx.execute("delete from {table} where effective_on = {effective_on}")
+  tx.insert(table, Rules {
+    effective_on,
+    daily_threshold_minutes: daily,
+    weekly_threshold_minutes: weekly,
+    daily_multiplier: new.daily_multiplier,
+    weekly_multiplier: new.weekly_multiplier,
+    daily_warning_minutes: new.daily_warning_minutes,
+    weekly_warning_minutes: new.weekly_warning_minutes,
+  })
+}
+
+// The rules that are in force on a week's first day hold for all of it.
+pub fn rules_for(edit tx: Tx, week: Week) -> Rules {
+  tx.one<Rules>("""
+    select * from {access.overtime_rules()} where effective_on <= {week.first_day}
+    order by effective_on desc limit 1
+    """)
+    else fail error.conflict(
+      "payroll has no overtime rules in force on the first day of that week",
+      code: "no_overtime_rules",
+    )
+}
