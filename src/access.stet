@@ -76,6 +76,13 @@ Calendars is tables.Shared { name = "calendar" }
 pub type OvertimeRules {}
 OvertimeRules is tables.Shared { name = "overtime_rules" }
 
+pub type Rates {}
+
+Rates is tables.OfMember {
+  name = "wage_rate"
+  member_column = "employee_id"
+}
+
 // ## Accounts and departments
 
 pub fn accounts_for_payroll(payroll: Payroll) -> sql.Writable<Accounts, sql.Everyone> {
@@ -112,4 +119,15 @@ pub fn overtime_rules() -> sql.Rows<OvertimeRules> { OvertimeRules.rows().read_o
 
 pub fn overtime_rules_for_payroll(_: Payroll) -> sql.Writable<OvertimeRules, sql.Everyone> {
   OvertimeRules.rows()
+}
+
+// ## Wage rates
+
+pub fn rates_for_payroll(payroll: Payroll) -> sql.Writable<Rates, sql.Everyone> {
+  Rates.whole().for_staff(payroll)
+}
+
+pub fn visible_rates(user: User) -> sql.Rows<Rates> {
+  if user.staff is some(payroll) { return rates_for_payroll(payroll).read_only() }
+  Rates.readable(user.caller.owner())
 }

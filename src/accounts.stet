@@ -19,7 +19,7 @@ pub fn add_routes(edit router: http.Router<Text>) {
   router.change("DELETE /accounts/:id/token", revoke_token)
 }
 
-data Account is Json, Row { id: Int, name: Text, role: Role }
+pub data Account is Json, Row { id: Int, name: Text, role: Role }
 
 fn list_accounts(user: User, paging: owned.Wanted<500>) -> Page<Account> {
   db.page<Account>(access.visible_accounts(user), "id", paging.page())

@@ -55,5 +55,15 @@ pub Migrations is db.Schema {
           weekly_warning_minutes integer not null check (weekly_warning_minutes between 0 and 10080))
         """,
     ),
+    db.step(
+      "create_wage_rate",
+      """
+        create table wage_rate (
+          employee_id bigint not null references account,
+          effective_on date not null,
+          hourly_rate numeric(8, 2) not null check (hourly_rate between 0.01 and 100000),
+          primary key (employee_id, effective_on))
+        """,
+    ),
   ]
 }

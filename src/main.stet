@@ -16,11 +16,13 @@ import ./accounts
 import ./database
 import ./departments
 import ./policy
+import ./rates
 
 fn add_routes(edit router: http.Router<Text>) {
   accounts.add_routes(edit router)
   departments.add_routes(edit router)
   policy.add_routes(edit router)
+  rates.add_routes(edit router)
   router.health("/healthz", () => true)
 }
 

@@ -50,6 +50,10 @@ fn set_rules(effective_on: Str, body: Str = eight_and_forty) {
   expect payroll().put("/overtime-rules/{effective_on}", body).status() == 204
 }
 
+fn set_rate(person: Person, effective_on: Str, hourly_rate: Str) -> Reply {
+  payroll().put("/accounts/{person.id}/rates/{effective_on}", "\{\"hourly_rate\":{hourly_rate}}")
+}
+
 // ## Accounts and departments
 
 test "only payroll hands out tokens, and a new token ends the last one" {
@@ -143,5 +147,25 @@ test "overtime rules that are incomplete or out of range are refused" {
     }
 
     expect payroll().put("/overtime-rules/1999-12-31", eight_and_forty).status() == 404
+  })
+}
+
+// ## Wage rates
+
+test "payroll enters rates, which only it and the employee can see" {
+  with_server(() => {
+    (ann, bo) = (hire("ann"), hire("bo"))
+    for rate in ["19", "20.25"] { expect set_rate(ann, "2027-01-04", rate).status() == 204 }
+    for rate in ["0", "-1", "20.001", "100000.01"] {
+      expect set_rate(ann, "2027-01-04", rate).status() == 400
+    }
+
+    path = "/accounts/{ann.id}/rates"
+    entered = `[{"employee_id":2,"effective_on":"2027-01-04","hourly_rate":20.25}]`
+    expect ann.client.get(path).json_at("items") == entered
+    expect payroll().get(path).json_at("items") == entered
+    expect bo.client.get(path).status() == 404
+    expect ann.client.put("{path}/2027-01-04", `{"hourly_rate":99}`).status() == 403
+    expect payroll().put("/accounts/99/rates/2027-01-04", `{"hourly_rate":9}`).status() == 404
   })
 }

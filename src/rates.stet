@@ -1,0 +1,38 @@
+// Each employee's hourly rate. A rate holds from its date until that of the next one. Rates can be
+// replaced but not removed, so a shift that had a rate when it was approved always has one.
+import error
+import json { Json }
+import sql { Row }
+import time { Date }
+import server/db { Page, Tx }
+import server/http
+import server/owned
+import server/verbs { Verbs }
+import ./access { Payroll, User }
+import ./accounts
+import ./pricing { HourlyRate }
+import ./weeks { WorkDate }
+
+pub fn add_routes(edit router: http.Router<Text>) {
+  router.query("GET /accounts/:id/rates", list_rates)
+  router.change("PUT /accounts/:id/rates/:effective_on", set_rate)
+}
+
+pub data Rate is Json, Row { employee_id: Int, effective_on: Date, hourly_rate: HourlyRate }
+
+fn list_rates(user: User, edit tx: Tx, id: Int, paging: owned.Wanted<500>) -> Page<Rate> {
+  _ = error.found(tx.find<accounts.Account>(access.visible_accounts(user), id))
+  rows = access.visible_rates(user).where("employee_id = {id}")
+  tx.page<Rate>(rows, "effective_on", paging.page())
+}
+
+data NewRate is Json { hourly_rate: HourlyRate }
+
+fn set_rate(payroll: Payroll, edit tx: Tx, id: Int, effective_on: WorkDate, new: NewRate) {
+  accounts.must_exist(payroll, edit tx, id)
+  tx.execute("""
+    insert into {access.rates_for_payroll(payroll)} (employee_id, effective_on, hourly_rate)
+    values ({id}, {effective_on}, {new.hourly_rate})
+    on conflict (employee_id, effective_on) do update set hourly_rate = excluded.hourly_rate
+    """)
+}
