@@ -17,6 +17,10 @@ pub type Payroll = Staff<Text>
 // Anyone who's signed in, whether or not they're in payroll.
 pub type User = MaybeStaff<Text>
 
+pub fn account_id(user: User) -> Int {
+  user.caller.id.to_int() else panic("sign_in gives each caller their account's id")
+}
+
 // In order of rank, since the library knows a role by its number. Supervising isn't a role, since
 // it's granted for one department at a time.
 pub type Role = employee | payroll
@@ -83,6 +87,13 @@ Rates is tables.OfMember {
   member_column = "employee_id"
 }
 
+pub type Shifts {}
+
+Shifts is tables.Shared {
+  name = "shift"
+  fixed = ["employee_id", "department_id", "starts_at", "ends_at"]
+}
+
 // ## Accounts and departments
 
 pub fn accounts_for_payroll(payroll: Payroll) -> sql.Writable<Accounts, sql.Everyone> {
@@ -130,4 +141,24 @@ pub fn rates_for_payroll(payroll: Payroll) -> sql.Writable<Rates, sql.Everyone> 
 pub fn visible_rates(user: User) -> sql.Rows<Rates> {
   if user.staff is some(payroll) { return rates_for_payroll(payroll).read_only() }
   Rates.readable(user.caller.owner())
+}
+
+// ## Shifts
+
+pub fn own_shifts(user: User) -> sql.Writable<Shifts, sql.Everyone> {
+  Shifts.rows().restrict_to("employee_id = {account_id(user)}")
+}
+
+// Payroll sees every shift. Others see their own, and those of the departments that they supervise.
+pub fn visible_shifts(user: User) -> sql.Rows<Shifts> {
+  if user.staff is not none { return Shifts.rows().read_only() }
+  Shifts.rows().where_any(["employee_id = {account_id(user)}", is_supervised_by(user)]).read_only()
+}
+
+fn is_supervised_by(user: User) -> sql.Where<Shifts> {
+  """
+    department_id in (
+      select supervisor.department_id from {supervisors()}
+      where supervisor.account_id = {account_id(user)})
+    """
 }

@@ -65,5 +65,28 @@ pub Migrations is db.Schema {
           primary key (employee_id, effective_on))
         """,
     ),
+    // Comparing employees as ranges lets the exclusion constraint do without an extension.
+    db.step(
+      "create_shift",
+      """
+        create table shift (
+          id bigserial primary key,
+          employee_id bigint not null references account,
+          department_id bigint not null references department,
+          starts_at timestamptz not null check (extract(epoch from starts_at) % 60 = 0),
+          ends_at timestamptz not null check (extract(epoch from ends_at) % 60 = 0),
+          status text not null default 'pending'
+            check (status in ('pending', 'approved', 'rejected', 'voided')),
+          constraint shift_length check (
+            starts_at < ends_at and ends_at - starts_at <= interval '168 hours'),
+          constraint minute_worked_once exclude using gist (
+            int8range(employee_id, employee_id, '[]') with =,
+            tstzrange(starts_at, ends_at) with &&) where (status in ('pending', 'approved')));
+        create index shift_by_start on shift (starts_at, id);
+        create index shift_by_employee on shift (employee_id, starts_at, id);
+        create index shift_by_department on shift (department_id, starts_at, id);
+        create index shift_pending on shift (employee_id) where status = 'pending'
+        """,
+    ),
   ]
 }

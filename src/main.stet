@@ -17,12 +17,14 @@ import ./database
 import ./departments
 import ./policy
 import ./rates
+import ./shifts
 
 fn add_routes(edit router: http.Router<Text>) {
   accounts.add_routes(edit router)
   departments.add_routes(edit router)
   policy.add_routes(edit router)
   rates.add_routes(edit router)
+  shifts.add_routes(edit router)
   router.health("/healthz", () => true)
 }
 
