@@ -4,7 +4,9 @@
 import json { Json }
 import keys
 import sql { Row }
+import time { Date }
 import server/auth
+import server/db { Tx }
 import server/http { MaybeStaff, Staff }
 import server/row_ids { Id }
 import server/tables
@@ -17,8 +19,11 @@ pub type Payroll = Staff<Text>
 // Anyone who's signed in, whether or not they're in payroll.
 pub type User = MaybeStaff<Text>
 
-pub fn account_id(user: User) -> Int {
-  user.caller.id.to_int() else panic("sign_in gives each caller their account's id")
+pub fn account_id(user: User) -> Int { parse_id(user.caller.id) }
+pub fn payroll_id(payroll: Payroll) -> Int { parse_id(payroll.id) }
+
+fn parse_id(id: Str) -> Int {
+  id.to_int() else panic("sign_in gives a caller their account's id")
 }
 
 // In order of rank, since the library knows a role by its number. Supervising isn't a role, since
@@ -143,6 +148,15 @@ pub fn visible_rates(user: User) -> sql.Rows<Rates> {
   Rates.readable(user.caller.owner())
 }
 
+// A supervisor may learn that there's a rate, without seeing it.
+pub fn has_rate(edit tx: Tx, employee_id: Int, date: Date) -> Bool {
+  tx.one<Int>("""
+    select employee_id from {Rates.whole().shared()}
+    where employee_id = {employee_id} and effective_on <= {date} limit 1
+    """)
+    is not none
+}
+
 // ## Shifts
 
 pub fn own_shifts(user: User) -> sql.Writable<Shifts, sql.Everyone> {
@@ -154,6 +168,13 @@ pub fn visible_shifts(user: User) -> sql.Rows<Shifts> {
   if user.staff is not none { return Shifts.rows().read_only() }
   Shifts.rows().where_any(["employee_id = {account_id(user)}", is_supervised_by(user)]).read_only()
 }
+
+// Being in payroll doesn't let anyone approve a shift.
+pub fn shifts_to_decide(user: User) -> sql.Writable<Shifts, sql.Everyone> {
+  Shifts.rows().where(is_supervised_by(user)).where("employee_id <> {account_id(user)}")
+}
+
+pub fn shifts_for_payroll(_: Payroll) -> sql.Writable<Shifts, sql.Everyone> { Shifts.rows() }
 
 fn is_supervised_by(user: User) -> sql.Where<Shifts> {
   """

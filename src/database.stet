@@ -1,5 +1,6 @@
 // The tables. `stet test` checks every statement in the program against them.
 import server/db
+import server/db_rules
 import server/idempotency_sql
 
 pub type Migrations {}
@@ -88,5 +89,34 @@ pub Migrations is db.Schema {
         create index shift_pending on shift (employee_id) where status = 'pending'
         """,
     ),
+    db.step(
+      "add_decisions",
+      """
+        alter table shift
+          add decided_by bigint references account,
+          add voided_by bigint references account,
+          add constraint decided_by_someone check ((status = 'pending') = (decided_by is null)),
+          add constraint decided_by_another check (decided_by <> employee_id),
+          add constraint voided_by_someone check ((status = 'voided') = (voided_by is not null))
+        """,
+    ),
+    db_rules.on_update(
+      "shift_moves_forward",
+      "shift",
+      """
+        (old.status, new.status) in (
+          ('pending', 'approved'), ('pending', 'rejected'), ('approved', 'voided'))
+        """,
+    ),
+    db_rules.on_update(
+      "decided_by_supervisor",
+      "shift",
+      """
+        old.status <> 'pending' or exists (
+          select 1 from supervisor
+          where account_id = new.decided_by and department_id = new.department_id)
+        """,
+    ),
+    db_rules.on_delete("decided_shift_is_kept", "shift", "old.status = 'pending'"),
   ]
 }

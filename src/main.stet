@@ -13,6 +13,7 @@ import server/db { Db }
 import server/http
 import ./access { Role }
 import ./accounts
+import ./approvals
 import ./database
 import ./departments
 import ./policy
@@ -25,6 +26,7 @@ fn add_routes(edit router: http.Router<Text>) {
   policy.add_routes(edit router)
   rates.add_routes(edit router)
   shifts.add_routes(edit router)
+  approvals.add_routes(edit router)
   router.health("/healthz", () => true)
 }
 

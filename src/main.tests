@@ -67,6 +67,35 @@ fn submit(person: Person, department_id: Int, starts_at: Moment, length: Duratio
   person.client.post("/shifts", body.finish())
 }
 
+fn act(client: TestClient, action: Str, shift_id: Int) -> Reply {
+  client.post("/shifts/{shift_id}/{action}", "")
+}
+
+// Ann earns 30.00 an hour, and Sam supervises all three departments. Overtime begins after 8 hours
+// in a day or 40 in a week, and weeks start on Monday in UTC.
+data Hotel { ann: Person, sam: Person, kitchen: Int, bar: Int, desk: Int }
+
+fn open_hotel() -> Hotel {
+  (ann, sam) = (hire("ann"), hire("sam"))
+  ids = ["Kitchen", "Bar", "Desk"].map(name => add_department(name))
+  for id in ids { appoint(sam, id) }
+  expect set_calendar().status() == 204
+  set_rules("2027-01-04")
+  expect set_rate(ann, "2027-01-04", "30").status() == 204
+  Hotel { ann, sam, kitchen: ids[0], bar: ids[1], desk: ids[2] }
+}
+
+// Submits a shift of Ann's, and returns its id.
+fn Hotel.pending(self, department_id: Int, start: Str, length: Duration) -> Int {
+  submit(@ann, department_id, at(start), length).int_at("id")
+}
+
+fn Hotel.approved(self, department_id: Int, start: Str, length: Duration) -> Int {
+  id = @pending(department_id, start, length)
+  expect act(@sam.client, "approve", id).status() == 200
+  id
+}
+
 // ## Accounts and departments
 
 test "only payroll hands out tokens, and a new token ends the last one" {
@@ -258,5 +287,122 @@ test "an employee can have 1,000 shifts waiting, and no more" {
     admin = Person { id: 1, client: payroll() }
     expect submit(admin, 1, at("2027-02-01T09:00"), 8h).status() == 201
     expect submit(admin, 1, at("2027-02-02T09:00"), 8h).text_at("code") == "too_many_pending"
+  })
+}
+
+// ## Deciding shifts
+
+test "only a supervisor of its department decides a shift, and never their own" {
+  with_server(() => {
+    (hotel, sue) = (open_hotel(), hire("sue"))
+    appoint(sue, hotel.bar)
+    appoint(hotel.ann, hotel.kitchen)
+    id = hotel.pending(hotel.kitchen, "2027-02-01T09:00", 8h)
+    for action in ["approve", "reject"] {
+      expect act(hotel.ann.client, action, id).status() == 403
+      expect act(payroll(), action, id).status() == 403
+      expect act(sue.client, action, id).status() == 404
+    }
+
+    expect act(hotel.sam.client, "approve", id).int_at("decided_by") == hotel.sam.id
+    expect act(hotel.sam.client, "reject", id).text_at("code") == "not_pending"
+    expect hotel.ann.client.delete("/shifts/{id}").text_at("code") == "not_pending"
+  })
+}
+
+test "a shift is approved only once it has ended and can be priced" {
+  with_server(() => {
+    (ann, sam, kitchen) = (hire("ann"), hire("sam"), add_department("Kitchen"))
+    appoint(sam, kitchen)
+    running = submit(ann, kitchen, at("2027-03-01T08:00"), 2h).int_at("id")
+    expect act(sam.client, "approve", running).text_at("code") == "not_ended"
+
+    // In Chicago this starts on Wednesday the 3rd.
+    id = submit(ann, kitchen, at("2027-02-04T02:00"), 8h).int_at("id")
+    expect act(sam.client, "approve", id).text_at("code") == "no_calendar"
+    expect set_calendar("America/Chicago").status() == 204
+    set_rules("2027-02-02")
+    expect act(sam.client, "approve", id).text_at("code") == "no_overtime_rules"
+    set_rules("2027-02-01")
+    expect set_rate(ann, "2027-02-04", "20").status() == 204
+    expect act(sam.client, "approve", id).text_at("code") == "no_rate"
+    expect set_rate(ann, "2027-02-03", "20").status() == 204
+    expect act(sam.client, "approve", id).text_at("status") == "approved"
+
+    expect set_calendar("America/Chicago").status() == 204
+    expect set_calendar("America/Los_Angeles").text_at("code") == "calendar_in_use"
+  })
+}
+
+test "a rejected or voided shift frees its time for a corrected one" {
+  with_server(() => {
+    hotel = open_hotel()
+    first = hotel.pending(hotel.kitchen, "2027-02-01T09:00", 10h)
+    expect act(payroll(), "void", first).text_at("code") == "not_approved"
+    expect act(hotel.sam.client, "reject", first).text_at("status") == "rejected"
+
+    second = hotel.approved(hotel.kitchen, "2027-02-01T09:00", 9h)
+    expect submit(hotel.ann, hotel.bar, at("2027-02-01T09:00"), 8h).text_at("code") == "overlap"
+    expect act(hotel.sam.client, "void", second).status() == 403
+    expect act(payroll(), "void", second).int_at("voided_by") == 1
+    expect act(hotel.sam.client, "approve", second).text_at("code") == "not_pending"
+    _ = hotel.approved(hotel.kitchen, "2027-02-01T09:00", 8h)
+  })
+}
+
+test "of an approval, a rejection and a withdrawal at once, just one happens" {
+  with_server(() => {
+    hotel = open_hotel()
+    id = hotel.pending(hotel.kitchen, "2027-02-01T09:00", 8h)
+    first = each(0..3)
+    statuses = tasks.map_index(3, i => match (i + first) % 3 {
+      0 => act(hotel.sam.client, "approve", id).status()
+      1 => act(hotel.sam.client, "reject", id).status()
+      else => hotel.ann.client.delete("/shifts/{id}").status()
+    })
+
+    expect statuses.sorted() == [200, 409, 409] or statuses.sorted() == [204, 404, 404]
+  })
+}
+
+// In Chicago the shift starts a day before Ann's first rate, so it couldn't be priced.
+test "an approval and a new calendar can't both get through" {
+  with_server(() => {
+    hotel = open_hotel()
+    id = hotel.pending(hotel.kitchen, "2027-01-04T01:00", 8h)
+    first = each(0..2)
+    statuses = tasks.map_index(2, i => {
+      if i == first { return act(hotel.sam.client, "approve", id).status() }
+      set_calendar("America/Chicago").status()
+    })
+
+    expect statuses.sorted() == [200, 409] or statuses.sorted() == [204, 409]
+  })
+}
+
+// Sends a statement straight to the database, and returns the constraint or rule that refused it.
+fn refusal_of(statement: sql.Statement) -> Text {
+  with db.Pool = db.new_pool(), Db = test_db.of_scene() {
+    db.transaction(tx => tx.execute(statement)) catch e {
+      return if e.cause is :constraint(name) { copy name } else { "{e}" }
+    }
+  }
+
+  "it wasn't refused"
+}
+
+test "the database itself refuses a wrong decision" {
+  with_server(() => {
+    hotel = open_hotel()
+    appoint(hotel.ann, hotel.kitchen)
+    _ = hotel.approved(hotel.kitchen, "2027-02-01T09:00", 8h)
+    _ = hotel.pending(hotel.kitchen, "2027-02-02T09:00", 8h)
+    expect refusal_of("update shift set status = 'approved', decided_by = employee_id where id = 2")
+      .contains("decided_by_another")
+    expect refusal_of("update shift set status = 'approved', decided_by = 1 where id = 2")
+      .contains("decided_by_supervisor")
+    expect refusal_of("update shift set status = 'rejected' where id = 1")
+      .contains("shift_moves_forward")
+    expect refusal_of("delete from shift where id = 1").contains("decided_shift_is_kept")
   })
 }

@@ -36,6 +36,17 @@ fn set_calendar(payroll: Payroll, edit tx: Tx, choice: CalendarChoice) {
     Calendar.of(choice.time_zone, choice.week_starts_on),
     "must be an IANA name, such as America/Chicago",
   )
+  if saved_choice(edit tx) == choice { return }
+
+  // Another calendar would move approved minutes to other days and weeks, and so change their pay.
+  all = access.shifts_for_payroll(payroll)
+  if tx.one<Int>("select id from {all} where status = 'approved' limit 1") is not none {
+    fail error.conflict(
+      "the calendar can't change once a shift is approved",
+      code: "calendar_in_use",
+    )
+  }
+
   tx.execute("""
     insert into {access.calendar_for_payroll(payroll)} (time_zone, week_starts_on)
     values ({choice.time_zone}, {choice.week_starts_on})

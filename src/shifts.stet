@@ -34,6 +34,8 @@ pub data Shift is Json, Row {
   starts_at: Moment,
   ends_at: Moment,
   status: Status,
+  decided_by: Int?,
+  voided_by: Int?,
 }
 
 data Filter is http.Query { status: Status?, employee_id: Int?, department_id: Int? }
@@ -82,6 +84,6 @@ fn withdraw(user: User, edit tx: Tx, id: Int) {
   tx.delete(own, shift)
 }
 
-fn not_pending() -> error.Error {
+pub fn not_pending() -> error.Error {
   error.conflict("the shift has already been decided", code: "not_pending")
 }
