@@ -105,9 +105,13 @@ pub fn accounts_for_payroll(payroll: Payroll) -> sql.Writable<Accounts, sql.Ever
   Accounts.whole().for_staff(payroll)
 }
 
+// Payroll sees every account. Others see their own, and that of anyone whose shift they can see.
 pub fn visible_accounts(user: User) -> sql.Rows<Accounts> {
   if user.staff is some(payroll) { return accounts_for_payroll(payroll).read_only() }
-  Accounts.readable(user.caller.owner())
+  Accounts.whole().shared().read_only().where("""
+    id = {account_id(user)} or id in (
+      select shift.employee_id from {Shifts.rows().where(is_supervised_by(user))})
+    """)
 }
 
 pub fn departments() -> sql.Rows<Department> { Departments.readable() }
@@ -143,9 +147,13 @@ pub fn rates_for_payroll(payroll: Payroll) -> sql.Writable<Rates, sql.Everyone> 
   Rates.whole().for_staff(payroll)
 }
 
-pub fn visible_rates(user: User) -> sql.Rows<Rates> {
-  if user.staff is some(payroll) { return rates_for_payroll(payroll).read_only() }
-  Rates.readable(user.caller.owner())
+// Returns none unless the user is in payroll, or is that employee.
+pub fn rates_of(user: User, employee_id: Int) -> sql.Rows<Rates>? {
+  if user.staff is some(payroll) {
+    return rates_for_payroll(payroll).read_only().where("employee_id = {employee_id}")
+  }
+
+  if employee_id == account_id(user) { Rates.readable(user.caller.owner()) } else { none }
 }
 
 // A supervisor may learn that there's a rate, without seeing it.

@@ -310,6 +310,16 @@ test "only a supervisor of its department decides a shift, and never their own" 
   })
 }
 
+test "a supervisor sees who submits shifts to their department, but not their rates" {
+  with_server(() => {
+    hotel = open_hotel()
+    expect not hotel.sam.client.get("/accounts").body.contains("ann")
+    _ = hotel.pending(hotel.kitchen, "2027-02-01T09:00", 8h)
+    expect hotel.sam.client.get("/accounts").text_at("items.0.name") == "ann"
+    expect hotel.sam.client.get("/accounts/{hotel.ann.id}/rates").status() == 404
+  })
+}
+
 test "a shift is approved only once it has ended and can be priced" {
   with_server(() => {
     (ann, sam, kitchen) = (hire("ann"), hire("sam"), add_department("Kitchen"))

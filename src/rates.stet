@@ -22,8 +22,7 @@ pub data Rate is Json, Row { employee_id: Int, effective_on: Date, hourly_rate: 
 
 fn list_rates(user: User, edit tx: Tx, id: Int, paging: owned.Wanted<500>) -> Page<Rate> {
   _ = error.found(tx.find<accounts.Account>(access.visible_accounts(user), id))
-  rows = access.visible_rates(user).where("employee_id = {id}")
-  tx.page<Rate>(rows, "effective_on", paging.page())
+  tx.page<Rate>(error.found(access.rates_of(user, id)), "effective_on", paging.page())
 }
 
 data NewRate is Json { hourly_rate: HourlyRate }
