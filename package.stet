@@ -7,4 +7,6 @@ limits src/main.stet
 
   // One file says which rows a statement can reach. Plain SQL can reach any (stet doc POSTGRES).
   only src/access may use server/tables
+  only src/access, src/rates may use src/access.rates_for_pricing
+  only src/timesheets may use src/rates.in_week
   nobody may use db.unchecked

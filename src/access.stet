@@ -10,6 +10,7 @@ import server/db { Tx }
 import server/http { MaybeStaff, Staff }
 import server/row_ids { Id }
 import server/tables
+import ./weeks { Week }
 
 // ## Callers
 
@@ -156,10 +157,13 @@ pub fn rates_of(user: User, employee_id: Int) -> sql.Rows<Rates>? {
   if employee_id == account_id(user) { Rates.readable(user.caller.owner()) } else { none }
 }
 
+// Everyone's, with no caller. package.stet says who may use it.
+pub fn rates_for_pricing() -> sql.Rows<Rates> { Rates.whole().shared().read_only() }
+
 // A supervisor may learn that there's a rate, without seeing it.
 pub fn has_rate(edit tx: Tx, employee_id: Int, date: Date) -> Bool {
   tx.one<Int>("""
-    select employee_id from {Rates.whole().shared()}
+    select employee_id from {rates_for_pricing()}
     where employee_id = {employee_id} and effective_on <= {date} limit 1
     """)
     is not none
@@ -190,4 +194,19 @@ fn is_supervised_by(user: User) -> sql.Where<Shifts> {
       select supervisor.department_id from {supervisors()}
       where supervisor.account_id = {account_id(user)})
     """
+}
+
+// ## Shifts for reports
+
+// Its last test follows from the others, and lets an index skip the earlier shifts.
+pub fn is_in_week(week: Week) -> sql.Where<Shifts> {
+  """
+    starts_at < {week.ends_at()} and ends_at > {week.starts_at()}
+      and starts_at > {week.starts_at() - weeks.max_shift_length}
+    """
+}
+
+// A pay statement is for its employee and payroll alone.
+pub fn shifts_for_statements(user: User) -> sql.Rows<Shifts> {
+  if user.staff is not none { Shifts.rows().read_only() } else { own_shifts(user).read_only() }
 }

@@ -25,6 +25,17 @@ fn list_accounts(user: User, paging: owned.Wanted<500>) -> Page<Account> {
   db.page<Account>(access.visible_accounts(user), "id", paging.page())
 }
 
+pub type Names { by_id: Map<Int, Text> }
+
+pub fn names_of(user: User, edit tx: Tx, ids: [Int]) -> Names {
+  found = tx.all<Account>("select * from {access.visible_accounts(user)} where id = any({ids})")
+  Names { by_id: Map.of(found, account => (account.id, copy account.name)) }
+}
+
+pub fn Names.of(self, id: Int) -> Str {
+  @by_id.get(id) else panic("a report only names those whom its reader can see")
+}
+
 // Fails with 404 if there's no such account.
 pub fn must_exist(payroll: Payroll, edit tx: Tx, id: Int) {
   _ = error.found(tx.find<Account>(access.accounts_for_payroll(payroll), id))

@@ -18,6 +18,7 @@ import ./database
 import ./departments
 import ./policy
 import ./rates
+import ./reports
 import ./shifts
 
 fn add_routes(edit router: http.Router<Text>) {
@@ -27,6 +28,7 @@ fn add_routes(edit router: http.Router<Text>) {
   rates.add_routes(edit router)
   shifts.add_routes(edit router)
   approvals.add_routes(edit router)
+  reports.add_routes(edit router)
   router.health("/healthz", () => true)
 }
 

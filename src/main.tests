@@ -416,3 +416,79 @@ test "the database itself refuses a wrong decision" {
     expect refusal_of("delete from shift where id = 1").contains("decided_shift_is_kept")
   })
 }
+
+// ## Pay statements
+
+// Returns the regular, daily and weekly minutes of Ann's week, and her gross pay.
+fn Hotel.statement(self, week: Str) -> Text {
+  reply = @ann.client.get("/reports/pay?week={week}")
+  fields = ["regular_minutes", "daily_overtime_minutes", "weekly_overtime_minutes", "gross"]
+  fields.map(field => reply.json_at("statements.0.{field}")).join(" ")
+}
+
+// Ann works three days in the kitchen, two at the bar, and then Saturday at the desk.
+fn Hotel.work_six_days(self) {
+  for i, id in [@kitchen, @kitchen, @kitchen, @bar, @bar, @desk] {
+    _ = @approved(id, "2027-02-0{i + 1}T09:00", 8h)
+  }
+}
+
+test "a statement classifies and prices the week, and charges it to departments" {
+  with_server(() => {
+    hotel = open_hotel()
+    hotel.work_six_days()
+    expect hotel.statement("2027-02-07") == "2400 0 480 1560.00"
+
+    report = payroll().get("/reports/pay?week=2027-02-03&employee_id={hotel.ann.id}")
+    expect report.text_at("week") == "2027-02-01" and report.text_at("statements.0.name") == "ann"
+    expect report.json_at("statements.0.charges.2")
+      == `{"department_id":3,"minutes":480,"overtime_minutes":480,"base":240.00,"premium":20.00}`
+    expect report.text_at("statements.0.lines.5.date") == "2027-02-06"
+    expect report.int_at("statements.0.lines.5.weekly_overtime_minutes") == 480
+
+    for query in ["week=2027-02-01", "week=2027-02-01&employee_id={hotel.ann.id}"] {
+      expect hotel.sam.client.get("/reports/pay?{query}").json_at("statements") == "[]"
+    }
+
+    expect payroll().get("/reports/pay").body == `{"week":"2027-03-01","statements":[]}`
+  })
+}
+
+test "pending, rejected and voided shifts aren't paid" {
+  with_server(() => {
+    hotel = open_hotel()
+    _ = hotel.approved(hotel.kitchen, "2027-02-01T14:00", 8h)
+    _ = hotel.pending(hotel.bar, "2027-02-01T00:00", 2h)
+    _ = act(hotel.sam.client, "reject", hotel.pending(hotel.bar, "2027-02-01T02:00", 2h))
+    mistake = hotel.approved(hotel.bar, "2027-02-01T04:00", 2h)
+    expect hotel.statement("2027-02-01") == "480 120 0 330.00"
+    _ = act(payroll(), "void", mistake)
+    expect hotel.statement("2027-02-01") == "480 0 0 240.00"
+  })
+}
+
+test "each minute has its own day's rate, and its own week's rules" {
+  with_server(() => {
+    hotel = open_hotel()
+    _ = hotel.approved(hotel.kitchen, "2027-02-06T22:00", 4h)
+    _ = hotel.approved(hotel.kitchen, "2027-02-07T16:00", 18h)
+    expect set_rate(hotel.ann, "2027-02-07", "40").status() == 204
+    set_rules(
+      "2027-02-02",
+      `{"daily_threshold_minutes":540,"weekly_threshold_minutes":null,"daily_multiplier":2}`,
+    )
+
+    // 2 hours at 30, 8 at 40 and 2 at 60, and then 9 hours at 40 and 1 at 80.
+    expect hotel.statement("2027-02-01") == "600 120 0 500.00"
+    expect hotel.statement("2027-02-08") == "540 60 0 440.00"
+  })
+}
+
+test "the longest shift is paid down to its last minute, in the next week" {
+  with_server(() => {
+    hotel = open_hotel()
+    _ = hotel.approved(hotel.kitchen, "2027-02-01T00:01", 168h)
+    expect hotel.statement("2027-02-01") == "2400 6719 960 6959.25"
+    expect hotel.statement("2027-02-08") == "1 0 0 0.50"
+  })
+}

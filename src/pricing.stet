@@ -2,6 +2,7 @@
 //
 // All of a minute's pay at the plain rate is its base. What overtime adds to that is its premium.
 import decimal
+import json { Json }
 import ./classify { Classified }
 
 pub type Money = Decimal(2)
@@ -16,7 +17,7 @@ pub data Line { time: Classified, rate: HourlyRate }
 
 // `overtime_minutes` is the overtime that happened to fall in the department's shifts. It has no
 // effect on the charge.
-pub data Charge {
+pub data Charge is Json {
   department_id: Int,
   minutes: Int,
   overtime_minutes: Int,

@@ -11,7 +11,7 @@ import server/verbs { Verbs }
 import ./access { Payroll, User }
 import ./accounts
 import ./pricing { HourlyRate }
-import ./weeks { WorkDate }
+import ./weeks { Week, WorkDate }
 
 pub fn add_routes(edit router: http.Router<Text>) {
   router.query("GET /accounts/:id/rates", list_rates)
@@ -34,4 +34,22 @@ fn set_rate(payroll: Payroll, edit tx: Tx, id: Int, effective_on: WorkDate, new:
     values ({id}, {effective_on}, {new.hourly_rate})
     on conflict (employee_id, effective_on) do update set hourly_rate = excluded.hourly_rate
     """)
+}
+
+// Returns each employee's rates, without those that ended before the week or begin after it.
+pub fn in_week(edit tx: Tx, week: Week, employee_ids: [Int]) -> Map<Int, List<Rate>> {
+  all = access.rates_for_pricing()
+  found = tx.all<Rate>("""
+    select * from {all}
+    where employee_id = any({employee_ids}) and effective_on <= {week.date(6)} and not exists (
+      select 1 from {all} later
+      where later.employee_id = wage_rate.employee_id
+        and later.effective_on > wage_rate.effective_on and later.effective_on <= {week.first_day})
+    """)
+  found.group_by(rate => rate.employee_id)
+}
+
+// Takes one employee's rates, in any order.
+pub fn in_force(rates: [Rate], date: Date) -> HourlyRate? {
+  rates.filter(rate => rate.effective_on <= date).max_by(rate => rate.effective_on)?.hourly_rate
 }

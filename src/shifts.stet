@@ -17,9 +17,6 @@ pub fn add_routes(edit router: http.Router<Text>) {
   router.change("DELETE /shifts/:id", withdraw)
 }
 
-// The table has this limit too, and the search for a week's shifts relies on it.
-pub const max_length = 168h
-
 // For each employee, so that nobody can fill the database.
 const max_pending = 1000
 
@@ -56,7 +53,10 @@ data NewShift is Json { department_id: Int, starts_at: WorkTime, ends_at: WorkTi
 
 fn submit(user: User, edit tx: Tx, new: NewShift) -> Created<Shift> {
   error.check(new.starts_at < new.ends_at, "a shift has to end after it starts")
-  error.check(new.ends_at - new.starts_at <= max_length, "a shift can't be longer than 168 hours")
+  error.check(
+    new.ends_at - new.starts_at <= weeks.max_shift_length,
+    "a shift can't be longer than 168 hours",
+  )
   department = tx.find<Department>(access.departments(), new.department_id)
   _ = error.check_field("department_id", department, "isn't a department")
 

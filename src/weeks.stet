@@ -17,6 +17,9 @@ fn is_work_time(moment: Moment) -> Bool {
   moment.micros() % 60_000_000 == 0 and 946_684_800 <= moment.seconds() < 32_503_680_000
 }
 
+// The table of shifts has this limit too, and the search for a week's shifts relies on it.
+pub const max_shift_length = 168h
+
 pub type Weekday = monday | tuesday | wednesday | thursday | friday | saturday | sunday
 pub Weekday is Json
 pub Weekday is Row

@@ -1,0 +1,88 @@
+// The reports. Each is worked out when it's asked for, from one snapshot of the database.
+import json { Json }
+import time { Date }
+import server/db { Tx }
+import server/http
+import server/verbs { Verbs }
+import ./access { User }
+import ./accounts
+import ./policy
+import ./pricing { Charge, HourlyRate, Money }
+import ./timesheets { PaidWeek }
+import ./weeks { Week, WorkDate }
+
+pub fn add_routes(edit router: http.Router<Text>) {
+  // A report can cover every employee, so it gets more time than other requests.
+  router.with(http.Options { cpu: 5s, time_limit: 2m }, group => {
+    group.query("GET /reports/pay", pay_report)
+  })
+}
+
+// Takes any date in the week, or none for the current week.
+fn chosen_week(edit tx: Tx, date: WorkDate?) -> Week {
+  calendar = policy.calendar(edit tx)
+  calendar.week_of(date else calendar.date_at(Clock.now()))
+}
+
+// ## Pay statements
+
+data PayQuery is http.Query { week: WorkDate?, employee_id: Int? }
+data PayReport is Json { week: Date, statements: List<Statement> }
+
+data Statement {
+  employee_id: Int,
+  name: Text,
+  regular_minutes: Int,
+  daily_overtime_minutes: Int,
+  weekly_overtime_minutes: Int,
+  base: Money,
+  premium: Money,
+  gross: Money,
+  charges: List<Charge>,
+  lines: List<StatementLine>,
+}
+
+data StatementLine {
+  shift_id: Int,
+  department_id: Int,
+  date: Date,
+  hourly_rate: HourlyRate,
+  regular_minutes: Int,
+  daily_overtime_minutes: Int,
+  weekly_overtime_minutes: Int,
+}
+
+fn pay_report(user: User, edit tx: Tx, query: PayQuery) -> PayReport {
+  week = chosen_week(edit tx, query.week)
+  var shifts = access.shifts_for_statements(user)
+  if query.employee_id is some(id) { shifts = shifts.where("employee_id = {id}") }
+
+  paid = timesheets.paid_weeks(edit tx, week, shifts)
+  names = accounts.names_of(user, edit tx, paid.map(each => each.employee_id))
+  PayReport { week: week.first_day, statements: paid.map(each => statement(week, each, names)) }
+}
+
+fn statement(week: Week, paid: PaidWeek, names: accounts.Names) -> Statement {
+  lines = paid.lines.map(line => StatementLine {
+    shift_id: line.time.stint.shift_id,
+    department_id: line.time.stint.department_id,
+    date: week.date(line.time.stint.day),
+    hourly_rate: line.rate,
+    regular_minutes: line.time.regular,
+    daily_overtime_minutes: line.time.daily_overtime,
+    weekly_overtime_minutes: line.time.weekly_overtime,
+  })
+
+  Statement {
+    employee_id: paid.employee_id,
+    name: names.of(paid.employee_id),
+    regular_minutes: lines.sum(line => line.regular_minutes),
+    daily_overtime_minutes: lines.sum(line => line.daily_overtime_minutes),
+    weekly_overtime_minutes: lines.sum(line => line.weekly_overtime_minutes),
+    base: paid.pay.base,
+    premium: paid.pay.premium,
+    gross: paid.pay.gross,
+    charges: paid.pay.charges,
+    lines,
+  }
+}

@@ -1,0 +1,79 @@
+// Reads a week's shifts, and works out each employee's pay for it. Every report of money starts
+// from `paid_weeks`.
+import sql { Row }
+import server/db { Tx }
+import ./access { Shifts, User }
+import ./classify { Classified, Stint, Thresholds }
+import ./policy
+import ./pricing { Line, Pay }
+import ./rates { Rate }
+import ./weeks { Span, Week }
+
+// An employee's spans in a week, in the order in which they're worked.
+type Spans = List<Span>
+
+pub data PaidWeek { employee_id: Int, lines: List<Line>, pay: Pay }
+
+// Prices those of `shifts` that are approved. They have to include all of an employee's shifts in
+// the week or none, since one department's hours change what the others pay.
+pub fn paid_weeks(edit tx: Tx, week: Week, shifts: sql.Rows<Shifts>) -> List<PaidWeek> {
+  approved = spans_by_employee(edit tx, week, shifts.where("status = 'approved'"))
+  if approved.is_empty() { return [] }
+
+  rules = policy.rules_for(edit tx, week)
+  wages = rates.in_week(edit tx, week, approved.keys())
+  approved.map((employee_id, spans) => {
+    own_rates = wages.get(employee_id) else panic("a shift is approved only if it has a rate")
+    lines = classify_week(week, spans, rules.thresholds()).map(time => Line {
+      time,
+      rate: rates.in_force(own_rates, week.date(time.stint.day))
+        else panic("a shift is approved only if it has a rate"),
+    })
+
+    PaidWeek { employee_id, pay: pricing.price(lines, rules.multipliers()), lines }
+  })
+}
+
+pub fn classify_week(week: Week, spans: [Span], thresholds: Thresholds) -> List<Classified> {
+  // The three classes add up to the minutes that the shifts have in this week.
+  claim result.sum(line => line.regular + line.daily_overtime + line.weekly_overtime)
+    == spans.sum(span => weeks.minutes_between(span, week.midnights[0], week.midnights[7]))
+
+  var stints = List<Stint>()
+  for at, span in spans {
+    invariant stints.sum(stint => stint.minutes)
+      == spans[..at].sum(each => weeks.minutes_between(each, week.midnights[0], week.midnights[7]))
+
+    stints.append(week.stints_of(span))
+  }
+
+  classify.classify(stints, thresholds)
+}
+
+data Worked is Row {
+  id: Int,
+  employee_id: Int,
+  department_id: Int,
+  starts_at: Moment,
+  ends_at: Moment,
+}
+
+// The employees are in the order of their ids.
+pub fn spans_by_employee(edit tx: Tx, week: Week, shifts: sql.Rows<Shifts>) -> Map<Int, Spans> {
+  found = tx.all<Worked>("""
+    select id, employee_id, department_id, starts_at, ends_at
+    from {shifts.where(access.is_in_week(week))} order by employee_id, starts_at
+    """)
+
+  var spans = Map<Int, Spans>()
+  for shift in found {
+    spans.get_or_insert(shift.employee_id, []).push(Span {
+      shift_id: shift.id,
+      department_id: shift.department_id,
+      start: weeks.minute_of(shift.starts_at),
+      end: weeks.minute_of(shift.ends_at),
+    })
+  }
+
+  spans
+}
