@@ -9,4 +9,5 @@ limits src/main.stet
   only src/access may use server/tables
   only src/access, src/rates may use src/access.rates_for_pricing
   only src/timesheets may use src/rates.in_week
+  only src/reports may use src/access.shifts_of_staff
   nobody may use db.unchecked

@@ -117,6 +117,16 @@ pub fn visible_accounts(user: User) -> sql.Rows<Accounts> {
 
 pub fn departments() -> sql.Rows<Department> { Departments.readable() }
 
+// Those whose costs the user may see: all for payroll, and otherwise those that they supervise.
+pub fn overseen_departments(user: User) -> sql.Rows<Department> {
+  if user.staff is not none { return departments() }
+  departments().where("""
+    id in (
+      select supervisor.department_id from {supervisors()}
+      where supervisor.account_id = {account_id(user)})
+    """)
+}
+
 pub fn departments_for_payroll(payroll: Payroll) -> sql.Writable<Departments, sql.Everyone> {
   Departments.whole().for_staff(payroll)
 }
@@ -209,4 +219,18 @@ pub fn is_in_week(week: Week) -> sql.Where<Shifts> {
 // A pay statement is for its employee and payroll alone.
 pub fn shifts_for_statements(user: User) -> sql.Rows<Shifts> {
   if user.staff is not none { Shifts.rows().read_only() } else { own_shifts(user).read_only() }
+}
+
+// Returns the user's own shifts, and all the shifts of anyone who works for one of their
+// departments in that week. That includes other departments' shifts, so these are for totals and
+// not to show.
+pub fn shifts_of_staff(user: User, week: Week) -> sql.Rows<Shifts> {
+  if user.staff is not none { return Shifts.rows().read_only() }
+  supervised = Shifts.rows().where(is_supervised_by(user)).where(is_in_week(week))
+  Shifts.rows().read_only().where("""
+    employee_id in (
+      select {account_id(user)}::bigint union
+      select theirs.employee_id from {supervised} theirs
+      where theirs.status in ('pending', 'approved'))
+    """)
 }

@@ -492,3 +492,70 @@ test "the longest shift is paid down to its last minute, in the next week" {
     expect hotel.statement("2027-02-08") == "1 0 0 0.50"
   })
 }
+
+// ## Labor cost
+
+test "labor cost has a row for each department and a column for each week" {
+  with_server(() => {
+    hotel = open_hotel()
+    hotel.work_six_days()
+    _ = hotel.approved(hotel.bar, "2027-02-15T09:00", 1h)
+    _ = hotel.pending(hotel.bar, "2027-02-08T09:00", 1h)
+
+    report = payroll().get("/reports/labor-cost?from=2027-02-03&to=2027-02-15")
+    expect report.json_at("weeks") == `["2027-02-01","2027-02-08","2027-02-15"]`
+    totals = ["departments.0.", "departments.1.", "departments.2.", ""].map(row => {
+      ["by_week.0", "by_week.1", "by_week.2", "overall"]
+        .map(cell => report.json_at("{row}{cell}.total"))
+        .join(" ")
+    })
+
+    expect totals == [
+      "780.00 0.00 0.00 780.00",
+      "520.00 0.00 30.00 550.00",
+      "260.00 0.00 0.00 260.00",
+      "1560.00 0.00 30.00 1590.00",
+    ]
+    expect report.json_at("overall")
+      == `{"minutes":2940,"base":1470.00,"premium":120.00,"total":1590.00}`
+  })
+}
+
+test "a supervisor sees only their department's cost, which counts the hours of the others" {
+  with_server(() => {
+    (hotel, sue) = (open_hotel(), hire("sue"))
+    appoint(sue, hotel.kitchen)
+    hotel.work_six_days()
+
+    path = "/reports/labor-cost?from=2027-02-01&to=2027-02-01"
+    report = sue.client.get(path)
+    expect report.int_at("departments.size") == 1
+    expect report.json_at("overall")
+      == `{"minutes":1440,"base":720.00,"premium":60.00,"total":780.00}`
+    expect hotel.ann.client.get(path).json_at("departments") == "[]"
+
+    _ = payroll().delete("/departments/{hotel.kitchen}/supervisors/{sue.id}")
+    expect sue.client.get(path).json_at("overall.total") == "0.00"
+  })
+}
+
+test "labor cost covers from a day to a leap year" {
+  with_server(() => {
+    path = "/reports/labor-cost"
+    expect payroll().get("{path}?from=2027-02-01&to=2027-02-01").text_at("code") == "no_calendar"
+    _ = set_calendar()
+    expect payroll().get("{path}?from=2028-01-01&to=2028-12-31").int_at("weeks.size") == 53
+    for range in ["from=2000-01-01&to=2000-01-01", "from=2999-12-31&to=2999-12-31"] {
+      expect payroll().get("{path}?{range}").int_at("weeks.size") == 1
+    }
+
+    for range in [
+      "from=2028-01-01&to=2029-01-01",
+      "from=2027-02-02&to=2027-02-01",
+      "from=9999-12-31&to=9999-12-31",
+      "from=2027-02-01",
+    ] {
+      expect payroll().get("{path}?{range}").status() == 400
+    }
+  })
+}

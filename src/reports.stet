@@ -1,11 +1,13 @@
 // The reports. Each is worked out when it's asked for, from one snapshot of the database.
+import error
 import json { Json }
 import time { Date }
 import server/db { Tx }
 import server/http
 import server/verbs { Verbs }
-import ./access { User }
+import ./access { Department, User }
 import ./accounts
+import ./pivot
 import ./policy
 import ./pricing { Charge, HourlyRate, Money }
 import ./timesheets { PaidWeek }
@@ -15,6 +17,7 @@ pub fn add_routes(edit router: http.Router<Text>) {
   // A report can cover every employee, so it gets more time than other requests.
   router.with(http.Options { cpu: 5s, time_limit: 2m }, group => {
     group.query("GET /reports/pay", pay_report)
+    group.query("GET /reports/labor-cost", labor_cost_report)
   })
 }
 
@@ -85,4 +88,32 @@ fn statement(week: Week, paid: PaidWeek, names: accounts.Names) -> Statement {
     charges: paid.pay.charges,
     lines,
   }
+}
+
+// ## Labor cost by department and week
+
+const max_days = 366
+
+data CostQuery is http.Query { from: WorkDate, to: WorkDate }
+
+fn labor_cost_report(user: User, edit tx: Tx, query: CostQuery) -> pivot.Table {
+  error.check(query.from <= query.to, "`from` can't be after `to`")
+  error.check(time.days_between(query.from, query.to) < max_days, "a report covers up to 366 days")
+
+  // Only one week's shifts are in memory at a time.
+  var columns = List<pivot.Column>()
+  for week in policy.calendar(edit tx).weeks_through(query.from, query.to) {
+    var column = pivot.Column(week.first_day)
+    for paid in timesheets.paid_weeks(edit tx, week, access.shifts_of_staff(user, week)) {
+      column.add(paid.pay)
+    }
+
+    columns.push(column)
+  }
+
+  pivot.lay_out(overseen_departments(user, edit tx), columns)
+}
+
+fn overseen_departments(user: User, edit tx: Tx) -> List<Department> {
+  tx.all<Department>("select * from {access.overseen_departments(user)} order by id")
 }
