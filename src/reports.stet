@@ -18,6 +18,7 @@ pub fn add_routes(edit router: http.Router<Text>) {
   router.with(http.Options { cpu: 5s, time_limit: 2m }, group => {
     group.query("GET /reports/pay", pay_report)
     group.query("GET /reports/labor-cost", labor_cost_report)
+    group.query("GET /reports/overtime", overtime_report)
   })
 }
 
@@ -116,4 +117,46 @@ fn labor_cost_report(user: User, edit tx: Tx, query: CostQuery) -> pivot.Table {
 
 fn overseen_departments(user: User, edit tx: Tx) -> List<Department> {
   tx.all<Department>("select * from {access.overseen_departments(user)} order by id")
+}
+
+// ## Who caused the overtime
+
+data WeekQuery is http.Query { week: WorkDate? }
+data OvertimeReport is Json { week: Date, employees: List<Overtime> }
+
+data Overtime {
+  employee_id: Int,
+  name: Text,
+  overtime_minutes: Int,
+  premium: Money,
+  departments: List<Share>,
+}
+
+data Share { department_id: Int, minutes: Int, overtime_minutes: Int, premium: Money }
+
+// Lists those with overtime whose pay is partly charged to a department that the user oversees.
+fn overtime_report(user: User, edit tx: Tx, query: WeekQuery) -> OvertimeReport {
+  week = chosen_week(edit tx, query.week)
+  overseen = Set.of(overseen_departments(user, edit tx).map(department => department.id.value))
+  var paid = timesheets.paid_weeks(edit tx, week, access.shifts_of_staff(user, week))
+  paid.retain(each => each.pay.charges.any(charge => charge.overtime_minutes > 0))
+  paid.retain(each => each.pay.charges.any(charge => overseen.has(charge.department_id)))
+
+  names = accounts.names_of(user, edit tx, paid.map(each => each.employee_id))
+  OvertimeReport { week: week.first_day, employees: paid.map(each => overtime(each, names)) }
+}
+
+fn overtime(paid: PaidWeek, names: accounts.Names) -> Overtime {
+  Overtime {
+    employee_id: paid.employee_id,
+    name: names.of(paid.employee_id),
+    overtime_minutes: paid.pay.charges.sum(charge => charge.overtime_minutes),
+    premium: paid.pay.premium,
+    departments: paid.pay.charges.map(charge => Share {
+      department_id: charge.department_id,
+      minutes: charge.minutes,
+      overtime_minutes: charge.overtime_minutes,
+      premium: charge.premium,
+    }),
+  }
 }
