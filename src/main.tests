@@ -586,3 +586,34 @@ test "the overtime report shows each department's part, to those who share the e
     ]
   })
 }
+
+// ## Warnings
+
+test "a pending shift is warned of, to the employee, payroll and the supervisors who share them" {
+  with_server(() => {
+    (hotel, sue, bo) = (open_hotel(), hire("sue"), hire("bo"))
+    appoint(sue, hotel.desk)
+    _ = hotel.approved(hotel.kitchen, "2027-03-01T00:00", 6h)
+    path = "/reports/warnings"
+    expect payroll().get(path).json_at("employees") == "[]"
+
+    _ = hotel.pending(hotel.bar, "2027-03-01T12:00", 1h)
+    expect payroll().get(path).text_at("employees.0.warnings.0.level") == "approaching"
+    expect sue.client.get(path).json_at("employees") == "[]"
+
+    late = hotel.pending(hotel.desk, "2027-03-01T18:00", 2h)
+    for client in [hotel.ann.client, sue.client, payroll()] {
+      report = client.get(path)
+      expect report.text_at("employees.0.name") == "ann"
+      expect report.json_at("employees.0.warnings")
+        == `[{"kind":"daily","date":"2027-03-01","level":"expected","threshold_minutes":480,`
+          + `"approved_minutes":360,"projected_minutes":540}]`
+    }
+
+    expect bo.client.get(path).json_at("employees") == "[]"
+    _ = act(sue.client, "reject", late)
+    expect sue.client.get(path).json_at("employees") == "[]"
+    expect payroll().get(path).int_at("employees.0.warnings.0.projected_minutes") == 420
+    expect payroll().get("{path}?week=2026-01-01").text_at("code") == "no_overtime_rules"
+  })
+}

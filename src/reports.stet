@@ -11,6 +11,7 @@ import ./pivot
 import ./policy
 import ./pricing { Charge, HourlyRate, Money }
 import ./timesheets { PaidWeek }
+import ./warnings { Warning }
 import ./weeks { Week, WorkDate }
 
 pub fn add_routes(edit router: http.Router<Text>) {
@@ -19,6 +20,7 @@ pub fn add_routes(edit router: http.Router<Text>) {
     group.query("GET /reports/pay", pay_report)
     group.query("GET /reports/labor-cost", labor_cost_report)
     group.query("GET /reports/overtime", overtime_report)
+    group.query("GET /reports/warnings", warnings_report)
   })
 }
 
@@ -159,4 +161,33 @@ fn overtime(paid: PaidWeek, names: accounts.Names) -> Overtime {
       premium: charge.premium,
     }),
   }
+}
+
+// ## Warnings
+// This is the only report that reads pending shifts, and it has no money in it.
+
+data WarningsReport is Json { week: Date, employees: List<Warned> }
+data Warned { employee_id: Int, name: Text, warnings: List<Warning> }
+
+fn warnings_report(user: User, edit tx: Tx, query: WeekQuery) -> WarningsReport {
+  calendar = policy.calendar(edit tx)
+  today = calendar.date_at(Clock.now())
+  week = calendar.week_of(query.week else today)
+  rules = policy.rules_for(edit tx, week)
+
+  shifts = access.shifts_of_staff(user, week)
+  approved = timesheets.spans_by_employee(edit tx, week, shifts.where("status = 'approved'"))
+  projected =
+    timesheets.spans_by_employee(edit tx, week, shifts.where("status in ('approved', 'pending')"))
+  names = accounts.names_of(user, edit tx, projected.keys())
+
+  var employees = List<Warned>()
+  for employee_id, spans in projected {
+    found = warnings.for_week(week, approved.get(employee_id) else [], spans, rules, today)
+    if not found.is_empty() {
+      employees.push(Warned { employee_id, name: names.of(employee_id), warnings: found })
+    }
+  }
+
+  WarningsReport { week: week.first_day, employees }
 }
