@@ -5,6 +5,7 @@ import keys { FakeKeys }
 import sql
 import tasks
 import time
+import server/access_test { Customer }
 import server/db { Schema }
 import server/scenarios { Reply, TestClient, anonymous, as_user }
 import server/test_db
@@ -616,4 +617,65 @@ test "a pending shift is warned of, to the employee, payroll and the supervisors
     expect payroll().get(path).int_at("employees.0.warnings.0.projected_minutes") == 420
     expect payroll().get("{path}?week=2026-01-01").text_at("code") == "no_overtime_rules"
   })
+}
+
+// ## Access
+
+// Each "customer" is a department, with a supervisor and an employee who works for it alone.
+fn set_up_department(name: Str) -> Customer {
+  (supervisor, employee) = (hire("{name} supervisor"), hire("{name} employee"))
+  id = add_department("Department {supervisor.id}")
+  appoint(supervisor, id)
+  _ = set_calendar()
+  for effective_on in ["2027-01-04", "2027-02-01"] {
+    set_rules(effective_on)
+    _ = set_rate(employee, effective_on, "30")
+  }
+
+  next = employee.client.get("/overtime-rules?limit=1").text_at("next")
+  _ = employee.client.get("/overtime-rules?after={next}")
+
+  var shift_ids = List<Int>()
+  for day in 1..=5 {
+    shift_ids.push(submit(employee, id, at("2027-02-0{day}T09:00"), 10h).int_at("id"))
+  }
+
+  _ = act(supervisor.client, "approve", shift_ids[0])
+  _ = act(supervisor.client, "reject", shift_ids[1])
+  _ = employee.client.get("/reports/pay?week=2027-02-01")
+  _ = employee.client.get("/accounts/{employee.id}/rates")
+  _ = supervisor.client.get("/reports/labor-cost?from=2027-02-01&to=2027-02-07")
+  for report in ["overtime", "warnings"] {
+    _ = supervisor.client.get("/reports/{report}?week=2027-02-01")
+  }
+
+  Customer {
+    people: [supervisor.client, employee.client],
+    staff: [payroll()],
+    staff_only: [
+      "POST /accounts",
+      "/accounts/:id/token",
+      "/accounts/:id/rates/:effective_on",
+      "POST /departments",
+      "/departments/:id/supervisors/:account_id",
+      "/overtime-rules/:effective_on",
+      "/shifts/:id/void",
+    ],
+    never_changes: [
+      ([employee.client], "select * from shift where status <> 'pending'"),
+      ([supervisor.client, employee.client], "select * from wage_rate"),
+    ],
+  }
+}
+
+// This finds each route by itself, including any that's added later.
+test "each route keeps departments apart, and payroll's routes refuse everyone else" {
+  set_time_limit(5m)
+  access_test.run(with_server, set_up_department, read_rows: test_db.rows, [
+    :shared_reply("GET /departments"),
+    :shared("GET /calendar"),
+    :untested("PUT /calendar"),  // It's fixed once a shift is approved, so a scene above tests it.
+    :shared("GET /overtime-rules"),
+    :shared_input("POST /shifts", "department_id"),  // Anyone may work for any department.
+  ])
 }
