@@ -17,3 +17,21 @@ The brief leaves these open. Each has the answer that the service gives today.
 5. A shift that isn't approved is never paid or charged. The only report that it affects is the warnings.
 6. Only a supervisor of a shift's department approves it, and never their own.
 7. No other employee sees my rates or my pay statement, unless they're in payroll.
+
+## Other rules
+- A shift is whole minutes, lasts up to 168 hours, and is all paid. For an unpaid break, submit the time before and after it as two shifts.
+- A shift's minutes are those that really passed, so a night when the clocks change is an hour shorter or longer.
+- Dates and times are in the years 2000 to 2999.
+- Anyone may submit a shift to any department, and may do so in advance, which lets the warnings see a planned week.
+- An employee can have 1,000 shifts pending at once.
+- A shift can't be approved until it has ended, and payroll has set the calendar, rules for its week and a rate for its first day.
+- A shift can't be edited. Withdraw, reject or void it, which frees its time, and submit another.
+- Being in payroll doesn't let anyone approve a shift. But payroll appoints supervisors and issues every token, so it's trusted.
+- Rates and overtime rules can be replaced, but not removed.
+- A rate is from 0.01 to 100,000.00, and a multiplier from 1.00 to 10.00. There's one currency.
+- A week's base and premium are each rounded once for an employee, and half a cent rounds up.
+- When an amount is shared, odd cents go to the departments that rounding cost the most, and in a tie to the lowest id.
+- A day stops being reported as approaching its threshold once it's over.
+- A supervisor is warned of those who have a pending or approved shift in one of their departments that week. The warning counts every department's hours.
+- The labor cost report takes up to 366 days, and widens them to whole weeks. A supervisor's totals cover only their departments.
+- Accounts and departments can't be renamed or removed, and a role can't be changed. Revoking a token ends someone's access, and leaves their shifts and pay. `ADMIN_TOKEN` ends only when that setting changes.

@@ -1,3 +1,94 @@
 # Overtime by Department
 
-A timesheet service on Postgres. It sorts approved minutes into regular and overtime pay, and shares each employee's premium among the departments that used their hours.
+A timesheet service on Postgres. Staff submit shifts, supervisors approve them, and payroll enters wage rates and overtime thresholds. The service sorts each approved minute into regular time, daily overtime or weekly overtime, prices it, and shares the premium among departments by the hours that each used. So the last department of the week doesn't get the whole overtime bill.
+
+NOTES.md has the questions that the brief left open, and the finer rules.
+
+## Running it
+It needs Postgres 14 or later, and creates its own tables. Build it with `stet build`, and then:
+
+    export ADMIN_TOKEN=$(openssl rand -hex 16)
+    kit/bin/with-database tmp/main &
+
+That serves http://127.0.0.1:8080 on a development database. For a database of your own, set `DATABASE_URL` and run the program itself. `HOST` and `PORT` say where it listens, and `HOSTS` lists the names that it answers to. `ADMIN_TOKEN` signs in as account 1, which is in payroll.
+
+Once it's ready, this has Ann work six hours in the kitchen and then four at the bar:
+
+    call() { curl -s -X "$2" "127.0.0.1:8080$3" -H "Authorization: Bearer $1" --json "${4:-}"; }
+    call $ADMIN_TOKEN PUT /calendar '{"time_zone": "America/Chicago", "week_starts_on": "monday"}'
+    call $ADMIN_TOKEN PUT /overtime-rules/2026-01-05 '{"daily_threshold_minutes": 480, "weekly_threshold_minutes": 2400}'
+    call $ADMIN_TOKEN POST /departments '{"name": "Kitchen"}'
+    call $ADMIN_TOKEN POST /departments '{"name": "Bar"}'
+    call $ADMIN_TOKEN PUT /departments/1/supervisors/1
+    call $ADMIN_TOKEN PUT /departments/2/supervisors/1
+    call $ADMIN_TOKEN POST /accounts '{"name": "Ann", "role": "employee"}'
+    call $ADMIN_TOKEN PUT /accounts/2/rates/2026-01-05 '{"hourly_rate": 20}'
+    ANN=$(call $ADMIN_TOKEN POST /accounts/2/token | cut -d '"' -f 4)
+
+    call $ANN POST /shifts '{"department_id": 1, "starts_at": "2026-02-02T08:00:00-06:00", "ends_at": "2026-02-02T14:00:00-06:00"}'
+    call $ANN POST /shifts '{"department_id": 2, "starts_at": "2026-02-02T15:00:00-06:00", "ends_at": "2026-02-02T19:00:00-06:00"}'
+    call $ADMIN_TOKEN POST /shifts/1/approve
+    call $ADMIN_TOKEN POST /shifts/2/approve
+    call $ADMIN_TOKEN GET '/reports/overtime?week=2026-02-02'
+
+Both hours of overtime fell at the bar, but the kitchen used 60% of her time, so it pays 60% of the premium:
+
+    {"week":"2026-02-02","employees":[{"employee_id":2,"name":"Ann","overtime_minutes":120,"premium":20.00,"departments":[
+      {"department_id":1,"minutes":360,"overtime_minutes":0,"premium":12.00},
+      {"department_id":2,"minutes":240,"overtime_minutes":120,"premium":8.00}]}]}
+
+## Routes
+An account's role is `employee` or `payroll`, and any account can be made a supervisor of a department.
+
+| Route | Who | What it does |
+|-|-|-|
+| `POST /accounts` | Payroll | Adds one with a `name` and a `role` |
+| `GET /accounts` | Anyone signed in | Lists you, and those whose shifts you can see. Payroll sees all |
+| `POST`, `DELETE /accounts/:id/token` | Payroll | Issues a token in place of the last one, or revokes it |
+| `PUT /accounts/:id/rates/:date` | Payroll | Sets the `hourly_rate` from that date on |
+| `GET /accounts/:id/rates` | Payroll, that employee | Lists the rates |
+| `POST /departments` | Payroll | Adds one with a `name` |
+| `PUT`, `DELETE /departments/:id/supervisors/:account_id` | Payroll | Appoints or removes a supervisor |
+| `PUT /calendar` | Payroll | Sets `time_zone` and `week_starts_on`. **They can't change once a shift is approved** |
+| `PUT /overtime-rules/:date` | Payroll | Sets the rules below, for weeks that start on or after that date |
+| `GET /departments`, `/calendar`, `/overtime-rules` | Anyone signed in | Shows them |
+| `POST /shifts` | Anyone signed in | Submits your own, with `department_id`, `starts_at` and `ends_at` |
+| `GET /shifts`, `/shifts/:id` | Its employee, its supervisors, payroll | Filters by `status`, `employee_id` and `department_id` |
+| `DELETE /shifts/:id` | Its employee | Withdraws a pending shift |
+| `POST /shifts/:id/approve`, `/reject` | Its department's supervisors | Decides a pending shift that isn't their own |
+| `POST /shifts/:id/void` | Payroll | Takes back an approved shift |
+| `GET /reports/pay?week=` | Payroll, or your own | Each shift's minutes by class, gross pay, and each department's charge. Filters by `employee_id` |
+| `GET /reports/labor-cost?from=&to=` | Payroll, or your departments | Departments by weeks, with totals both ways |
+| `GET /reports/overtime?week=` | Payroll, or your departments' staff | Who had overtime, where it fell, and each department's part of the premium |
+| `GET /reports/warnings?week=` | Payroll, or you and your departments' staff | Who is near a threshold or past it, counting pending shifts |
+
+`week` is any date in the week, and is the current one if it's left out. A list other than a report takes `limit` and `after`, and replies with `items` and `next`. A write can be retried safely with an `idempotency-key` header, though a retry for a token issues another. An error is `{"error": …}`, with a `code` or a `field` where that helps.
+
+| Overtime rule | Default | Meaning |
+|-|-|-|
+| `daily_threshold_minutes`, `weekly_threshold_minutes` | Required | Overtime begins after this. Null turns that kind off |
+| `daily_multiplier`, `weekly_multiplier` | 1.5 | What an overtime minute pays, as a multiple of the rate |
+| `daily_warning_minutes`, `weekly_warning_minutes` | 60, 240 | How near the threshold a warning begins |
+
+In a report, `base` is every minute at the plain rate, and `premium` is what overtime adds. A warning's `level` is `reached` if approved shifts are past the threshold, `expected` if pending ones would take them past it, and otherwise `approaching`.
+
+## What's proved, and what's tested
+**Proved,** for any shifts, rates and rules that the calculation is given:
+- Each minute that a shift has in a week lands in exactly one pay class.
+- A day's daily overtime is what it has over the daily threshold. Weekly overtime is what the week has over the weekly threshold once daily overtime is left out.
+- Gross pay is the base plus the premium, and each of those is its exact amount to the nearest cent.
+- The departments' charges add up to gross pay, to the cent.
+- Each department's part of the premium is never negative, and is less than a cent from its share of the employee's minutes.
+- Adding an employee to a week of the labor cost report raises the sum of its departments' costs by exactly their gross pay.
+
+**Checked by the database on every write:** an employee's pending and approved shifts never overlap. A shift is decided in the name of one of its department's supervisors, who isn't its employee. A decided shift isn't deleted, and its status only changes from approved to voided.
+
+**Only tested:**
+- That only approved shifts are paid, and finding the right shifts, rates, rules and local midnights.
+- That the overtime is a day's or a week's last minutes, and how the base is divided among departments.
+- The warnings, the reports' layout and totals, and who may see or do what.
+
+test/model.py sends random shifts to two copies of the server at once, and compares the reports with a model that goes a minute at a time. test/large.py runs each report on a year of 500 employees. With `EMPLOYEES=5000`, which is 1.6 million shifts, a year's labor cost took 4 seconds, a weekly report took a quarter of a second at most, and the server used 40 MB.
+
+## The code
+In src/, weeks.stet cuts shifts into days, classify.stet sorts their minutes, pricing.stet prices and charges them, and timesheets.stet feeds those from the database. warnings.stet and pivot.stet shape reports. access.stet says who reaches which rows, database.stet has the tables, and the rest are routes.
