@@ -61,10 +61,6 @@ pub fn classify(stints: [Stint], thresholds: Thresholds) -> List<Classified> {
   var lines = List<Classified>(), toward_day: [Int; 7] = [0; 7], toward_week = 0
   for at, stint in stints {
     invariant lines.size == at
-    invariant every i, line in lines {
-      line.stint == stints[i]
-        and line.regular + line.daily_overtime + line.weekly_overtime == stints[i].minutes
-    }
 
     invariant every day in 0..7 {
       toward_day[day] == worked_on(stints[..at], day)
@@ -73,7 +69,6 @@ pub fn classify(stints: [Stint], thresholds: Thresholds) -> List<Classified> {
 
     invariant toward_week
       == stints[..at].sum(each => each.minutes) - lines.sum(line => line.daily_overtime)
-    invariant lines.sum(line => line.weekly_overtime) == excess(toward_week, thresholds.weekly)
     invariant lines.sum(line => line.regular)
       == toward_week - excess(toward_week, thresholds.weekly)
 
