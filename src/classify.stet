@@ -3,8 +3,8 @@
 // A day of the work week, counted from its first.
 pub type Day = Int where 0 <= it < 7
 
-// The part of a shift that falls on one day.
-pub data Stint { shift_id: Int, department_id: Int, day: Day, minutes: Size }
+// The part of a shift that falls on one day. Its start is in minutes since 1970.
+pub data Stint { shift_id: Int, department_id: Int, day: Day, start: Int, minutes: Size }
 
 // The minutes after which overtime begins. None means that there's no overtime of that kind.
 pub data Thresholds { daily: Size?, weekly: Size? }
@@ -21,6 +21,26 @@ pub spec fn worked_on(stints: [Stint], day: Int) -> Int {
 
 pub spec fn daily_overtime_on(lines: [Classified], day: Int) -> Int {
   lines.sum(line => if line.stint.day == day { line.daily_overtime } else { 0 })
+}
+
+// Once a day has had daily overtime, the rest of it is all daily overtime.
+pub spec fn daily_overtime_is_last(lines: [Classified]) -> Bool {
+  every later in 0..lines.size {
+    every earlier in 0..later {
+      if lines[earlier].daily_overtime > 0 and lines[earlier].stint.day == lines[later].stint.day {
+        lines[later].daily_overtime == lines[later].stint.minutes
+      }
+    }
+  }
+}
+
+// Once a week has had weekly overtime, none of the rest is regular time.
+pub spec fn weekly_overtime_is_last(lines: [Classified]) -> Bool {
+  every later in 0..lines.size {
+    every earlier in 0..later {
+      if lines[earlier].weekly_overtime > 0 { lines[later].regular == 0 }
+    }
+  }
 }
 
 // Returns how many of the next `minutes` fit under the threshold, if `used` already count toward
@@ -58,6 +78,10 @@ pub fn classify(stints: [Stint], thresholds: Thresholds) -> List<Classified> {
     thresholds.weekly is some(limit) and result.sum(line => line.regular) == limit
   }
 
+  // Overtime is a day's or a week's last minutes.
+  claim daily_overtime_is_last(result)
+  claim weekly_overtime_is_last(result)
+
   var lines = List<Classified>(), toward_day: [Int; 7] = [0; 7], toward_week = 0
   for at, stint in stints {
     invariant lines.size == at
@@ -71,6 +95,11 @@ pub fn classify(stints: [Stint], thresholds: Thresholds) -> List<Classified> {
       == stints[..at].sum(each => each.minutes) - lines.sum(line => line.daily_overtime)
     invariant lines.sum(line => line.regular)
       == toward_week - excess(toward_week, thresholds.weekly)
+    invariant daily_overtime_is_last(lines) and weekly_overtime_is_last(lines)
+    invariant every line in lines {
+      (if line.daily_overtime > 0 { excess(toward_day[line.stint.day], thresholds.daily) > 0 })
+        and (if line.weekly_overtime > 0 { excess(toward_week, thresholds.weekly) > 0 })
+    }
 
     within_day = room_for(stint.minutes, toward_day[stint.day], thresholds.daily)
     regular = room_for(within_day, toward_week, thresholds.weekly)

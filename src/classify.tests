@@ -1,7 +1,7 @@
 const eight_and_forty = Thresholds { daily: 480, weekly: 2400 }
 
 fn stint_of(day: Day, minutes: Size) -> Stint {
-  Stint { shift_id: 1, department_id: 1, day, minutes }
+  Stint { shift_id: 1, department_id: 1, day, start: 0, minutes }
 }
 
 // Returns the regular, daily and weekly minutes of a week that has one stint a day.

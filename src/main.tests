@@ -485,6 +485,20 @@ test "each minute has its own day's rate, and its own week's rules" {
   })
 }
 
+test "overtime is priced on the day that was worked last, and not the one that was submitted last" {
+  with_server(() => {
+    hotel = open_hotel()
+    for day in reverse 1..7 {
+      _ = hotel.approved(hotel.kitchen, "2027-02-0{day}T09:00", 8h)
+    }
+
+    expect set_rate(hotel.ann, "2027-02-06", "40").status() == 204
+
+    // 40 hours at 30, and Saturday's 8 at 60.
+    expect hotel.statement("2027-02-01") == "2400 0 480 1680.00"
+  })
+}
+
 test "the longest shift is paid down to its last minute, in the next week" {
   with_server(() => {
     hotel = open_hotel()

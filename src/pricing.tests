@@ -9,7 +9,7 @@ fn pay_for(
   multipliers: Multipliers = time_and_a_half,
 ) -> Pay {
   stints = worked.map(((department_id, day, minutes)) => {
-    Stint { shift_id: 1, department_id, day, minutes }
+    Stint { shift_id: 1, department_id, day, start: 0, minutes }
   })
 
   classified = classify.classify(stints, Thresholds { daily: 480, weekly: 2400 })

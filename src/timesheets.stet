@@ -34,15 +34,58 @@ pub fn paid_weeks(edit tx: Tx, week: Week, shifts: sql.Rows<Shifts>) -> List<Pai
   })
 }
 
+fn is_in_order(spans: [Span]) -> Bool {
+  spans.all(span => span.start <= span.end)
+    and every i in 1..spans.size { spans[i - 1].end <= spans[i].start }
+}
+
 pub fn classify_week(week: Week, spans: [Span], thresholds: Thresholds) -> List<Classified> {
+  // In any other order, the overtime would fall on the wrong minutes.
+  require is_in_order(spans)
+
+  // Each line is one day of one shift, and each of its minutes is in exactly one class.
+  claim every line in result {
+    any span in spans { week.is_part_of(line.stint, span) }
+  }
+
+  claim every line in result {
+    line.regular + line.daily_overtime + line.weekly_overtime == line.stint.minutes
+  }
+
   // The three classes add up to the minutes that the shifts have in this week.
   claim result.sum(line => line.regular + line.daily_overtime + line.weekly_overtime)
-    == spans.sum(span => weeks.minutes_between(span, week.midnights[0], week.midnights[7]))
+    == week.minutes_of(spans)
+
+  // Daily overtime is what the shifts have over the daily threshold between two midnights.
+  claim every day in 0..7 {
+    classify.daily_overtime_on(result, day)
+      == classify.excess(week.minutes_on(day, spans), thresholds.daily)
+  }
+
+  // Weekly overtime is what they have over the weekly threshold, without the daily overtime.
+  claim result.sum(line => line.weekly_overtime) == classify.excess(
+    week.minutes_of(spans) - result.sum(line => line.daily_overtime),
+    thresholds.weekly,
+  )
+
+  // The lines are in the order of the clock, and the overtime is a day's or a week's last minutes.
+  claim weeks.follow_one_another(result.map(line => line.stint))
+  claim classify.daily_overtime_is_last(result)
+  claim classify.weekly_overtime_is_last(result)
 
   var stints = List<Stint>()
   for at, span in spans {
-    invariant stints.sum(stint => stint.minutes)
-      == spans[..at].sum(each => weeks.minutes_between(each, week.midnights[0], week.midnights[7]))
+    invariant stints.sum(stint => stint.minutes) == week.minutes_of(spans[..at])
+    invariant every day in 0..7 {
+      classify.worked_on(stints, day) == week.minutes_on(day, spans[..at])
+    }
+
+    invariant every stint in stints {
+      any each in spans { week.is_part_of(stint, each) }
+    }
+
+    invariant every stint in stints { at > 0 and stint.start + stint.minutes <= spans[at - 1].end }
+    invariant weeks.follow_one_another(stints)
 
     stints.append(week.stints_of(span))
   }

@@ -78,24 +78,63 @@ pub spec fn minutes_between(span: Span, from: Int, to: Int) -> Int {
   max(min(span.end, to) - max(span.start, from), 0)
 }
 
+pub spec fn Week.minutes_of(self, spans: [Span]) -> Int {
+  spans.sum(span => minutes_between(span, @midnights[0], @midnights[7]))
+}
+
+pub spec fn Week.minutes_on(self, day: Day, spans: [Span]) -> Int {
+  spans.sum(span => minutes_between(span, @midnights[day], @midnights[day + 1]))
+}
+
+// The stint is all that the shift has on the stint's day, and isn't empty.
+pub spec fn Week.is_part_of(self, stint: Stint, span: Span) -> Bool {
+  stint.shift_id == span.shift_id
+    and stint.department_id == span.department_id
+    and stint.start == max(span.start, @midnights[stint.day])
+    and stint.start + stint.minutes == min(span.end, @midnights[stint.day + 1])
+    and stint.minutes > 0
+}
+
+// Each stint ends before any later one starts.
+pub spec fn follow_one_another(stints: [Stint]) -> Bool {
+  every later in 0..stints.size {
+    every earlier in 0..later {
+      stints[earlier].start + stints[earlier].minutes <= stints[later].start
+    }
+  }
+}
+
 // Cuts a shift at each midnight, and leaves out any part of it that's in another week.
 pub fn Week.stints_of(self, span: Span) -> List<Stint> {
   // No minute of the week is lost or counted twice.
   claim result.sum(stint => stint.minutes) == minutes_between(span, @midnights[0], @midnights[7])
-  claim every stint in result {
-    stint.minutes == minutes_between(span, @midnights[stint.day], @midnights[stint.day + 1])
-      and stint.department_id == span.department_id
+  claim every day in 0..7 {
+    classify.worked_on(result, day) == minutes_between(span, @midnights[day], @midnights[day + 1])
   }
+
+  claim every stint in result { @is_part_of(stint, span) }
+  claim follow_one_another(result)
 
   var stints = List<Stint>()
   for day in 0..7 {
     invariant stints.sum(stint => stint.minutes)
       == minutes_between(span, @midnights[0], @midnights[day])
+    invariant every each in 0..7 {
+      classify.worked_on(stints, each)
+        == if each < day {
+          minutes_between(span, @midnights[each], @midnights[each + 1])
+        } else {
+          0
+        }
+    }
+
+    invariant every stint in stints { stint.start + stint.minutes <= @midnights[day] }
+    invariant follow_one_another(stints)
 
     (start, end) = (max(span.start, @midnights[day]), min(span.end, @midnights[day + 1]))
     if start < end {
       Span { shift_id, department_id, .. } = span
-      stints.push(Stint { shift_id, department_id, day, minutes: end - start })
+      stints.push(Stint { shift_id, department_id, day, start, minutes: end - start })
     }
   }
 
