@@ -7,7 +7,10 @@ limits src/main.stet
 
   // One file says which rows a statement can reach. Plain SQL can reach any (stet doc POSTGRES).
   only src/access may use server/tables
-  only src/access, src/rates may use src/access.rates_for_pricing
-  only src/timesheets may use src/rates.in_week
   only src/reports may use src/access.shifts_of_staff
   nobody may use db.unchecked
+
+  // A report can't get a rate and do its own sums, so it has to ask timesheets what was paid.
+  only src/access, src/rates may use src/access.rates_for_pricing
+  only src/access, src/rates may use src/access.rates_for_payroll, src/access.rates_of
+  only src/timesheets may use src/rates.in_week

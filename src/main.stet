@@ -17,9 +17,14 @@ import ./approvals
 import ./database
 import ./departments
 import ./policy
+import ./pricing
 import ./rates
 import ./reports
 import ./shifts
+import ./timesheets
+
+// Only `price_week` sets a price, and it's proved to leave out any shift that isn't approved.
+claim never uses pricing.price except [timesheets.price_week]
 
 fn add_routes(edit router: http.Router<Text>) {
   accounts.add_routes(edit router)

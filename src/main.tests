@@ -468,6 +468,39 @@ test "pending, rejected and voided shifts aren't paid" {
   })
 }
 
+test "a shift that isn't approved changes no report of money, whoever reads it" {
+  with_server(() => {
+    (hotel, sue, spa) = (open_hotel(), hire("sue"), add_department("Spa"))
+    appoint(sue, spa)
+    hotel.work_six_days()
+    readers = [payroll(), hotel.ann.client, hotel.sam.client, sue.client]
+    before = readers.map(reader => reports_of_money(reader))
+
+    // Each would make a long day, and Sue's department has nothing else.
+    for i, id in [hotel.kitchen, spa] {
+      decider = if id == spa { sue.client } else { hotel.sam.client }
+      _ = hotel.pending(id, "2027-02-0{i + 1}T00:00", 2h)
+      rejected = hotel.pending(id, "2027-02-0{i + 1}T02:00", 2h)
+      expect act(decider, "reject", rejected).status() == 200
+      voided = hotel.pending(id, "2027-02-0{i + 1}T04:00", 2h)
+      expect act(decider, "approve", voided).status() == 200
+      expect act(payroll(), "void", voided).status() == 200
+    }
+
+    expect readers.map(reader => reports_of_money(reader)) == before
+  })
+}
+
+fn reports_of_money(reader: TestClient) -> List<Text> {
+  [
+    "pay?week=2027-02-01", "overtime?week=2027-02-01", "labor-cost?from=2027-02-01&to=2027-02-07",
+  ].map(path => {
+    reply = reader.get("/reports/{path}")
+    expect reply.status() == 200
+    reply.body
+  })
+}
+
 test "each minute has its own day's rate, and its own week's rules" {
   with_server(() => {
     hotel = open_hotel()

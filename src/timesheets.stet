@@ -4,34 +4,83 @@ import sql { Row }
 import server/db { Tx }
 import ./access { Shifts, User }
 import ./classify { Classified, Stint, Thresholds }
-import ./policy
-import ./pricing { Line, Pay }
+import ./policy { Rules }
+import ./pricing { Line, Multipliers, Pay }
 import ./rates { Rate }
+import ./shifts { Status }
 import ./weeks { Span, Week }
 
 // An employee's spans in a week, in the order in which they're worked.
 type Spans = List<Span>
 
-pub data PaidWeek { employee_id: Int, lines: List<Line>, pay: Pay }
+pub type PaidWeek {
+  pub readonly employee_id: Int,
+  pub readonly lines: List<Line>,
+  pub readonly pay: Pay,
+}
 
 // Prices those of `shifts` that are approved. They have to include all of an employee's shifts in
 // the week or none, since one department's hours change what the others pay.
 pub fn paid_weeks(edit tx: Tx, week: Week, shifts: sql.Rows<Shifts>) -> List<PaidWeek> {
+  // This filter saves reading the others, which `price_week` would leave out.
   approved = spans_by_employee(edit tx, week, shifts.where("status = 'approved'"))
   if approved.is_empty() { return [] }
 
   rules = policy.rules_for(edit tx, week)
   wages = rates.in_week(edit tx, week, approved.keys())
-  approved.map((employee_id, spans) => {
-    own_rates = wages.get(employee_id) else panic("a shift is approved only if it has a rate")
-    lines = classify_week(week, spans, rules.thresholds()).map(time => Line {
-      time,
-      rate: rates.in_force(own_rates, week.date(time.stint.day))
-        else panic("a shift is approved only if it has a rate"),
-    })
-
-    PaidWeek { employee_id, pay: pricing.price(lines, rules.multipliers()), lines }
+  approved.filter_map((employee_id, spans) => {
+    price_week(employee_id, week, spans, wages.get(employee_id) else [], rules)
   })
+}
+
+spec fn approved_of(spans: [Span]) -> [Span] { spans.filter(span => span.status == :approved) }
+
+// Takes one employee's shifts, whatever their status, and that employee's rates. main.stet claims
+// that nothing else sets a price.
+fn price_week(
+  employee_id: Int,
+  week: Week,
+  spans: [Span],
+  own_rates: [Rate],
+  rules: Rules,
+) -> PaidWeek? {
+  // There's pay if and only if some minute is approved, and just those minutes are charged.
+  claim (result is none) == (week.minutes_of(approved_of(spans)) == 0)
+  claim if result is some(paid) {
+    paid.pay.charges.sum(charge => charge.minutes) == week.minutes_of(approved_of(spans))
+  }
+
+  // Whatever is paid for is part of an approved shift.
+  claim if result is some(paid) {
+    every line in paid.lines {
+      any span in spans {
+        span.status == :approved and week.is_part_of(line.time.stint, span)
+      }
+    }
+  }
+
+  // The other shifts don't push an approved one into overtime, and it's these lines that are paid.
+  claim if result is some(paid) {
+    paid.employee_id == employee_id
+      and paid.lines.map(line => line.time) == classify_week(week, approved_of(spans), Thresholds {
+        daily: rules.daily_threshold_minutes,
+        weekly: rules.weekly_threshold_minutes,
+      })
+      and paid.pay == pricing.price(paid.lines, Multipliers {
+        daily: rules.daily_multiplier,
+        weekly: rules.weekly_multiplier,
+      })
+  }
+
+  approved = spans.filter(span => span.status == :approved)
+  lines = classify_week(week, approved, rules.thresholds()).map(time => Line {
+    time,
+    rate: rates.in_force(own_rates, week.date(time.stint.day))
+      else panic("a shift is approved only if it has a rate"),
+  })
+
+  if lines.is_empty() { return none }
+  PaidWeek { employee_id, pay: pricing.price(lines, rules.multipliers()), lines }
 }
 
 fn is_in_order(spans: [Span]) -> Bool {
@@ -97,6 +146,7 @@ data Worked is Row {
   id: Int,
   employee_id: Int,
   department_id: Int,
+  status: Status,
   starts_at: Moment,
   ends_at: Moment,
 }
@@ -104,7 +154,7 @@ data Worked is Row {
 // The employees are in the order of their ids.
 pub fn spans_by_employee(edit tx: Tx, week: Week, shifts: sql.Rows<Shifts>) -> Map<Int, Spans> {
   found = tx.all<Worked>("""
-    select id, employee_id, department_id, starts_at, ends_at
+    select id, employee_id, department_id, status, starts_at, ends_at
     from {shifts.where(access.is_in_week(week))} order by employee_id, starts_at
     """)
 
@@ -113,6 +163,7 @@ pub fn spans_by_employee(edit tx: Tx, week: Week, shifts: sql.Rows<Shifts>) -> M
     spans.get_or_insert(shift.employee_id, []).push(Span {
       shift_id: shift.id,
       department_id: shift.department_id,
+      status: shift.status,
       start: weeks.minute_of(shift.starts_at),
       end: weeks.minute_of(shift.ends_at),
     })

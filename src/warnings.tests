@@ -1,3 +1,4 @@
+import ./shifts { Status }
 import ./weeks { Calendar }
 
 fn date(text: Str) -> Date { Date.parse(text) else panic("that's a date") }
@@ -24,7 +25,8 @@ fn warned(
   week = (Calendar.of("UTC", :monday) else panic("that's a zone")).week_of(date("2027-02-01"))
   spans = List.filled_by(days.size, day => {
     start = week.midnights[day]
-    Span { shift_id: day, department_id: 1, start, end: start + days[day] }
+    status: Status = if day < approved { :approved } else { :pending }
+    Span { shift_id: day, department_id: 1, status, start, end: start + days[day] }
   })
 
   for_week(week, spans[..approved], spans, rules, date(today)).map(each => {
