@@ -518,6 +518,22 @@ test "each minute has its own day's rate, and its own week's rules" {
   })
 }
 
+test "a week's rate is the last one before it, however many are older, later or a colleague's" {
+  with_server(() => {
+    hotel = open_hotel()
+    hotel.work_six_days()
+    _ = hotel.approved(hotel.kitchen, "2027-02-07T09:00", 1h)
+    for (date, rate) in [("2027-02-08", "99"), ("2027-01-31", "10"), ("2027-01-11", "77")] {
+      expect set_rate(hotel.ann, date, rate).status() == 204
+    }
+
+    expect set_rate(hotel.sam, "2027-02-01", "55").status() == 204
+    expect hotel.statement("2027-02-01") == "2400 0 540 535.00"
+    expect set_rate(hotel.ann, "2027-02-01", "20").status() == 204
+    expect hotel.statement("2027-02-01") == "2400 0 540 1070.00"
+  })
+}
+
 test "overtime is priced on the day that was worked last, and not the one that was submitted last" {
   with_server(() => {
     hotel = open_hotel()

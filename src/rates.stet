@@ -49,7 +49,19 @@ pub fn in_week(edit tx: Tx, week: Week, employee_ids: [Int]) -> Map<Int, List<Ra
   found.group_by(rate => rate.employee_id)
 }
 
+// Some rate of that amount has begun by that date, and no later one has.
+pub spec fn is_in_force(amount: HourlyRate, rates: [Rate], date: Date) -> Bool {
+  any rate in rates {
+    rate.hourly_rate == amount and rate.effective_on <= date and every other in rates {
+      other.effective_on <= rate.effective_on or other.effective_on > date
+    }
+  }
+}
+
 // Takes one employee's rates, in any order.
 pub fn in_force(rates: [Rate], date: Date) -> HourlyRate? {
+  claim (result is none) == every rate in rates { rate.effective_on > date }
+  claim if result is some(amount) { is_in_force(amount, rates, date) }
+
   rates.filter(rate => rate.effective_on <= date).max_by(rate => rate.effective_on)?.hourly_rate
 }

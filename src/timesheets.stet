@@ -72,6 +72,13 @@ fn price_week(
       })
   }
 
+  // Each minute has the rate that's in force on its own day.
+  claim if result is some(paid) {
+    every line in paid.lines {
+      rates.is_in_force(line.rate, own_rates, week.date(line.time.stint.day))
+    }
+  }
+
   approved = spans.filter(span => span.status == :approved)
   lines = classify_week(week, approved, rules.thresholds()).map(time => Line {
     time,

@@ -68,7 +68,12 @@ pub fn minute_of(moment: Moment) -> Int { moment.seconds().floor_div(60) }
 pub type Week { pub readonly first_day: Date, pub readonly midnights: List<Int> }
   where midnights.size == 8 and midnights.is_sorted()
 
-pub fn Week.date(self, day: Day) -> Date { plus_days(@first_day, day) }
+pub fn Week.date(self, day: Day) -> Date {
+  claim time.days_between(@first_day, result) == day
+
+  plus_days(@first_day, day)
+}
+
 pub fn Week.starts_at(self) -> Moment { Moment.from_seconds(@midnights[0] * 60) }
 pub fn Week.ends_at(self) -> Moment { Moment.from_seconds(@midnights[7] * 60) }
 
