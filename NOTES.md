@@ -8,6 +8,7 @@ The brief leaves these open. Each has the answer that the service gives today.
 3. **Can a wage differ by department?** No. An employee has one hourly rate on any day. If it changes in midweek, an overtime minute is priced at its own day's rate, and not at the week's average, which some laws ask for.
 4. **Is a paid week ever closed?** No. Reports are worked out when they're asked for, so a late approval, a voided shift or a backdated rate or threshold changes a past week.
 5. **May a supervisor see what their staff cost?** Yes, though a wage can be worked out from that.
+6. **Should a department whose minutes cost whole cents be charged exactly that?** It isn't always. The week's base is rounded and then shared, so a department's part can be up to a cent and a half from its own cost. At 18.75 an hour, 8 hours are charged as 150.01 if two other departments used 61 minutes each. Another way of sharing would move cents in past reports.
 
 ## Rules that must always hold
 1. Each minute that I've had approved is paid once: as regular time, daily overtime or weekly overtime.

@@ -73,9 +73,32 @@ spec fn exact_premium(lines: [Line], multipliers: Multipliers) -> Int {
 
 spec fn minutes_in(lines: [Line]) -> Int { lines.sum(line => line.time.stint.minutes) }
 
+spec fn overtime_in(lines: [Line]) -> Int {
+  lines.sum(line => line.time.daily_overtime + line.time.weekly_overtime)
+}
+
 spec fn minutes_for(lines: [Line], department_id: Int) -> Int {
   lines.sum(line => {
     if line.time.stint.department_id == department_id { line.time.stint.minutes } else { 0 }
+  })
+}
+
+// In sixtieths of a cent.
+spec fn exact_base_for(lines: [Line], department_id: Int) -> Int {
+  lines.sum(line => {
+    stint = line.time.stint
+    if stint.department_id == department_id { stint.minutes * line.rate.units } else { 0 }
+  })
+}
+
+spec fn overtime_for(lines: [Line], department_id: Int) -> Int {
+  lines.sum(line => {
+    time = line.time
+    if time.stint.department_id == department_id {
+      time.daily_overtime + time.weekly_overtime
+    } else {
+      0
+    }
   })
 }
 
@@ -83,20 +106,33 @@ spec fn minutes_for(lines: [Line], department_id: Int) -> Int {
 
 data Usage { department_id: Int, minutes: Int = 0, overtime_minutes: Int = 0, base_parts: Int = 0 }
 
+spec fn Usage.is_tally_of(self, lines: [Line]) -> Bool {
+  @minutes == minutes_for(lines, @department_id)
+    and @overtime_minutes == overtime_for(lines, @department_id)
+    and @base_parts == 100 * exact_base_for(lines, @department_id)
+}
+
 // The departments are in the order of their ids, so that who gets an odd cent doesn't depend on who
 // came first in the week.
 fn usage_by_department(lines: [Line]) -> List<Usage> {
   claim result.sum(usage => usage.minutes) == minutes_in(lines)
-  claim every usage in result { usage.minutes == minutes_for(lines, usage.department_id) }
+  claim result.sum(usage => usage.base_parts) == 100 * exact_base(lines)
+  claim result.sum(usage => usage.overtime_minutes) == overtime_in(lines)
+  claim every usage in result { usage.is_tally_of(lines) }
+  claim every i in 1..result.size { result[i - 1].department_id < result[i].department_id }
 
   var usages = Map<Int, Usage>()
   for at, line in lines {
     invariant usages.values().sum(usage => usage.minutes) == minutes_in(lines[..at])
+    invariant usages.values().sum(usage => usage.base_parts) == 100 * exact_base(lines[..at])
+    invariant usages.values().sum(usage => usage.overtime_minutes) == overtime_in(lines[..at])
     invariant every id: Int {
       if usages.get(id) is some(usage) {
-        usage.department_id == id and usage.minutes == minutes_for(lines[..at], id)
+        usage.department_id == id and usage.is_tally_of(lines[..at])
       } else {
         minutes_for(lines[..at], id) == 0
+          and overtime_for(lines[..at], id) == 0
+          and exact_base_for(lines[..at], id) == 0
       }
     }
 
@@ -125,6 +161,38 @@ pub fn price(lines: [Line], multipliers: Multipliers) -> Pay {
     charge.minutes == minutes_for(lines, charge.department_id)
   }
 
+  // No department is charged twice.
+  claim every i in 1..result.charges.size {
+    result.charges[i - 1].department_id < result.charges[i].department_id
+  }
+
+  // A charge shows the overtime that fell in its department, and none is left out.
+  claim result.charges.sum(charge => charge.overtime_minutes) == overtime_in(lines)
+  claim every charge in result.charges {
+    charge.overtime_minutes == overtime_for(lines, charge.department_id)
+  }
+
+  // A department's base is less than a cent from its share of the week's, by what its minutes cost.
+  claim every charge in result.charges {
+    (
+      charge.base.units * exact_base(lines)
+        - result.base.units * exact_base_for(lines, charge.department_id)
+    ).abs() < exact_base(lines)
+  }
+
+  // The week's base was rounded too, so that's under a cent and a half from what its minutes cost.
+  claim every charge in result.charges {
+    (charge.base.units * 60 - exact_base_for(lines, charge.department_id)).abs() < 90
+  } by {
+    own_cost_is_part_of_whole(lines, charge.department_id)
+    share_is_near_own_cost(
+      charge.base.units,
+      result.base.units,
+      exact_base_for(lines, charge.department_id),
+      exact_base(lines),
+    )
+  }
+
   // A department's part of the premium is less than a cent from its share of the minutes.
   claim every charge in result.charges {
     (charge.premium.units * minutes_in(lines) - result.premium.units * charge.minutes).abs()
@@ -133,7 +201,7 @@ pub fn price(lines: [Line], multipliers: Multipliers) -> Pay {
 
   // Overtime never lowers anyone's pay, and no department makes money from it.
   claim result.gross >= result.base
-  claim every charge in result.charges { charge.premium >= 0 }
+  claim every charge in result.charges { charge.base >= 0 and charge.premium >= 0 }
 
   var base_parts = 0, premium_parts = 0
   for at, line in lines {
@@ -160,4 +228,19 @@ pub fn price(lines: [Line], multipliers: Multipliers) -> Pay {
   })
 
   Pay { base, premium, gross: base + premium, charges }
+}
+
+proof fn own_cost_is_part_of_whole(lines: [Line], department_id: Int) {
+  claim 0 <= exact_base_for(lines, department_id) <= exact_base(lines)
+}
+
+// `share` and `rounded` are in cents, and `own` and `whole` in sixtieths of a cent.
+proof fn share_is_near_own_cost(share: Int, rounded: Int, own: Int, whole: Int) {
+  require 0 <= own <= whole, -30 < rounded * 60 - whole <= 30
+  require (share * whole - rounded * own).abs() < whole
+
+  claim (share * 60 - own).abs() < 90
+
+  prove ((rounded * 60 - whole) * own).abs() <= 30 * whole
+  prove ((share * 60 - own) * whole).abs() < 90 * whole
 }

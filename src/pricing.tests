@@ -47,6 +47,24 @@ test "in a tie, an odd cent goes to the lowest id, whoever came first" {
     == ["1: 33.34 + 3.34", "2: 33.33 + 3.33", "3: 33.33 + 3.33"]
 }
 
+test "after a raise, each department pays the rate of the days that it used" {
+  stints =
+    [0, 1].map(i => Stint { shift_id: i, department_id: i + 1, day: i, start: 0, minutes: 60 })
+  times = classify.classify(stints, Thresholds { daily: none, weekly: 60 })
+  pay = price(
+    [Line { time: times[0], rate: 20 }, Line { time: times[1], rate: 40 }],
+    time_and_a_half,
+  )
+  expect pay.bills() == ["1: 20.00 + 10.00", "2: 40.00 + 10.00"]
+}
+
+// The first department's minutes cost exactly 150.00, and the others' 19.0625 each. This is an open
+// question in NOTES.md.
+test "the odd cent of a base can go to a department whose own minutes cost whole cents" {
+  expect pay_for([(1, 0, 480), (2, 1, 61), (3, 2, 61)], 18.75).bills()
+    == ["1: 150.01 + 0.00", "2: 19.06 + 0.00", "3: 19.06 + 0.00"]
+}
+
 test "a week with no rest, at the highest rate and multiplier, is priced exactly" {
   worked: List<(Int, Day, Size)> = List.filled_by(7, day => (day, day, 1440))
   pay = pay_for(worked, 100_000, Multipliers { daily: 10, weekly: 10 })
