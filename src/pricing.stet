@@ -230,6 +230,8 @@ pub fn price(lines: [Line], multipliers: Multipliers) -> Pay {
   Pay { base, premium, gross: base + premium, charges }
 }
 
+// ## Lemmas
+
 proof fn own_cost_is_part_of_whole(lines: [Line], department_id: Int) {
   claim 0 <= exact_base_for(lines, department_id) <= exact_base(lines)
 }
