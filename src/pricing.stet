@@ -57,7 +57,7 @@ fn to_nearest_cent(parts: Int) -> Money {
 // ## The rules, for claims
 
 // In sixtieths of a cent.
-spec fn exact_base(lines: [Line]) -> Int {
+pub spec fn exact_base(lines: [Line]) -> Int {
   lines.sum(line => line.time.stint.minutes * line.rate.units)
 }
 
@@ -71,9 +71,9 @@ spec fn exact_premium(lines: [Line], multipliers: Multipliers) -> Int {
   )
 }
 
-spec fn minutes_in(lines: [Line]) -> Int { lines.sum(line => line.time.stint.minutes) }
+pub spec fn minutes_in(lines: [Line]) -> Int { lines.sum(line => line.time.stint.minutes) }
 
-spec fn overtime_in(lines: [Line]) -> Int {
+pub spec fn overtime_in(lines: [Line]) -> Int {
   lines.sum(line => line.time.daily_overtime + line.time.weekly_overtime)
 }
 

@@ -9,7 +9,7 @@ import ./access { Department, User }
 import ./accounts
 import ./pivot
 import ./policy
-import ./pricing { Charge, HourlyRate, Money }
+import ./pricing { Charge, HourlyRate, Line, Money }
 import ./timesheets { PaidWeek }
 import ./warnings { Warning }
 import ./weeks { Week, WorkDate }
@@ -58,6 +58,20 @@ data StatementLine {
   weekly_overtime_minutes: Int,
 }
 
+spec fn StatementLine.minutes(self) -> Int {
+  @regular_minutes + @daily_overtime_minutes + @weekly_overtime_minutes
+}
+
+spec fn StatementLine.shows(self, line: Line, week: Week) -> Bool {
+  @shift_id == line.time.stint.shift_id
+    and @department_id == line.time.stint.department_id
+    and time.days_between(week.first_day, @date) == line.time.stint.day
+    and @hourly_rate == line.rate
+    and @regular_minutes == line.time.regular
+    and @daily_overtime_minutes == line.time.daily_overtime
+    and @weekly_overtime_minutes == line.time.weekly_overtime
+}
+
 fn pay_report(user: User, edit tx: Tx, query: PayQuery) -> PayReport {
   week = chosen_week(edit tx, query.week)
   var shifts = access.shifts_for_statements(user)
@@ -69,6 +83,26 @@ fn pay_report(user: User, edit tx: Tx, query: PayQuery) -> PayReport {
 }
 
 fn statement(week: Week, paid: PaidWeek, names: accounts.Names) -> Statement {
+  // It shows the employee's own pay, and each line that was priced.
+  claim result.employee_id == paid.employee_id and result.charges == paid.pay.charges
+  claim (result.base, result.premium, result.gross)
+    == (paid.pay.base, paid.pay.premium, paid.pay.gross)
+  claim result.lines.size == paid.lines.size
+  claim every i, line in result.lines { line.shows(paid.lines[i], week) }
+
+  // Its totals are those of its lines, and its base is what they come to, to the nearest cent.
+  claim result.regular_minutes == result.lines.sum(line => line.regular_minutes)
+  claim result.daily_overtime_minutes == result.lines.sum(line => line.daily_overtime_minutes)
+  claim result.weekly_overtime_minutes == result.lines.sum(line => line.weekly_overtime_minutes)
+  claim -30
+    < result.base.units * 60 - result.lines.sum(line => line.minutes() * line.hourly_rate.units)
+    <= 30
+
+  // The departments are charged for just those minutes, and for exactly the gross pay.
+  claim result.charges.sum(charge => charge.minutes)
+    == result.regular_minutes + result.daily_overtime_minutes + result.weekly_overtime_minutes
+  claim result.charges.sum(charge => charge.base.units + charge.premium.units) == result.gross.units
+
   lines = paid.lines.map(line => StatementLine {
     shift_id: line.time.stint.shift_id,
     department_id: line.time.stint.department_id,
@@ -149,6 +183,20 @@ fn overtime_report(user: User, edit tx: Tx, query: WeekQuery) -> OvertimeReport 
 }
 
 fn overtime(paid: PaidWeek, names: accounts.Names) -> Overtime {
+  // It shows the employee's overtime and premium, and each department's own part of them.
+  claim result.employee_id == paid.employee_id and result.premium == paid.pay.premium
+  claim result.overtime_minutes == pricing.overtime_in(paid.lines)
+  claim result.departments.size == paid.pay.charges.size
+  claim every i, charge in paid.pay.charges {
+    share = result.departments[i]
+    (share.department_id, share.minutes, share.overtime_minutes, share.premium)
+      == (charge.department_id, charge.minutes, charge.overtime_minutes, charge.premium)
+  }
+
+  // The parts add up.
+  claim result.departments.sum(share => share.premium.units) == result.premium.units
+  claim result.departments.sum(share => share.overtime_minutes) == result.overtime_minutes
+
   Overtime {
     employee_id: paid.employee_id,
     name: names.of(paid.employee_id),

@@ -18,6 +18,14 @@ pub type PaidWeek {
   pub readonly lines: List<Line>,
   pub readonly pay: Pay,
 }
+  // The pay is for these lines.
+  claim every line in @lines {
+    line.time.regular + line.time.daily_overtime + line.time.weekly_overtime
+      == line.time.stint.minutes
+  }
+  claim @pay.charges.sum(charge => charge.minutes) == pricing.minutes_in(@lines)
+  claim @pay.charges.sum(charge => charge.overtime_minutes) == pricing.overtime_in(@lines)
+  claim -30 < @pay.base.units * 60 - pricing.exact_base(@lines) <= 30
 
 // Prices those of `shifts` that are approved. They have to include all of an employee's shifts in
 // the week or none, since one department's hours change what the others pay.
