@@ -119,6 +119,9 @@ pub fn classify_week(week: Week, spans: [Span], thresholds: Thresholds) -> List<
   // The three classes add up to the minutes that the shifts have in this week.
   claim result.sum(line => line.regular + line.daily_overtime + line.weekly_overtime)
     == week.minutes_of(spans)
+  claim every day in 0..7 {
+    classify.worked_on(result.map(line => line.stint), day) == week.minutes_on(day, spans)
+  }
 
   // Daily overtime is what the shifts have over the daily threshold between two midnights.
   claim every day in 0..7 {

@@ -25,6 +25,16 @@ pub data Warning is Json {
 
 data Progress { approved: Int, projected: Int }
 
+spec fn has_weekly_overtime(lines: [Classified]) -> Bool {
+  lines.sum(line => line.weekly_overtime) > 0
+}
+
+spec fn warns_of_overtime(warnings: [Warning], kind: Kind, date: Date?) -> Bool {
+  any each in warnings {
+    each.kind == kind and each.date == date and each.level != :approaching
+  }
+}
+
 // Takes one employee's approved shifts, and then those together with their pending ones.
 pub fn for_week(
   week: Week,
@@ -33,6 +43,17 @@ pub fn for_week(
   rules: Rules,
   today: Date,
 ) -> List<Warning> {
+  // If approving every pending shift would leave overtime in the week or on a day, it's warned of.
+  claim if has_weekly_overtime(timesheets.classify_week(week, projected, rules.thresholds())) {
+    warns_of_overtime(result, :weekly, none)
+  }
+
+  claim every day in 0..7 {
+    if classify.excess(week.minutes_on(day, projected), rules.daily_threshold_minutes) > 0 {
+      warns_of_overtime(result, :daily, week.date(day))
+    }
+  }
+
   so_far = timesheets.classify_week(week, approved, rules.thresholds())
   planned = timesheets.classify_week(week, projected, rules.thresholds())
 
@@ -46,6 +67,13 @@ pub fn for_week(
 
   threshold = rules.daily_threshold_minutes else return found
   for day in 0..7 {
+    invariant if has_weekly_overtime(planned) { warns_of_overtime(found, :weekly, none) }
+    invariant every earlier in 0..day {
+      if week.minutes_on(earlier, projected) > threshold {
+        warns_of_overtime(found, :daily, week.date(earlier))
+      }
+    }
+
     progress = Progress { approved: toward_day(so_far, day), projected: toward_day(planned, day) }
     daily = warning(:daily, progress, threshold, rules.daily_warning_minutes) else continue
 
@@ -62,6 +90,8 @@ fn toward_week(lines: [Classified]) -> Int {
 }
 
 fn toward_day(lines: [Classified], day: Day) -> Int {
+  claim result == classify.worked_on(lines.map(line => line.stint), day)
+
   lines.filter(line => line.stint.day == day).sum(line => line.stint.minutes)
 }
 
