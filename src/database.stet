@@ -118,5 +118,16 @@ pub Migrations is db.Schema {
         """,
     ),
     db_rules.on_delete("decided_shift_is_kept", "shift", "old.status = 'pending'"),
+    // Without these two, a write could get round the rules on who decides a shift.
+    db_rules.on_insert("shift_begins_pending", "shift", "new.status = 'pending'"),
+    db_rules.on_update(
+      "shift_is_not_edited",
+      "shift",
+      """
+        (new.employee_id, new.department_id, new.starts_at, new.ends_at)
+          = (old.employee_id, old.department_id, old.starts_at, old.ends_at)
+          and (old.status = 'pending' or new.decided_by = old.decided_by)
+        """,
+    ),
   ]
 }

@@ -418,6 +418,37 @@ test "the database itself refuses a wrong decision" {
   })
 }
 
+test "the database refuses a shift that skips its approval, or changes on the way" {
+  with_server(() => {
+    hotel = open_hotel()
+    _ = hotel.approved(hotel.kitchen, "2027-02-01T09:00", 8h)
+    _ = hotel.pending(hotel.kitchen, "2027-02-02T09:00", 8h)
+    expect refusal_of("""
+      insert into shift (employee_id, department_id, starts_at, ends_at, status, decided_by)
+      values (2, 1, '2027-02-03 09:00Z', '2027-02-03 17:00Z', 'approved', 1)
+      """)
+      .contains("shift_begins_pending")
+
+    // Account 3 is Sam, who may approve it as it is.
+    expect refusal_of(
+      "update shift set status = 'approved', decided_by = 3, employee_id = 1 where id = 2"
+    ).contains("shift_is_not_edited")
+    expect refusal_of(
+      "update shift set status = 'approved', decided_by = 3, department_id = 2 where id = 2"
+    ).contains("shift_is_not_edited")
+    expect refusal_of(
+      "update shift set status = 'approved', decided_by = 3, starts_at = '2027-02-02 08:00Z' where id = 2"
+    ).contains("shift_is_not_edited")
+    expect refusal_of(
+      "update shift set status = 'approved', decided_by = 3, ends_at = '2027-02-02 18:00Z' where id = 2"
+    ).contains("shift_is_not_edited")
+    expect refusal_of(
+      "update shift set status = 'voided', voided_by = 1, decided_by = 1 where id = 1"
+    ).contains("shift_is_not_edited")
+    expect act(hotel.sam.client, "approve", 2).status() == 200
+  })
+}
+
 // ## Pay statements
 
 // Returns the regular, daily and weekly minutes of Ann's week, and her gross pay.

@@ -12,7 +12,9 @@ EMPLOYEES = int(os.environ.get("EMPLOYEES", 500))
 DAYS = 53 * 7
 
 # Everyone works nine hours on six days of the week, and moves to another department each day.
+# The shifts are loaded already approved, which the table's rules would refuse, so those are off until the end.
 YEAR = f"""
+    alter table shift disable trigger user;
     insert into department (name) select 'Department ' || n from generate_series(1, 50) n;
     insert into account (name, role) select 'Employee ' || n, 'employee' from generate_series(1, {EMPLOYEES}) n;
     insert into wage_rate select id, date '2020-01-01' + n * 365, 20 from account, generate_series(0, 5) n;
@@ -25,6 +27,7 @@ YEAR = f"""
     select 2, 1 + n % 50, start, start + interval '1 minute', 'approved', 1
     from generate_series(0, 10079) n,
       lateral (select timestamptz '2025-06-02 00:00Z' + n * interval '1 minute' as start) as times;
+    alter table shift enable trigger user;
     analyze account, department, shift, wage_rate
 """
 
