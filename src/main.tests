@@ -9,6 +9,7 @@ import server/access_test { Customer }
 import server/db { Schema }
 import server/scenarios { Reply, TestClient, anonymous, as_user }
 import server/test_db
+import server/two_worlds
 
 with scenarios
 
@@ -710,6 +711,76 @@ test "a pending shift is warned of, to the employee, payroll and the supervisors
     expect sue.client.get(path).json_at("employees") == "[]"
     expect payroll().get(path).int_at("employees.0.warnings.0.projected_minutes") == 420
     expect payroll().get("{path}?week=2026-01-01").text_at("code") == "no_overtime_rules"
+  })
+}
+
+// ## What a colleague can learn
+// Each of these plays a scene twice, with different pay for Ann. It then calls every route,
+// including any that's added later, and fails if an outsider's replies differ by a byte.
+
+// Ann and Bo both have overtime in the kitchen in one week, and Bo has a shift pending.
+fn hire_colleague(hotel: Hotel, edit worlds: two_worlds.Worlds) -> Person {
+  bo = hire("bo")
+  expect set_rate(bo, "2027-01-04", "25").status() == 204
+  _ = hotel.approved(hotel.kitchen, "2027-02-01T09:00", 10h)
+  worked = submit(bo, hotel.kitchen, at("2027-02-01T09:00"), 9h).int_at("id")
+  expect act(hotel.sam.client, "approve", worked).status() == 200
+  expect submit(bo, hotel.bar, at("2027-02-02T09:00"), 9h).status() == 201
+
+  // These need a date, or two inputs that agree.
+  worlds.also_get([
+    "/accounts/{hotel.ann.id}/rates?limit=1",
+    "/reports/pay?week=2027-02-01",
+    "/reports/pay?week=2027-02-01&employee_id={hotel.ann.id}",
+    "/reports/labor-cost?from=2027-02-01&to=2027-02-07",
+    "/reports/overtime?week=2027-02-01",
+    "/reports/warnings?week=2027-02-01",
+  ])
+  bo
+}
+
+// Sue supervises a department that Ann has asked to work for, but that hasn't been charged.
+test "no reply to a colleague, or to another department's supervisor, depends on Ann's rate" {
+  set_time_limit(5m)
+  two_worlds.run(with_server, worlds => {
+    (hotel, sue, spa) = (open_hotel(), hire("sue"), add_department("Spa"))
+    bo = hire_colleague(hotel, edit worlds)
+    appoint(sue, spa)
+    _ = hotel.pending(spa, "2027-02-03T09:00", 9h)
+    _ = worlds.secretly_either(
+      owner: hotel.ann.client,
+      outsiders: [bo.client, sue.client, anonymous()],
+      () => set_rate(hotel.ann, "2027-01-04", "11.11"),
+      () => set_rate(hotel.ann, "2027-02-01", "99.99"),
+    )
+  })
+}
+
+test "no reply to a colleague depends on which of Ann's shifts are paid" {
+  set_time_limit(5m)
+  two_worlds.run(with_server, worlds => {
+    hotel = open_hotel()
+    bo = hire_colleague(hotel, edit worlds)
+    id = hotel.pending(hotel.bar, "2027-02-02T09:00", 12h)
+    _ = worlds.secretly(
+      owner: hotel.ann.client,
+      outsiders: [bo.client],
+      () => act(hotel.sam.client, "approve", id),
+    )
+  })
+}
+
+test "no reply to a colleague depends on whether someone has a rate" {
+  set_time_limit(5m)
+  two_worlds.run(with_server, worlds => {
+    (hotel, cy) = (open_hotel(), hire("cy"))
+    bo = hire_colleague(hotel, edit worlds)
+    expect submit(cy, hotel.kitchen, at("2027-02-01T09:00"), 9h).status() == 201
+    _ = worlds.secretly(
+      owner: cy.client,
+      outsiders: [bo.client],
+      () => set_rate(cy, "2027-01-04", "11.11"),
+    )
   })
 }
 
