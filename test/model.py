@@ -2,19 +2,21 @@
 """Sends random shifts to two copies of the server at once, and compares the reports with a model.
 
 The model goes a minute at a time, with exact fractions and Python's own time zones. The weeks
-include a change of the clocks, of the rules, and of each employee's rate.
+include a change of the clocks, of the rules, and of each employee's rate. Everyone reads every
+report, and each reply has to be just what the model says that they may see.
 """
 import math
 import random
 import sys
 from collections import Counter, defaultdict
 from concurrent.futures import ThreadPoolExecutor
+from dataclasses import dataclass, field
 from datetime import date, datetime, timedelta, timezone
 from fractions import Fraction
 from zoneinfo import ZoneInfo
 
 sys.dont_write_bytecode = True
-from service import running
+from service import PAYROLL, running
 
 ZONE = ZoneInfo("America/New_York")
 WEEKS = [date(2025, 10, 26) + timedelta(weeks=n) for n in range(4)]  # Sundays
@@ -25,6 +27,17 @@ RULES = {  # the daily and weekly thresholds, and their multipliers
 }
 MINUTE = timedelta(minutes=1)
 rng = random.Random(1)
+
+
+@dataclass
+class Person:
+    id: int
+    name: str
+    token: str
+    is_payroll: bool = False
+    oversees: list = field(default_factory=list)
+    rates: dict = field(default_factory=dict)
+    shifts: list = field(default_factory=list)
 
 
 def in_force(dated, day):
@@ -50,11 +63,94 @@ def classified(shifts, week):
                 yield shift, day, "regular"
 
 
+class Timesheet:
+    """One person's minutes in one week."""
+
+    def __init__(self, person, week):
+        self.person, self.week = person, week
+        self.approved = list(classified([each for each in person.shifts if each["actions"] == ["approve"]], week))
+        self.projected = list(classified([each for each in person.shifts if each["actions"] in (["approve"], [])], week))
+        self.statement = expected_statement(person, self.approved, week) if self.approved else None
+        self.charges = self.statement["charges"] if self.approved else []
+
+
+def departments_of(minutes):
+    return {shift["department"] for shift, _, _ in minutes}
+
+
 def to_cent(amount):
     return Fraction(math.floor(amount * 100 + Fraction(1, 2)), 100)
 
 
+def shared(amount, weights):
+    """Odd cents go to the departments that rounding cost the most, and in a tie to the lowest id."""
+    exact = {department: amount * 100 * weight / sum(weights.values()) for department, weight in weights.items()}
+    cents = {department: math.floor(share) for department, share in exact.items()}
+    while sum(cents.values()) < amount * 100:
+        cents[max(sorted(cents), key=lambda department: exact[department] - cents[department])] += 1
+    return {department: Fraction(n, 100) for department, n in cents.items()}
+
+
+def expected_statement(person, minutes, week):
+    _, _, daily, weekly = in_force(RULES, week)
+    extra = {"regular": 0, "daily_overtime": Fraction(daily) - 1, "weekly_overtime": Fraction(weekly) - 1}
+    counted = Counter((shift["id"], shift["department"], day, kind) for shift, day, kind in minutes)
+    lines, used, overtime, costs, premium = {}, Counter(), Counter(), Counter(), 0
+    for (shift, department, day, kind), n in counted.items():
+        rate = Fraction(in_force(person.rates, day))
+        lines[shift, day] = {
+            "shift_id": shift, "department_id": department, "date": str(day), "hourly_rate": rate,
+            **{f"{each}_minutes": counted[shift, department, day, each] for each in extra},
+        }
+        used[department] += n
+        overtime[department] += 0 if kind == "regular" else n
+        costs[department] += n * rate / 60
+        premium += n * rate / 60 * extra[kind]
+
+    base, premium = to_cent(sum(costs.values())), to_cent(premium)
+    bases, premiums = shared(base, costs), shared(premium, used)
+    return {
+        "employee_id": person.id, "name": person.name,
+        **{f"{kind}_minutes": sum(each == kind for _, _, each in minutes) for kind in extra},
+        "base": base, "premium": premium, "gross": base + premium,
+        "charges": [
+            {"department_id": d, "minutes": used[d], "overtime_minutes": overtime[d], "base": bases[d], "premium": premiums[d]}
+            for d in sorted(used)
+        ],
+        "lines": list(lines.values()),
+    }
+
+
+def expected_overtime(reader, sheets):
+    return [{
+        "employee_id": sheet.person.id, "name": sheet.person.name, "premium": sheet.statement["premium"],
+        "overtime_minutes": sum(charge["overtime_minutes"] for charge in sheet.charges),
+        "departments": [{key: value for key, value in charge.items() if key != "base"} for charge in sheet.charges],
+    } for sheet in sheets if any(charge["overtime_minutes"] for charge in sheet.charges)
+        and any(charge["department_id"] in reader.oversees for charge in sheet.charges)]
+
+
+def expected_cost(reader, names, sheets_by_week):
+    def cost(departments, weeks):
+        charges = [
+            charge for week in weeks for sheet in sheets_by_week[week] for charge in sheet.charges
+            if charge["department_id"] in departments
+        ]
+        sums = {key: sum(charge[key] for charge in charges) for key in ("minutes", "base", "premium")}
+        return {**sums, "total": sums["base"] + sums["premium"]}
+
+    def row(departments):
+        return {"by_week": [cost(departments, [week]) for week in sheets_by_week], "overall": cost(departments, sheets_by_week)}
+
+    return {
+        "weeks": [str(week) for week in sheets_by_week],
+        "departments": [{"department_id": d, "name": names[d], **row([d])} for d in reader.oversees],
+        **row(reader.oversees),
+    }
+
+
 def check_statement(statement, minutes, rates, week):
+    """Checks the amounts without the rule for odd cents, in case `shared` and the server are both wrong."""
     _, _, daily, weekly = in_force(RULES, week)
     extra = {"regular": 0, "daily_overtime": Fraction(daily) - 1, "weekly_overtime": Fraction(weekly) - 1}
     counted = Counter((shift["id"], shift["department"], day, kind) for shift, day, kind in minutes)
@@ -91,6 +187,27 @@ def expected_warnings(approved, projected, week):
             if kind != "regular":
                 levels[str(day) if kind == "daily_overtime" else None] = level
     return levels
+
+
+def check_week(server, reader, week, sheets):
+    """Reads the weekly reports as `reader`, by way of any date in the week."""
+    def check(report, field, expected, query=""):
+        path = f"/reports/{report}?week={week + timedelta(days=rng.randrange(7))}{query}"
+        reply = server.call("GET", path, token=reader.token)
+        assert reply == {"week": str(week), field: expected}, (reader.name, path, reply, expected)
+
+    visible = [sheet.statement for sheet in sheets if sheet.approved and (reader.is_payroll or sheet.person is reader)]
+    check("pay", "statements", visible)
+    for person in reader, rng.choice(sheets).person:
+        check("pay", "statements", [each for each in visible if each["employee_id"] == person.id], f"&employee_id={person.id}")
+    check("overtime", "employees", expected_overtime(reader, sheets))
+
+    warned = server.call("GET", f"/reports/warnings?week={week}", token=reader.token)["employees"]
+    assert {each["employee_id"]: {w.get("date"): w["level"] for w in each["warnings"]} for each in warned} == {
+        sheet.person.id: levels for sheet in sheets
+        if sheet.person is reader or departments_of(sheet.projected) & set(reader.oversees)
+        if (levels := expected_warnings(sheet.approved, sheet.projected, week))
+    }, (reader.name, week)
 
 
 def work(servers, token, supervisor, departments):
@@ -133,44 +250,45 @@ with running(0) as server, running(1) as other:
         })
 
     supervisor_id, supervisor = server.hire("supervisor")
-    departments = [server.call("POST", "/departments", {"name": name})["id"] for name in "abcd"]
+    names = {server.call("POST", "/departments", {"name": name})["id"]: name for name in "abcde"}
+    departments = list(names)
     for department in departments:
         server.call("PUT", f"/departments/{department}/supervisors/{supervisor_id}")
 
-    rates, shifts = {}, {}
-    for n in range(12):
+    # Each works for a few departments, and now and then for the last. The first four also supervise.
+    a, b, c, d, rare = departments
+    staff = []
+    for n, oversees in enumerate([[a], [b, c], [d], [rare]] + [[]] * 8):
         employee, token = server.hire(f"employee {n}")
         starts = [date(2025, 1, 1)] + [WEEKS[0] + timedelta(days=rng.randrange(-3, 30)) for _ in range(3)]
-        rates[employee] = {start: f"{rng.randrange(7, 90)}.{rng.randrange(100):02}" for start in starts}
-        for start, rate in rates[employee].items():
+        rates = {start: f"{rng.randrange(7, 90)}.{rng.randrange(100):02}" for start in starts}
+        for start, rate in rates.items():
             server.call("PUT", f"/accounts/{employee}/rates/{start}", {"hourly_rate": float(rate)})
-        shifts[employee] = work([server, other], token, supervisor, departments)
+        for department in oversees:
+            server.call("PUT", f"/departments/{department}/supervisors/{employee}")
+        usual = rng.sample([a, b, c, d], 1 + n % 4)
+        shifts = work([server, other], token, supervisor, usual * (12 // len(usual)) + [rare])
+        staff.append(Person(employee, f"employee {n}", token, oversees=oversees, rates=rates, shifts=shifts))
 
-    cost = other.call("GET", f"/reports/labor-cost?from={WEEKS[0]}&to={WEEKS[-1]}")
-    seen, all_gross = set(), 0
-    for column, week in enumerate(WEEKS):
-        statements, overtime, warned = (
-            {each["employee_id"]: each for each in other.call("GET", f"/reports/{report}?week={week}")[field]}
-            for report, field in [("pay", "statements"), ("overtime", "employees"), ("warnings", "employees")]
-        )
-        charged = defaultdict(int)
-        for employee, own in shifts.items():
-            approved = list(classified([shift for shift in own if shift["actions"] == ["approve"]], week))
-            projected = list(classified([shift for shift in own if shift["actions"] in (["approve"], [])], week))
-            levels = {each.get("date"): each["level"] for each in warned.get(employee, {}).get("warnings", [])}
-            assert levels == expected_warnings(approved, projected, week), (employee, week)
-            assert (employee in statements) == bool(approved)
-            assert (employee in overtime) == any(kind != "regular" for _, _, kind in approved)
-            seen |= {kind for _, _, kind in approved} | set(levels.values())
-            if approved:
-                check_statement(statements[employee], approved, rates[employee], week)
-                for charge in statements[employee]["charges"]:
-                    charged[charge["department_id"]] += charge["base"] + charge["premium"]
+    payroll = Person(1, "admin", PAYROLL, is_payroll=True, oversees=departments)
+    readers = [payroll, Person(supervisor_id, "supervisor", supervisor, oversees=departments), *staff]
+    sheets_by_week = {week: [Timesheet(person, week) for person in staff] for week in WEEKS}
+    for reader in readers:
+        cost = other.call("GET", f"/reports/labor-cost?from={WEEKS[0]}&to={WEEKS[-1]}", token=reader.token)
+        assert cost == expected_cost(reader, names, sheets_by_week), reader.name
+        for week, sheets in sheets_by_week.items():
+            check_week(other, reader, week, sheets)
 
-        gross = sum(statement["gross"] for statement in statements.values())
-        all_gross += gross
-        assert cost["by_week"][column]["total"] == gross
-        assert [row["by_week"][column]["total"] for row in cost["departments"]] == [charged[d] for d in departments]
-
-    assert cost["overall"]["total"] == sum(row["overall"]["total"] for row in cost["departments"]) == all_gross
-    assert seen >= {"regular", "daily_overtime", "weekly_overtime", "expected", "reached"}, seen
+    # The server's statements are the model's, and the run has met each kind of case.
+    seen = set()
+    for week, sheets in sheets_by_week.items():
+        for sheet in sheets:
+            if sheet.approved:
+                check_statement(sheet.statement, sheet.approved, sheet.person.rates, week)
+            seen |= {kind for _, _, kind in sheet.approved}
+            seen |= set(expected_warnings(sheet.approved, sheet.projected, week).values())
+            if departments_of(sheet.projected) - departments_of(sheet.approved):
+                seen.add("a department with only pending shifts")
+    assert seen >= {
+        "regular", "daily_overtime", "weekly_overtime", "expected", "reached", "a department with only pending shifts",
+    }, seen
