@@ -714,6 +714,30 @@ test "a pending shift is warned of, to the employee, payroll and the supervisors
   })
 }
 
+test "a day is over, and a new week begins, at the employer's midnight" {
+  with_server(() => {
+    hotel = open_hotel()
+    expect set_calendar("America/Chicago").status() == 204
+    _ = hotel.pending(hotel.bar, "2027-03-06T15:00", 450m)
+    _ = hotel.pending(hotel.bar, "2027-03-07T15:00", 450m)
+
+    // Midnight in Chicago is 06:00 in UTC.
+    scenarios.move_clock(at("2027-03-07T05:59") - Clock.now())
+    expect hotel.ann.client.get("/reports/warnings").int_at("employees.0.warnings.size") == 2
+    scenarios.move_clock(1m)
+    report = hotel.ann.client.get("/reports/warnings")
+    expect report.int_at("employees.0.warnings.size") == 1
+    expect report.text_at("employees.0.warnings.0.date") == "2027-03-07"
+
+    for (now, week) in [("2027-03-08T05:59", "2027-03-01"), ("2027-03-08T06:00", "2027-03-08")] {
+      scenarios.move_clock(at(now) - Clock.now())
+      for name in ["pay", "overtime", "warnings"] {
+        expect hotel.ann.client.get("/reports/{name}").text_at("week") == week
+      }
+    }
+  })
+}
+
 // ## What a colleague can learn
 // Each of these plays a scene twice, with different pay for Ann. It then calls every route,
 // including any that's added later, and fails if an outsider's replies differ by a byte.

@@ -2,13 +2,13 @@
 """Sends random shifts to two copies of the server at once, and compares the reports with a model.
 
 The model goes a minute at a time, with exact fractions and Python's own time zones. The weeks
-include a change of the clocks, of the rules, and of each employee's rate. Everyone reads every
-report, and each reply has to be just what the model says that they may see.
+include a change of the clocks, of the rules, and of each employee's rate, and some aren't over yet.
+Everyone reads every report, and each reply has to be just what the model says that they may see.
 """
 import math
 import random
 import sys
-from collections import Counter, defaultdict
+from collections import Counter, namedtuple
 from concurrent.futures import ThreadPoolExecutor
 from dataclasses import dataclass, field
 from datetime import date, datetime, timedelta, timezone
@@ -19,13 +19,22 @@ sys.dont_write_bytecode = True
 from service import PAYROLL, running
 
 ZONE = ZoneInfo("America/New_York")
-WEEKS = [date(2025, 10, 26) + timedelta(weeks=n) for n in range(4)]  # Sundays
-RULES = {  # the daily and weekly thresholds, and their multipliers
-    date(2025, 1, 1): (480, 2400, "1.5", "1.5"),
-    date(2025, 11, 5): (605, 2111, "2", "1.33"),
-    date(2025, 11, 16): (None, 2400, "1.5", "1.75"),
+MINUTE, DAY, WEEK = timedelta(minutes=1), timedelta(days=1), timedelta(weeks=1)
+BEGAN = datetime.now(ZONE)
+TODAY = BEGAN.date()
+
+# Runs of weeks, by their Sundays. The second is around today, so that some days aren't over.
+PAST = [date(2025, 10, 26) + n * WEEK for n in range(5)]
+PRESENT = [TODAY - TODAY.isoweekday() % 7 * DAY + n * WEEK for n in (-1, 0, 1)]
+
+Rules = namedtuple("Rules", "daily weekly daily_multiplier weekly_multiplier daily_margin weekly_margin")
+RULES = {
+    date(2025, 1, 1): Rules(480, 2400, "1.5", "1.5", 60, 240),
+    date(2025, 11, 5): Rules(605, 2111, "2", "1.33", 0, 900),
+    date(2025, 11, 16): Rules(None, 2400, "1.5", "1.75", 60, 240),
+    date(2025, 11, 23): Rules(450, None, "1.25", "1.5", 60, 240),
+    PRESENT[0]: Rules(480, 2100, "1.5", "2", 150, 700),
 }
-MINUTE = timedelta(minutes=1)
 rng = random.Random(1)
 
 
@@ -46,12 +55,12 @@ def in_force(dated, day):
 
 def classified(shifts, week):
     """Yields the shift, date and class of each minute that one employee has in the week."""
-    daily, weekly, _, _ = in_force(RULES, week)
+    daily, weekly, *_ = in_force(RULES, week)
     worked, regular = Counter(), 0
     for shift in sorted(shifts, key=lambda shift: shift["start"]):
         for n in range(shift["minutes"]):
             day = (shift["start"] + n * MINUTE).astimezone(ZONE).date()
-            if not week <= day < week + timedelta(weeks=1):
+            if not week <= day < week + WEEK:
                 continue
             worked[day] += 1
             if daily is not None and worked[day] > daily:
@@ -92,7 +101,7 @@ def shared(amount, weights):
 
 
 def expected_statement(person, minutes, week):
-    _, _, daily, weekly = in_force(RULES, week)
+    _, _, daily, weekly, _, _ = in_force(RULES, week)
     extra = {"regular": 0, "daily_overtime": Fraction(daily) - 1, "weekly_overtime": Fraction(weekly) - 1}
     counted = Counter((shift["id"], shift["department"], day, kind) for shift, day, kind in minutes)
     lines, used, overtime, costs, premium = {}, Counter(), Counter(), Counter(), 0
@@ -151,7 +160,7 @@ def expected_cost(reader, names, sheets_by_week):
 
 def check_statement(statement, minutes, rates, week):
     """Checks the amounts without the rule for odd cents, in case `shared` and the server are both wrong."""
-    _, _, daily, weekly = in_force(RULES, week)
+    _, _, daily, weekly, _, _ = in_force(RULES, week)
     extra = {"regular": 0, "daily_overtime": Fraction(daily) - 1, "weekly_overtime": Fraction(weekly) - 1}
     counted = Counter((shift["id"], shift["department"], day, kind) for shift, day, kind in minutes)
     assert +counted == +Counter({
@@ -177,49 +186,75 @@ def check_statement(statement, minutes, rates, week):
         assert abs(Fraction(charge["premium"]) - premium * charge["minutes"] / len(minutes)) < cent
 
 
-def expected_warnings(approved, projected, week):
-    """Returns the level for the week, and for each day that has one. All of these days are over."""
-    levels = {}
-    if sum(kind != "daily_overtime" for _, _, kind in projected) >= in_force(RULES, week)[1] - 240:
-        levels[None] = "approaching"
-    for level, minutes in ("expected", projected), ("reached", approved):
-        for _, day, kind in minutes:
-            if kind != "regular":
-                levels[str(day) if kind == "daily_overtime" else None] = level
-    return levels
+def expected_warnings(sheet, today):
+    """The week comes first, and then each day. A threshold is passed if some minute is that kind of overtime."""
+    rules = in_force(RULES, sheet.week)
+    limits = [("weekly", None, rules.weekly, rules.weekly_margin)]
+    limits += [("daily", sheet.week + n * DAY, rules.daily, rules.daily_margin) for n in range(7)]
+    found = []
+    for kind, day, threshold, margin in limits:
+        approved, projected = (
+            [paid_as for _, on, paid_as in minutes if (on == day if day else paid_as != "daily_overtime")]
+            for minutes in (sheet.approved, sheet.projected)
+        )
+        if f"{kind}_overtime" in approved:
+            level = "reached"
+        elif f"{kind}_overtime" in projected:
+            level = "expected"
+        elif threshold and projected and len(projected) + margin >= threshold and not (day and day < today):
+            level = "approaching"
+        else:
+            continue
+        found.append({
+            "kind": kind, **({"date": str(day)} if day else {}), "level": level,
+            "threshold_minutes": threshold, "approved_minutes": len(approved), "projected_minutes": len(projected),
+        })
+    return found
 
 
 def check_week(server, reader, week, sheets):
     """Reads the weekly reports as `reader`, by way of any date in the week."""
-    def check(report, field, expected, query=""):
-        path = f"/reports/{report}?week={week + timedelta(days=rng.randrange(7))}{query}"
-        reply = server.call("GET", path, token=reader.token)
-        assert reply == {"week": str(week), field: expected}, (reader.name, path, reply, expected)
+    def check(report, field, expected_on, query=""):
+        path = f"/reports/{report}?week={week + rng.randrange(7) * DAY}{query}"
+        today = None
+        while today != datetime.now(ZONE).date():  # It asks again if midnight passes meanwhile.
+            today = datetime.now(ZONE).date()
+            reply = server.call("GET", path, token=reader.token)
+        assert reply == {"week": str(week), field: expected_on(today)}, (reader.name, path, reply, expected_on(today))
 
     visible = [sheet.statement for sheet in sheets if sheet.approved and (reader.is_payroll or sheet.person is reader)]
-    check("pay", "statements", visible)
+    check("pay", "statements", lambda _: visible)
     for person in reader, rng.choice(sheets).person:
-        check("pay", "statements", [each for each in visible if each["employee_id"] == person.id], f"&employee_id={person.id}")
-    check("overtime", "employees", expected_overtime(reader, sheets))
-
-    warned = server.call("GET", f"/reports/warnings?week={week}", token=reader.token)["employees"]
-    assert {each["employee_id"]: {w.get("date"): w["level"] for w in each["warnings"]} for each in warned} == {
-        sheet.person.id: levels for sheet in sheets
+        chosen = [each for each in visible if each["employee_id"] == person.id]
+        check("pay", "statements", lambda _: chosen, f"&employee_id={person.id}")
+    check("overtime", "employees", lambda _: expected_overtime(reader, sheets))
+    check("warnings", "employees", lambda today: [
+        {"employee_id": sheet.person.id, "name": sheet.person.name, "warnings": warnings} for sheet in sheets
         if sheet.person is reader or departments_of(sheet.projected) & set(reader.oversees)
-        if (levels := expected_warnings(sheet.approved, sheet.projected, week))
-    }, (reader.name, week)
+        if (warnings := expected_warnings(sheet, today))
+    ])
 
 
-def work(servers, token, supervisor, departments):
-    """Submits random shifts, of which some overlap, and decides them. Returns those that were taken."""
-    first = datetime.combine(WEEKS[0], datetime.min.time(), ZONE).astimezone(timezone.utc)
-    offered = [{
+def midnight(day):
+    return datetime.combine(day, datetime.min.time(), ZONE).astimezone(timezone.utc)
+
+
+def random_shifts(weeks, departments):
+    """Some of them overlap."""
+    shifts = [{
         "department": rng.choice(departments),
-        "start": first + rng.randrange(-600, 28 * 1440) * MINUTE,
+        "start": midnight(weeks[0]) + rng.randrange(-600, len(weeks) * 7 * 1440) * MINUTE,
         "minutes": rng.choice([1, rng.randrange(1, 900), rng.randrange(300, 900), rng.randrange(1, 2000)]),
         "actions": rng.choice([["approve"]] * 5 + [[], [], ["reject"], ["approve", "void"]]),
-    } for _ in range(rng.randrange(10, 90))]
+    } for _ in range(len(weeks) * rng.randrange(3, 23))]
+    for shift in shifts:
+        if "approve" in shift["actions"] and shift["start"] + shift["minutes"] * MINUTE > BEGAN:
+            shift["actions"] = []
+    return shifts
 
+
+def work(servers, token, supervisor, offered):
+    """Submits the shifts at once, and decides them. Returns those that were taken."""
     def submit(numbered):
         n, shift = numbered
         status, reply = servers[n % 2].send("POST", "/shifts", {
@@ -243,10 +278,11 @@ def work(servers, token, supervisor, departments):
 
 with running(0) as server, running(1) as other:
     server.call("PUT", "/calendar", {"time_zone": ZONE.key, "week_starts_on": "sunday"})
-    for start, (daily, weekly, daily_multiplier, weekly_multiplier) in RULES.items():
+    for start, rules in RULES.items():
         server.call("PUT", f"/overtime-rules/{start}", {
-            "daily_threshold_minutes": daily, "weekly_threshold_minutes": weekly,
-            "daily_multiplier": float(daily_multiplier), "weekly_multiplier": float(weekly_multiplier),
+            "daily_threshold_minutes": rules.daily, "weekly_threshold_minutes": rules.weekly,
+            "daily_multiplier": float(rules.daily_multiplier), "weekly_multiplier": float(rules.weekly_multiplier),
+            "daily_warning_minutes": rules.daily_margin, "weekly_warning_minutes": rules.weekly_margin,
         })
 
     supervisor_id, supervisor = server.hire("supervisor")
@@ -260,35 +296,46 @@ with running(0) as server, running(1) as other:
     staff = []
     for n, oversees in enumerate([[a], [b, c], [d], [rare]] + [[]] * 8):
         employee, token = server.hire(f"employee {n}")
-        starts = [date(2025, 1, 1)] + [WEEKS[0] + timedelta(days=rng.randrange(-3, 30)) for _ in range(3)]
+        starts = [date(2025, 1, 1)] + [PAST[0] + rng.randrange(-3, 37) * DAY for _ in range(3)]
         rates = {start: f"{rng.randrange(7, 90)}.{rng.randrange(100):02}" for start in starts}
         for start, rate in rates.items():
             server.call("PUT", f"/accounts/{employee}/rates/{start}", {"hourly_rate": float(rate)})
         for department in oversees:
             server.call("PUT", f"/departments/{department}/supervisors/{employee}")
         usual = rng.sample([a, b, c, d], 1 + n % 4)
-        shifts = work([server, other], token, supervisor, usual * (12 // len(usual)) + [rare])
+        served = usual * (12 // len(usual)) + [rare]
+        shifts = work([server, other], token, supervisor, random_shifts(PAST, served) + random_shifts(PRESENT, served))
         staff.append(Person(employee, f"employee {n}", token, oversees=oversees, rates=rates, shifts=shifts))
+
+    # Whatever day it is, someone is near the threshold yesterday, today and tomorrow.
+    employee, token = server.hire("planner")
+    planned = [
+        {"department": a, "start": midnight(TODAY + n * DAY), "minutes": 450, "actions": []} for n in (-1, 0, 1)
+    ]
+    staff.append(Person(employee, "planner", token, shifts=work([server, other], token, supervisor, planned)))
 
     payroll = Person(1, "admin", PAYROLL, is_payroll=True, oversees=departments)
     readers = [payroll, Person(supervisor_id, "supervisor", supervisor, oversees=departments), *staff]
-    sheets_by_week = {week: [Timesheet(person, week) for person in staff] for week in WEEKS}
-    for reader in readers:
-        cost = other.call("GET", f"/reports/labor-cost?from={WEEKS[0]}&to={WEEKS[-1]}", token=reader.token)
-        assert cost == expected_cost(reader, names, sheets_by_week), reader.name
-        for week, sheets in sheets_by_week.items():
-            check_week(other, reader, week, sheets)
+    all_sheets = []
+    for weeks in PAST, PRESENT:
+        sheets_by_week = {week: [Timesheet(person, week) for person in staff] for week in weeks}
+        all_sheets += [sheet for sheets in sheets_by_week.values() for sheet in sheets]
+        for reader in readers:
+            cost = other.call("GET", f"/reports/labor-cost?from={weeks[0]}&to={weeks[-1]}", token=reader.token)
+            assert cost == expected_cost(reader, names, sheets_by_week), reader.name
+            for week, sheets in sheets_by_week.items():
+                check_week(other, reader, week, sheets)
 
     # The server's statements are the model's, and the run has met each kind of case.
     seen = set()
-    for week, sheets in sheets_by_week.items():
-        for sheet in sheets:
-            if sheet.approved:
-                check_statement(sheet.statement, sheet.approved, sheet.person.rates, week)
-            seen |= {kind for _, _, kind in sheet.approved}
-            seen |= set(expected_warnings(sheet.approved, sheet.projected, week).values())
-            if departments_of(sheet.projected) - departments_of(sheet.approved):
-                seen.add("a department with only pending shifts")
-    assert seen >= {
-        "regular", "daily_overtime", "weekly_overtime", "expected", "reached", "a department with only pending shifts",
+    for sheet in all_sheets:
+        if sheet.approved:
+            check_statement(sheet.statement, sheet.approved, sheet.person.rates, sheet.week)
+        seen |= {kind for _, _, kind in sheet.approved}
+        seen |= {f"{each['kind']} {each['level']}" for each in expected_warnings(sheet, TODAY)}
+        if departments_of(sheet.projected) - departments_of(sheet.approved):
+            seen.add("a department with only pending shifts")
+    assert seen == {
+        "regular", "daily_overtime", "weekly_overtime", "a department with only pending shifts",
+        *(f"{kind} {level}" for kind in ("daily", "weekly") for level in ("approaching", "expected", "reached")),
     }, seen
