@@ -91,6 +91,7 @@ pub fn classify(stints: [Stint], thresholds: Thresholds) -> List<Classified> {
         and daily_overtime_on(lines, day) == excess(toward_day[day], thresholds.daily)
     }
 
+    // Daily overtime never counts toward the week.
     invariant toward_week
       == stints[..at].sum(each => each.minutes) - lines.sum(line => line.daily_overtime)
     invariant lines.sum(line => line.regular)

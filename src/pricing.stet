@@ -242,7 +242,4 @@ proof fn share_is_near_own_cost(share: Int, rounded: Int, own: Int, whole: Int) 
   require (share * whole - rounded * own).abs() < whole
 
   claim (share * 60 - own).abs() < 90
-
-  prove ((rounded * 60 - whole) * own).abs() <= 30 * whole
-  prove ((share * 60 - own) * whole).abs() < 90 * whole
 }
