@@ -224,14 +224,14 @@ fn warnings_report(user: User, edit tx: Tx, query: WeekQuery) -> WarningsReport 
   rules = policy.rules_for(edit tx, week)
 
   shifts = access.shifts_of_staff(user, week)
-  approved = timesheets.spans_by_employee(edit tx, week, shifts.where("status = 'approved'"))
   projected =
     timesheets.spans_by_employee(edit tx, week, shifts.where("status in ('approved', 'pending')"))
   names = accounts.names_of(user, edit tx, projected.keys())
 
   var employees = List<Warned>()
   for employee_id, spans in projected {
-    found = warnings.for_week(week, approved.get(employee_id) else [], spans, rules, today)
+    approved = spans.filter(span => span.is_approved)
+    found = warnings.for_week(week, approved, spans, rules, today)
     if not found.is_empty() {
       employees.push(Warned { employee_id, name: names.of(employee_id), warnings: found })
     }

@@ -7,7 +7,6 @@ import ./classify { Classified, Stint, Thresholds }
 import ./policy { Rules }
 import ./pricing { Line, Multipliers, Pay }
 import ./rates { Rate }
-import ./shifts { Status }
 import ./weeks { Span, Week }
 
 // An employee's spans in a week, in the order in which they're worked.
@@ -41,7 +40,7 @@ pub fn paid_weeks(edit tx: Tx, week: Week, shifts: sql.Rows<Shifts>) -> List<Pai
   })
 }
 
-spec fn approved_of(spans: [Span]) -> [Span] { spans.filter(span => span.status == :approved) }
+spec fn approved_of(spans: [Span]) -> [Span] { spans.filter(span => span.is_approved) }
 
 // Takes one employee's shifts, whatever their status, and that employee's rates. main.stet claims
 // that nothing else sets a price.
@@ -61,9 +60,7 @@ fn price_week(
   // Whatever is paid for is part of an approved shift.
   claim if result is some(paid) {
     every line in paid.lines {
-      any span in spans {
-        span.status == :approved and week.is_part_of(line.time.stint, span)
-      }
+      any span in spans { span.is_approved and week.is_part_of(line.time.stint, span) }
     }
   }
 
@@ -87,7 +84,7 @@ fn price_week(
     }
   }
 
-  approved = spans.filter(span => span.status == :approved)
+  approved = spans.filter(span => span.is_approved)
   lines = classify_week(week, approved, rules.thresholds()).map(time => Line {
     time,
     rate: rates.in_force(own_rates, week.date(time.stint.day))
@@ -164,7 +161,7 @@ data Worked is Row {
   id: Int,
   employee_id: Int,
   department_id: Int,
-  status: Status,
+  is_approved: Bool,
   starts_at: Moment,
   ends_at: Moment,
 }
@@ -172,7 +169,7 @@ data Worked is Row {
 // The employees are in the order of their ids.
 pub fn spans_by_employee(edit tx: Tx, week: Week, shifts: sql.Rows<Shifts>) -> Map<Int, Spans> {
   found = tx.all<Worked>("""
-    select id, employee_id, department_id, status, starts_at, ends_at
+    select id, employee_id, department_id, status = 'approved' as is_approved, starts_at, ends_at
     from {shifts.where(access.is_in_week(week))} order by employee_id, starts_at
     """)
 
@@ -181,7 +178,7 @@ pub fn spans_by_employee(edit tx: Tx, week: Week, shifts: sql.Rows<Shifts>) -> M
     spans.get_or_insert(shift.employee_id, []).push(Span {
       shift_id: shift.id,
       department_id: shift.department_id,
-      status: shift.status,
+      is_approved: shift.is_approved,
       start: weeks.minute_of(shift.starts_at),
       end: weeks.minute_of(shift.ends_at),
     })

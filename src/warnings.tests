@@ -1,4 +1,3 @@
-import ./shifts { Status }
 import ./weeks { Calendar }
 
 fn date(text: Str) -> Date { Date.parse(text) else panic("that's a date") }
@@ -25,8 +24,13 @@ fn warned(
   week = (Calendar.of("UTC", :monday) else panic("that's a zone")).week_of(date("2027-02-01"))
   spans = List.filled_by(days.size, day => {
     start = week.midnights[day]
-    status: Status = if day < approved { :approved } else { :pending }
-    Span { shift_id: day, department_id: 1, status, start, end: start + days[day] }
+    Span {
+      shift_id: day,
+      department_id: 1,
+      is_approved: day < approved,
+      start,
+      end: start + days[day],
+    }
   })
 
   for_week(week, spans[..approved], spans, rules, date(today)).map(each => {

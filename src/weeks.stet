@@ -5,7 +5,6 @@ import time { Date }
 import tzdata
 import zone { Zone }
 import ./classify { Day, Stint }
-import ./shifts { Status }
 
 // The dates and times that the service accepts. Every zone's offset is whole minutes in these
 // years.
@@ -78,7 +77,7 @@ pub fn Week.starts_at(self) -> Moment { Moment.from_seconds(@midnights[0] * 60) 
 pub fn Week.ends_at(self) -> Moment { Moment.from_seconds(@midnights[7] * 60) }
 
 // A shift's time, in minutes since 1970. It includes `start` and not `end`.
-pub data Span { shift_id: Int, department_id: Int, status: Status, start: Int, end: Int }
+pub data Span { shift_id: Int, department_id: Int, is_approved: Bool, start: Int, end: Int }
 
 pub spec fn minutes_between(span: Span, from: Int, to: Int) -> Int {
   max(min(span.end, to) - max(span.start, from), 0)

@@ -10,7 +10,7 @@ fn cut(week: Week, start: Str, end: Str) -> List<Text> {
   span = Span {
     shift_id: 1,
     department_id: 1,
-    status: :approved,
+    is_approved: true,
     start: minute_of(moment(start)),
     end: minute_of(moment(end)),
   }
