@@ -73,22 +73,39 @@ An account's role is `employee` or `payroll`, and any account can be made a supe
 In a report, `base` is every minute at the plain rate, and `premium` is what overtime adds. A warning's `level` is `reached` if approved shifts are past the threshold, `expected` if pending ones would take them past it, and otherwise `approaching`.
 
 ## What's proved, and what's tested
-**Proved,** for any shifts, rates and rules that the calculation is given:
-- Each minute that a shift has in a week lands in exactly one pay class.
-- A day's daily overtime is what it has over the daily threshold. Weekly overtime is what the week has over the weekly threshold once daily overtime is left out.
-- Gross pay is the base plus the premium, and each of those is its exact amount to the nearest cent.
-- The departments' charges add up to gross pay, to the cent.
-- Each department's part of the premium is never negative, and is less than a cent from its share of the employee's minutes.
-- Adding an employee to a week of the labor cost report raises the sum of its departments' costs by exactly their gross pay.
+The proofs are about the calculation, for any shifts, rates, rules and midnights that it's given. They cover the calls that return, so they don't rule out a report that fails. They can't see what a SQL statement finds.
 
-**Checked by the database on every write:** an employee's pending and approved shifts never overlap. A shift is decided in the name of one of its department's supervisors, who isn't its employee. A decided shift isn't deleted, and its status only changes from approved to voided.
+**Proved of an employee's week** (timesheets.stet, pricing.stet):
+- Every approved minute is paid, and lands in exactly one pay class. A shift that isn't marked approved is neither paid nor charged, and doesn't push another into overtime.
+- A day's daily overtime is what it has over the daily threshold. Weekly overtime is what the week has over the weekly threshold once daily overtime is left out.
+- Daily overtime is a day's last minutes, and weekly overtime is the last of the week's other minutes.
+- Each minute is priced at the latest rate that has begun by its day.
+- Gross pay is the base plus the premium, and each of those is its exact amount to the nearest cent.
+- The departments' charges add up to gross pay, to the cent. None is negative, and no department has two.
+- A department's base is less than a cent and a half from what its own minutes cost. It can be a whole cent off, which is a question in NOTES.md.
+- A department's part of the premium is less than a cent from its share of the employee's minutes.
+
+**Proved of the reports** (reports.stet, pivot.stet, warnings.stet):
+- A pay statement, and an employee's entry in the overtime report, show the amounts that were priced. Their totals are the sums of their parts.
+- Adding an employee to a week of the labor cost table raises each department's cost by its own charge, and by nothing else.
+- Each cell of that table is its department's cost for its week, and the totals add up both ways. If every department that was charged has one row, a week's total is all the gross pay that was added.
+- If the approved and pending shifts together have overtime in the week or on a day, the employee's warnings have one for it, at `expected` or `reached`.
+
+**Checked by the compiler,** for any report that's added later too: only `price_week`, which leaves out unapproved shifts, may call the function that sets a price. Nor can a report read the table of rates, which package.stet keeps to the modules that list them and price with them. It does see the rate on each paid line, and nothing stops it from doing sums of its own with that.
+
+**Checked on every call:** an employee's shifts reach the calculation in order, and don't overlap.
+
+**Checked by the database on every write:** an employee's pending and approved shifts never overlap. A shift begins as pending, and its employee, department and times never change. It's decided in the name of one of its department's supervisors, who isn't its employee. A decided shift isn't deleted, and its status only changes from approved to voided.
 
 **Only tested:**
-- That only approved shifts are paid, and finding the right shifts, rates, rules and local midnights.
-- That the overtime is a day's or a week's last minutes, and how the base is divided among departments.
-- The warnings, the reports' layout and totals, and who may see or do what.
+- Finding the right shifts, rates, rules and local midnights, and reading whether a shift is approved.
+- Which employees and departments a report lists, their names, that each employee is added to the labor cost once, and the JSON.
+- Which department gets an odd cent.
+- The rest of the warnings: their levels and minutes, and that none is a false alarm.
+- Who may see or do what, and that the name on a decision is the caller's.
+- That no reply to an ordinary employee depends on a colleague's rate or pay. Three scenes are each played with two different secrets, and the replies of every route are compared. They don't compare how long a reply takes. A supervisor whose department is charged can work out a wage, as NOTES.md says.
 
-test/model.py sends random shifts to two copies of the server at once, and compares the reports with a model that goes a minute at a time. test/large.py runs each report on a year of 500 employees. With `EMPLOYEES=5000`, which is 1.6 million shifts, a year's labor cost took 4 seconds, a weekly report took a quarter of a second at most, and the server used 40 MB.
+test/model.py sends random shifts to two copies of the server at once, for past weeks and those around today. It then reads every report as payroll, as supervisors and as staff, and compares each whole reply with a model that goes a minute at a time. test/large.py runs each report on a year of 500 employees. With `EMPLOYEES=5000`, which is 1.6 million shifts, a year's labor cost took 4 to 8 seconds, a weekly report took under half a second, and the server used about 40 MB.
 
 ## The code
 In src/, weeks.stet cuts shifts into days, classify.stet sorts their minutes, pricing.stet prices and charges them, and timesheets.stet feeds those from the database. warnings.stet and pivot.stet shape reports. access.stet says who reaches which rows, database.stet has the tables, and the rest are routes.
