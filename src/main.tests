@@ -29,8 +29,8 @@ fn payroll() -> TestClient { with_token("admin", admin_token) }
 
 data Person { id: Int, client: TestClient }
 
-fn hire(name: Str) -> Person {
-  body = json.object().text("name", name).text("role", "employee").finish()
+fn hire(name: Str, role: Str = "employee") -> Person {
+  body = json.object().text("name", name).text("role", role).finish()
   id = payroll().post("/accounts", body).int_at("id")
   token = payroll().post("/accounts/{id}/token", "").text_at("token")
   Person { id, client: with_token(name, token) }
@@ -129,6 +129,29 @@ test "an employee sees only their own account, until their token is revoked" {
       == `[{"id":2,"name":"ann","role":"employee"}]`
     expect payroll().delete("/accounts/{ann.id}/token").status() == 204
     expect ann.client.get("/accounts").status() == 401
+  })
+}
+
+// Makes another call between a request's headers and the end of its body. That takes just a second,
+// since the library signs a slower request in again.
+fn overtaken(client: TestClient, method: Str, path: Str, meanwhile: fn() -> Reply) -> Reply {
+  (other, reply) = tasks.all(
+    () => {
+      scenarios.wait(500ms)
+      meanwhile()
+    },
+    () => client.with_slow_body(1s).call(method, path, `{    }`),
+  )
+  expect other.status() < 300
+  reply
+}
+
+test "a clerk whose token is revoked can't get another by holding a request open" {
+  with_server(() => {
+    clerk = hire("clerk", "payroll")
+    path = "/accounts/{clerk.id}/token"
+    reply = overtaken(clerk.client, "POST", path, () => payroll().delete(path))
+    expect reply.status() == 401
   })
 }
 
