@@ -10,6 +10,10 @@ limits src/main.stet
   only src/reports may use src/access.shifts_of_staff
   nobody may use db.unchecked
 
+  // The library's callers are signed in before a request's body arrives, and so may have lost their
+  // token since. A route takes one of access.stet's.
+  nobody may use http.SignedIn.admit, http.Staff.admit, http.MaybeStaff.admit
+
   // A report can't get a rate and do its own sums, so it has to ask timesheets what was paid.
   only src/access, src/rates may use src/access.rates_for_pricing
   only src/access, src/rates may use src/access.rates_for_payroll, src/access.rates_of

@@ -155,6 +155,24 @@ test "a clerk whose token is revoked can't get another by holding a request open
   })
 }
 
+// This finds each route by itself, including any that's added later.
+test "no route answers a token that was revoked or replaced while its request was arriving" {
+  with_server(() => {
+    token_path = "/accounts/{hire("clerk", "payroll").id}/token"
+    ending = each("DELETE", "POST")
+    routes = scenarios.served_routes().filter(((_, pattern)) => pattern != "/healthz")
+    expect not routes.is_empty()
+
+    answered = routes.filter(((method, pattern)) => {
+      clerk = with_token("clerk", payroll().post(token_path, "").text_at("token"))
+      path = scenarios.fill_in_path(pattern, ["1"])[0]
+      overtaken(clerk, method, path, () => payroll().call(ending, token_path, "")).status() != 401
+    })
+
+    expect answered == []
+  })
+}
+
 test "payroll appoints and removes a department's supervisors" {
   with_server(() => {
     (sam, kitchen) = (hire("sam"), add_department("Kitchen"))
