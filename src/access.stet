@@ -1,31 +1,59 @@
 // Who is calling, and which rows they may reach. A statement takes each table from one of these
 // functions, and the library adds the owner's condition, so a handler can't forget it.
 
+import error
 import json { Json }
 import keys
 import sql { Row }
 import time { Date }
 import server/auth
 import server/db { Tx }
-import server/http { MaybeStaff, Staff }
+import server/http { MaybeStaff, SignedIn, Staff }
 import server/row_ids { Id }
 import server/tables
+import server/verbs
 import ./weeks { Week }
 
 // ## Callers
 
+// Whom a request signed in as. The admin's token is a setting, and so has no stored hash.
+pub type Bearer { account_id: Int, token_hash: [u8; 32]? }
+
+pub type Router = http.Router<Bearer>
+
 // The library's "staff" are those who may reach everyone's rows, which here is payroll.
-pub type Payroll = Staff<Text>
+pub check Payroll { staff: Staff<Bearer> }
+
+pub Payroll is verbs.Caller<Bearer> {
+  checks = ["current token"]
+  fn admit(take by: Staff<Bearer>, _given: (), edit tx: Tx) -> Payroll {
+    by.id.must_have_token(edit tx)
+    Payroll { staff: by }
+  }
+}
 
 // Anyone who's signed in, whether or not they're in payroll.
-pub type User = MaybeStaff<Text>
+pub check User { caller: SignedIn<Bearer>, staff: Staff<Bearer>? }
 
-pub fn account_id(user: User) -> Int { parse_id(user.caller.id) }
-pub fn payroll_id(payroll: Payroll) -> Int { parse_id(payroll.id) }
-
-fn parse_id(id: Str) -> Int {
-  id.to_int() else panic("sign_in gives a caller their account's id")
+pub User is verbs.Caller<Bearer> {
+  checks = ["current token"]
+  fn admit(take by: MaybeStaff<Bearer>, _given: (), edit tx: Tx) -> User {
+    by.caller.id.must_have_token(edit tx)
+    User { caller: take by.caller, staff: take by.staff }
+  }
 }
+
+// A token can be revoked or replaced after `sign_in`, while its request is still arriving. So it's
+// looked up again in the handler's own transaction.
+fn Bearer.must_have_token(self, edit tx: Tx) {
+  hash = @token_hash else return
+  _ = tx.one<Int>(
+    "select id from {all_accounts()} where id = {@account_id} and token_hash = {hash}"
+  ) else fail error.new(401, code: "token_ended")
+}
+
+pub fn account_id(user: User) -> Int { user.caller.id.account_id }
+pub fn payroll_id(payroll: Payroll) -> Int { payroll.staff.id.account_id }
 
 // In order of rank, since the library knows a role by its number. Supervising isn't a role, since
 // it's granted for one department at a time.
@@ -34,25 +62,29 @@ pub Role is Json
 pub Role is Row
 
 // The first migration adds this account, which is in payroll.
-const admin_id: Str = "1"
+const admin_id = 1
 
 data TokenOwner is Row { id: Int, role: Role }
 
 // The admin's token is a setting. Every other is stored, as its hash.
-pub fn sign_in(request: http.SignInRequest, admin_token: keys.Key) -> auth.SignIn<Text> {
+pub fn sign_in(request: http.SignInRequest, admin_token: keys.Key) -> auth.SignIn<Bearer> {
   proof = auth.verify_key("ADMIN_TOKEN", request.bearer(), admin_token) catch e {
     return auth.key_unavailable(e)
   }
 
   if proof is not none {
-    return auth.by_proof_lookup(proof, _ => :found(copy admin_id, Int(Role.payroll)))
+    admin = Bearer { account_id: admin_id, token_hash: none }
+    return auth.by_proof_lookup_with_id(proof, _ => :found(admin, Int(Role.payroll)), id_text)
   }
 
-  auth.by_hash(request.bearer(), hash => {
+  auth.by_hash_with_id(request.bearer(), hash => {
     owner = Accounts.whole().find_by_token<TokenOwner>("token_hash", hash) else return :unknown
-    :found("{owner.id}", Int(owner.role))
-  })
+    :found(Bearer { account_id: owner.id, token_hash: hash }, Int(owner.role))
+  }, id_text)
 }
+
+// The library knows whose rows and idempotency keys are whose by this.
+fn id_text(bearer: Bearer) -> Text { "{bearer.account_id}" }
 
 // ## Tables
 
@@ -103,13 +135,15 @@ Shifts is tables.Shared {
 // ## Accounts and departments
 
 pub fn accounts_for_payroll(payroll: Payroll) -> sql.Writable<Accounts, sql.Everyone> {
-  Accounts.whole().for_staff(payroll)
+  Accounts.whole().for_staff(payroll.staff)
 }
+
+fn all_accounts() -> sql.Rows<Accounts> { Accounts.whole().shared().read_only() }
 
 // Payroll sees every account. Others see their own, and that of anyone whose shift they can see.
 pub fn visible_accounts(user: User) -> sql.Rows<Accounts> {
-  if user.staff is some(payroll) { return accounts_for_payroll(payroll).read_only() }
-  Accounts.whole().shared().read_only().where("""
+  if user.staff is not none { return all_accounts() }
+  all_accounts().where("""
     id = {account_id(user)} or id in (
       select shift.employee_id from {Shifts.rows().where(is_supervised_by(user))})
     """)
@@ -128,7 +162,7 @@ pub fn overseen_departments(user: User) -> sql.Rows<Department> {
 }
 
 pub fn departments_for_payroll(payroll: Payroll) -> sql.Writable<Departments, sql.Everyone> {
-  Departments.whole().for_staff(payroll)
+  Departments.whole().for_staff(payroll.staff)
 }
 
 pub fn supervisors() -> sql.Rows<Supervisors> { Supervisors.rows().read_only() }
@@ -155,13 +189,13 @@ pub fn overtime_rules_for_payroll(_: Payroll) -> sql.Writable<OvertimeRules, sql
 // ## Wage rates
 
 pub fn rates_for_payroll(payroll: Payroll) -> sql.Writable<Rates, sql.Everyone> {
-  Rates.whole().for_staff(payroll)
+  Rates.whole().for_staff(payroll.staff)
 }
 
 // Returns none unless the user is in payroll, or is that employee.
 pub fn rates_of(user: User, employee_id: Int) -> sql.Rows<Rates>? {
-  if user.staff is some(payroll) {
-    return rates_for_payroll(payroll).read_only().where("employee_id = {employee_id}")
+  if user.staff is some(staff) {
+    return Rates.whole().for_staff(staff).read_only().where("employee_id = {employee_id}")
   }
 
   if employee_id == account_id(user) { Rates.readable(user.caller.owner()) } else { none }

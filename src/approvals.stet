@@ -1,14 +1,13 @@
 // Supervisors approve or reject shifts, and payroll voids one that was approved by mistake.
 import error
 import server/db { Tx }
-import server/http
 import server/row
 import server/verbs { Verbs }
 import ./access { Payroll, User }
 import ./policy
 import ./shifts { Shift, Status }
 
-pub fn add_routes(edit router: http.Router<Text>) {
+pub fn add_routes(edit router: access.Router) {
   router.change("POST /shifts/:id/approve", approve)
   router.change("POST /shifts/:id/reject", reject)
   router.change("POST /shifts/:id/void", void)

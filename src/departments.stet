@@ -9,7 +9,7 @@ import server/verbs { Verbs }
 import ./access { Department, Payroll, User }
 import ./accounts
 
-pub fn add_routes(edit router: http.Router<Text>) {
+pub fn add_routes(edit router: access.Router) {
   router.read("GET /departments", list_departments)
   router.change("POST /departments", add_department)
   router.change("PUT /departments/:id/supervisors/:account_id", add_supervisor)

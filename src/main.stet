@@ -26,7 +26,7 @@ import ./timesheets
 // Only `price_week` sets a price, and it's proved to leave out any shift that isn't approved.
 claim never uses pricing.price except [timesheets.price_week]
 
-fn add_routes(edit router: http.Router<Text>) {
+fn add_routes(edit router: access.Router) {
   accounts.add_routes(edit router)
   departments.add_routes(edit router)
   policy.add_routes(edit router)

@@ -4,7 +4,6 @@ import json { Json }
 import sql { Row }
 import time { Date }
 import server/db { Page, Tx }
-import server/http
 import server/owned
 import server/verbs { Verbs }
 import ./access { Payroll, User }
@@ -12,7 +11,7 @@ import ./classify { Thresholds }
 import ./pricing { Multiplier, Multipliers }
 import ./weeks { Calendar, Week, Weekday, WorkDate }
 
-pub fn add_routes(edit router: http.Router<Text>) {
+pub fn add_routes(edit router: access.Router) {
   router.query("GET /calendar", show_calendar)
   router.change("PUT /calendar", set_calendar)
   router.read("GET /overtime-rules", list_rules)

@@ -5,7 +5,6 @@ import json { Json }
 import sql { Row }
 import time { Date }
 import server/db { Page, Tx }
-import server/http
 import server/owned
 import server/verbs { Verbs }
 import ./access { Payroll, User }
@@ -13,7 +12,7 @@ import ./accounts
 import ./pricing { HourlyRate }
 import ./weeks { Week, WorkDate }
 
-pub fn add_routes(edit router: http.Router<Text>) {
+pub fn add_routes(edit router: access.Router) {
   router.query("GET /accounts/:id/rates", list_rates)
   router.change("PUT /accounts/:id/rates/:effective_on", set_rate)
 }

@@ -14,7 +14,7 @@ import ./timesheets { PaidWeek }
 import ./warnings { Warning }
 import ./weeks { Week, WorkDate }
 
-pub fn add_routes(edit router: http.Router<Text>) {
+pub fn add_routes(edit router: access.Router) {
   // A report can cover every employee, so it gets more time than other requests.
   router.with(http.Options { cpu: 5s, time_limit: 2m }, group => {
     group.query("GET /reports/pay", pay_report)

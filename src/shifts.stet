@@ -10,7 +10,7 @@ import server/verbs { Verbs }
 import ./access { Department, User }
 import ./weeks { WorkTime }
 
-pub fn add_routes(edit router: http.Router<Text>) {
+pub fn add_routes(edit router: access.Router) {
   router.read("GET /shifts", list_shifts)
   router.query("GET /shifts/:id", show_shift)
   router.change("POST /shifts", submit)
