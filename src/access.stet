@@ -33,13 +33,16 @@ pub Payroll is verbs.Caller<Bearer> {
 }
 
 // Anyone who's signed in, whether or not they're in payroll.
-pub check User { caller: SignedIn<Bearer>, staff: Staff<Bearer>? }
+pub check User { caller: SignedIn<Bearer>, staff: Staff<Bearer>?, supervised_ids: List<Int> }
 
 pub User is verbs.Caller<Bearer> {
   checks = ["current token"]
   fn admit(take by: MaybeStaff<Bearer>, _given: (), edit tx: Tx) -> User {
     by.caller.id.must_have_token(edit tx)
-    User { caller: take by.caller, staff: take by.staff }
+    supervised_ids = tx.all<Int>(
+      "select department_id from {supervisors()} where account_id = {by.caller.id.account_id}"
+    )
+    User { caller: take by.caller, staff: take by.staff, supervised_ids }
   }
 }
 
@@ -143,9 +146,14 @@ fn all_accounts() -> sql.Rows<Accounts> { Accounts.whole().shared().read_only() 
 // Payroll sees every account. Others see their own, and that of anyone whose shift they can see.
 pub fn visible_accounts(user: User) -> sql.Rows<Accounts> {
   if user.staff is not none { return all_accounts() }
+
+  // It asks an index for one shift in each department. Given `in` or `any`, Postgres may read
+  // every shift that the department or the account ever had.
   all_accounts().where("""
-    id = {account_id(user)} or id in (
-      select shift.employee_id from {Shifts.rows().where(is_supervised_by(user))})
+    id = {account_id(user)} or exists (
+      select 1 from unnest({user.supervised_ids}::bigint[]) as supervised (id) where (
+        select true from {Shifts.rows()}
+        where shift.employee_id = account.id and shift.department_id = supervised.id limit 1))
     """)
 }
 
@@ -154,11 +162,7 @@ pub fn departments() -> sql.Rows<Department> { Departments.readable() }
 // Those whose costs the user may see: all for payroll, and otherwise those that they supervise.
 pub fn overseen_departments(user: User) -> sql.Rows<Department> {
   if user.staff is not none { return departments() }
-  departments().where("""
-    id in (
-      select supervisor.department_id from {supervisors()}
-      where supervisor.account_id = {account_id(user)})
-    """)
+  departments().where("id = any({user.supervised_ids})")
 }
 
 pub fn departments_for_payroll(payroll: Payroll) -> sql.Writable<Departments, sql.Everyone> {
@@ -233,11 +237,7 @@ pub fn shifts_to_decide(user: User) -> sql.Writable<Shifts, sql.Everyone> {
 pub fn shifts_for_payroll(_: Payroll) -> sql.Writable<Shifts, sql.Everyone> { Shifts.rows() }
 
 fn is_supervised_by(user: User) -> sql.Where<Shifts> {
-  """
-    department_id in (
-      select supervisor.department_id from {supervisors()}
-      where supervisor.account_id = {account_id(user)})
-    """
+  "department_id = any({user.supervised_ids})"
 }
 
 // ## Shifts for reports
@@ -260,6 +260,7 @@ pub fn shifts_for_statements(user: User) -> sql.Rows<Shifts> {
 // not to show.
 pub fn shifts_of_staff(user: User, week: Week) -> sql.Rows<Shifts> {
   if user.staff is not none { return Shifts.rows().read_only() }
+  if user.supervised_ids.is_empty() { return own_shifts(user).read_only() }
   supervised = Shifts.rows().where(is_supervised_by(user)).where(is_in_week(week))
   Shifts.rows().read_only().where("""
     employee_id in (

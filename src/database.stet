@@ -129,5 +129,19 @@ pub Migrations is db.Schema {
           and (old.status = 'pending' or new.decided_by = old.decided_by)
         """,
     ),
+    db.step(
+      "index_shift_by_employee_and_department",
+      """
+        create index concurrently if not exists shift_by_employee_and_department
+        on shift (employee_id, department_id)
+        """,
+    ),
+    db.step(
+      "index_shift_refused",
+      """
+        create index concurrently if not exists shift_refused
+        on shift (status, starts_at, id) where status in ('rejected', 'voided')
+        """,
+    ),
   ]
 }

@@ -282,6 +282,26 @@ test "a shift is seen by its employee, its department's supervisors and payroll"
   })
 }
 
+test "a supervisor's pages have their own shifts and their departments', once each and newest first" {
+  with_server(() => {
+    (hotel, spa) = (open_hotel(), add_department("Spa"))
+    for person in [hotel.sam, hotel.ann] {
+      for i, id in [hotel.kitchen, spa, hotel.bar] {
+        expect submit(person, id, at("2027-02-0{i + 1}T09:00"), 8h).status() == 201
+      }
+    }
+
+    var ids = List<Int>(), page = hotel.sam.client.get("/shifts?limit=1")
+    loop {
+      ids.push(page.int_at("items.0.id"))
+      if not page.contains("next") { break }
+      page = hotel.sam.client.get("/shifts?limit=1&after={page.text_at("next")}")
+    }
+
+    expect ids == [6, 3, 2, 4, 1]
+  })
+}
+
 test "a shift needs a department, whole minutes and a possible length" {
   with_server(() => {
     (ann, kitchen, nine) = (hire("ann"), add_department("Kitchen"), at("2027-02-01T09:00"))
@@ -360,6 +380,19 @@ test "a supervisor sees who submits shifts to their department, but not their ra
     _ = hotel.pending(hotel.kitchen, "2027-02-01T09:00", 8h)
     expect hotel.sam.client.get("/accounts").text_at("items.0.name") == "ann"
     expect hotel.sam.client.get("/accounts/{hotel.ann.id}/rates").status() == 404
+  })
+}
+
+test "a supervisor who's removed while their approval is arriving doesn't decide the shift" {
+  with_server(() => {
+    hotel = open_hotel()
+    id = hotel.pending(hotel.kitchen, "2027-02-01T09:00", 8h)
+    reply = overtaken(hotel.sam.client, "POST", "/shifts/{id}/approve", () => {
+      payroll().delete("/departments/{hotel.kitchen}/supervisors/{hotel.sam.id}")
+    })
+
+    expect reply.status() == 404
+    expect hotel.ann.client.get("/shifts/{id}").text_at("status") == "pending"
   })
 }
 

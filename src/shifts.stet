@@ -11,7 +11,7 @@ import ./access { Department, User }
 import ./weeks { WorkTime }
 
 pub fn add_routes(edit router: access.Router) {
-  router.read("GET /shifts", list_shifts)
+  router.query("GET /shifts", list_shifts)
   router.query("GET /shifts/:id", show_shift)
   router.change("POST /shifts", submit)
   router.change("DELETE /shifts/:id", withdraw)
@@ -37,12 +37,16 @@ pub data Shift is Json, Row {
 
 data Filter is http.Query { status: Status?, employee_id: Int?, department_id: Int? }
 
-fn list_shifts(user: User, filter: Filter, paging: owned.Wanted<500>) -> Page<Shift> {
+fn list_shifts(user: User, edit tx: Tx, filter: Filter, paging: owned.Wanted<500>) -> Page<Shift> {
+  // A plan that suits a busy department or a common status would read every shift for a rare one.
+  // So Postgres mustn't reuse another request's.
+  _ = tx.one<Text>("select set_config('plan_cache_mode', 'force_custom_plan', true)")
+
   var rows = access.visible_shifts(user)
   if filter.status is some(status) { rows = rows.where("status = {status}") }
   if filter.employee_id is some(id) { rows = rows.where("employee_id = {id}") }
   if filter.department_id is some(id) { rows = rows.where("department_id = {id}") }
-  db.page<Shift>(rows, "starts_at desc, id desc", paging.page())
+  tx.page<Shift>(rows, "starts_at desc, id desc", paging.page())
 }
 
 fn show_shift(user: User, edit tx: Tx, id: Int) -> Shift {

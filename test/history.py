@@ -10,29 +10,27 @@ import sys
 sys.dont_write_bytecode = True
 from service import PAYROLL, running
 
-EMPLOYEES, DAYS = 100, 1000
-ALLOWED = EMPLOYEES * DAYS // 10  # A tenth of the history, and a dozen weeks of everyone's shifts.
-REPEATS = 10  # Postgres may plan a statement differently from its sixth use on.
+EMPLOYEES, DAYS, DEPARTMENTS = 60, 1700, 500
+ALLOWED = EMPLOYEES * DAYS // 10  # For all the readers of one path together.
 
-# Each employee works every day, for two of four departments. A fifth department was only used on
-# the first day, and only that day has shifts that aren't approved. They're loaded already decided,
-# which the table's rules would refuse, so those are off until the end.
+# Each employee works every day, for two of the first four departments. The fifth was only used on
+# the first day, and the rest never were. Only that day has shifts that aren't approved. They're
+# loaded already decided, which the table's rules would refuse, so those are off until the end.
 HISTORY = f"""
     alter table shift disable trigger user;
-    insert into department (name) select 'Department ' || n from generate_series(1, 5) n;
+    insert into department (name) select 'Department ' || n from generate_series(1, {DEPARTMENTS}) n;
     insert into account (name, role) select 'Employee ' || n, 'employee' from generate_series(1, {EMPLOYEES}) n;
     insert into wage_rate select id, date '2020-01-01', 20 from account;
     insert into shift (employee_id, department_id, starts_at, ends_at, status, decided_by)
     select id, case day when 0 then 5 else 1 + (id + day % 2) % 4 end, start, start + interval '9 hours', 'approved', 1
     from generate_series(0, {DAYS - 1}) day, account,
-      lateral (select timestamptz '2022-01-03 09:00Z' + day * interval '24 hours' as start) as times
+      lateral (select timestamptz '2020-01-06 09:00Z' + day * interval '24 hours' as start) as times
     where name like 'Employee %' order by day, id;
     update shift set status = 'pending', decided_by = null where id = 1;
     update shift set status = 'rejected' where id = 2;
     update shift set status = 'voided', voided_by = 1 where id = 3;
     alter table shift enable trigger user
 """
-
 
 # A connection's counts are only sure to be in once it has closed.
 AWAIT_CLOSE = """
@@ -51,32 +49,29 @@ SHIFTS_READ = """
 
 def sql(*statements):
     command = ["psql", "-qAt", "-v", "ON_ERROR_STOP=1", *(f"--command={each}" for each in statements)]
-    return subprocess.run([*command, os.environ["DATABASE_URL"]], check=True, stdout=subprocess.PIPE).stdout
+    return subprocess.check_output([*command, os.environ["DATABASE_URL"]], text=True).strip()
 
 
-def shifts_read_by(token, path, status):
-    global read_so_far
+def shifts_read_for(statuses, path):
+    """Each reader gets the path once. `statuses` has the status that each one's token should get."""
+    before = int(sql(AWAIT_CLOSE, SHIFTS_READ))
     with running() as server:
-        for _ in range(REPEATS):
-            assert server.send("GET", path, token=token)[0] == status, path
-    before, read_so_far = read_so_far, int(sql(AWAIT_CLOSE, SHIFTS_READ))
-    return (read_so_far - before) // REPEATS
+        assert {token: server.send("GET", path, token=token)[0] for token in statuses} == statuses, path
+    return int(sql(AWAIT_CLOSE, SHIFTS_READ)) - before
 
 
-os.environ["SQL_POOL"] = "1"
 with running() as server:
     server.call("PUT", "/calendar", {"time_zone": "UTC", "week_starts_on": "monday"})
     server.call("PUT", "/overtime-rules/2020-01-01", {"daily_threshold_minutes": 480, "weekly_threshold_minutes": 2400})
     sql(HISTORY)
     employee = 50
     readers = {"payroll": PAYROLL, "employee": server.call("POST", f"/accounts/{employee}/token")["token"]}
-    supervised = {"newcomer": [], "supervisor": [1], "idle supervisor": [5], "manager": [1, 2, 3, 4, 5]}
+    supervised = {"newcomer": [], "supervisor": [1], "idle supervisor": [5], "manager": range(1, DEPARTMENTS + 1)}
     for name, departments in supervised.items():
         account, readers[name] = server.hire(name)
         for department in departments:
             server.call("PUT", f"/departments/{department}/supervisors/{account}")
 sql("vacuum analyze account, department, shift, supervisor, wage_rate")
-read_so_far = int(sql(AWAIT_CLOSE, SHIFTS_READ))
 
 rates = f"/accounts/{employee}/rates"
 paths = [
@@ -89,10 +84,17 @@ paths = [
     *(f"/reports/{report}?week=2024-06-03" for report in ("pay", "overtime", "warnings")),
     "/reports/labor-cost?from=2024-06-03&to=2024-06-03",
 ]
-reads = {
-    (name, path): shifts_read_by(token, path, 404 if path == rates and name in supervised else 200)
-    for name, token in readers.items() for path in paths
-}
-assert reads["payroll", "/reports/pay?week=2024-06-03"] >= EMPLOYEES * 7, "Postgres isn't counting"
-excessive = [f"{name}: {path} read {count}" for (name, path), count in reads.items() if count > ALLOWED]
-assert not excessive, "\n".join(excessive)
+
+# Postgres plans a statement for its values at first, and may later use one plan for everybody's.
+reads = {}
+alter_role = f"alter role current_user in database {sql('select quote_ident(current_database())')}"
+for plan in "custom", "generic":
+    sql(f"{alter_role} set plan_cache_mode = force_{plan}_plan")
+    for path in paths:
+        statuses = {token: 404 if path == rates and name in supervised else 200 for name, token in readers.items()}
+        reads[plan, path] = shifts_read_for(statuses, path)
+        print(f"{reads[plan, path]:7}  {plan:7}  {path}")
+sql(f"{alter_role} reset plan_cache_mode")
+
+assert reads["custom", "/reports/pay?week=2024-06-03"] >= EMPLOYEES * 7, "Postgres isn't counting"
+assert max(reads.values()) <= ALLOWED, {case: count for case, count in reads.items() if count > ALLOWED}
