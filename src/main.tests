@@ -204,6 +204,20 @@ test "payroll sets the calendar" {
   })
 }
 
+// The access test can't try this route, since its set-up approves a shift.
+test "nobody but payroll changes the calendar, even while it's free to change" {
+  with_server(() => {
+    hotel = open_hotel()
+    before = payroll().get("/calendar").body
+    other = `{"time_zone":"Asia/Tokyo","week_starts_on":"friday"}`
+    callers = [anonymous(), hotel.ann.client, hotel.sam.client]
+    expect callers.map(client => client.put("/calendar", other).status()) == [401, 403, 403]
+    expect payroll().get("/calendar").body == before
+    expect hire("clerk", "payroll").client.put("/calendar", other).status() == 204
+    expect payroll().get("/calendar").body == other
+  })
+}
+
 test "payroll sets overtime rules, and replaces those of the same date" {
   with_server(() => {
     ann = hire("ann")
