@@ -65,6 +65,12 @@ test "the odd cent of a base can go to a department whose own minutes cost whole
     == ["1: 150.01 + 0.00", "2: 19.06 + 0.00", "3: 19.06 + 0.00"]
 }
 
+// The exact amounts are 129.625 and 137.8125. This is an open question in NOTES.md too.
+test "rounding the base and the premium apart can move gross pay by a cent either way" {
+  expect pay_for([(1, 0, 500)], 15.25).gross == 129.62
+  expect pay_for([(1, 0, 510)], 15.75).gross == 137.82
+}
+
 test "a week with no rest, at the highest rate and multiplier, is priced exactly" {
   worked: List<(Int, Day, Size)> = List.filled_by(7, day => (day, day, 1440))
   pay = pay_for(worked, 100_000, Multipliers { daily: 10, weekly: 10 })
