@@ -80,7 +80,7 @@ The proofs are about the calculation, for any shifts, rates, rules and midnights
 - A day's daily overtime is what it has over the daily threshold. Weekly overtime is what the week has over the weekly threshold once daily overtime is left out.
 - Daily overtime is a day's last minutes, and weekly overtime is the last of the week's other minutes.
 - Each minute is priced at the latest rate that has begun by its day.
-- Gross pay is the base plus the premium, and each of those is its exact amount to the nearest cent.
+- Gross pay is the base plus the premium, and each of those is its exact amount to the nearest cent. Their sum can be a cent from the nearest, which is a question in NOTES.md.
 - The departments' charges add up to gross pay, to the cent. None is negative, and no department has two.
 - A department's base is less than a cent and a half from what its own minutes cost. It can be a whole cent off, which is a question in NOTES.md.
 - A department's part of the premium is less than a cent from its share of the employee's minutes.
@@ -91,7 +91,9 @@ The proofs are about the calculation, for any shifts, rates, rules and midnights
 - Each cell of that table is its department's cost for its week, and the totals add up both ways. If every department that was charged has one row, a week's total is all the gross pay that was added.
 - If the approved and pending shifts together have overtime in the week or on a day, the employee's warnings have one for it, at `expected` or `reached`.
 
-**Checked by the compiler,** for any report that's added later too: only `price_week`, which leaves out unapproved shifts, may call the function that sets a price. Nor can a report read the table of rates, which package.stet keeps to the modules that list them and price with them. It does see the rate on each paid line, and nothing stops it from doing sums of its own with that.
+**Checked by the compiler,** for any report that's added later too: only `price_week`, which leaves out unapproved shifts, may call the function that sets a price. Nor can a report read the table of rates, which package.stet keeps to the modules that list them and price with them. It does see the rate on each paid line, and nothing stops it from doing sums of its own with that, or from pricing only some of an employee's shifts.
+
+The compiler also refuses a route that takes one of the server library's signed-in callers in place of those in access.stet, which look the token up again once the whole request has arrived.
 
 **Checked on every call:** an employee's shifts reach the calculation in order, and don't overlap.
 
@@ -103,9 +105,10 @@ The proofs are about the calculation, for any shifts, rates, rules and midnights
 - Which department gets an odd cent.
 - The rest of the warnings: their levels and minutes, and that none is a false alarm.
 - Who may see or do what, and that the name on a decision is the caller's.
+- That every route refuses a token that was revoked or replaced while the request was arriving.
 - That no reply to an ordinary employee depends on a colleague's rate or pay. Three scenes are each played with two different secrets, and the replies of every route are compared. They don't compare how long a reply takes. A supervisor whose department is charged can work out a wage, as NOTES.md says.
 
-test/model.py sends random shifts to two copies of the server at once, for past weeks and those around today. It then reads every report as payroll, as supervisors and as staff, and compares each whole reply with a model that goes a minute at a time. test/large.py runs each report on a year of 500 employees. With `EMPLOYEES=5000`, which is 1.6 million shifts, a year's labor cost took 4 to 8 seconds, a weekly report took under half a second, and the server used about 40 MB.
+test/model.py sends random shifts to two copies of the server at once, for past weeks and those around today. It then reads every report as payroll, as supervisors and as staff, and compares each whole reply with a model that goes a minute at a time. test/large.py runs each report on a year of 500 employees. With `EMPLOYEES=5000`, which is 1.6 million shifts, a year's labor cost took 4 to 8 seconds, a weekly report took under half a second, and the server used about 40 MB. test/history.py counts the shifts that Postgres reads for a page of a list or a week's report, for six kinds of reader, and fails if it goes through the years before.
 
 ## The code
 In src/, weeks.stet cuts shifts into days, classify.stet sorts their minutes, pricing.stet prices and charges them, and timesheets.stet feeds those from the database. warnings.stet and pivot.stet shape reports. access.stet says who reaches which rows, database.stet has the tables, and the rest are routes.
