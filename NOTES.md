@@ -3,16 +3,9 @@
 ## Open questions about the spec
 The brief leaves these open. Each has the answer that the service gives today.
 
-1. **Which day does an overnight shift count toward?** Each minute counts toward the local day and week in which it's worked, so a shift is cut at midnight. 16:00 to 04:00 is 8 hours of one day and 4 of the next.
-2. **Whose hours share a daily premium?** The whole week's. Daily and weekly premiums go into one pot for each employee and week, so a department shares in a long day that it had no part of.
-3. **Can a wage differ by department?** No. An employee has one hourly rate on any day. If it changes in midweek, an overtime minute is priced at its own day's rate, and not at the week's average, which some laws ask for.
-4. **Is a paid week ever closed?** No. Reports are worked out when they're asked for, so a late approval, a voided shift or a backdated rate or threshold changes a past week.
-5. **May a supervisor see what their staff cost?** Yes, though that gives away a wage: if Ann alone worked one hour for the department, its base is her rate. The overtime report also shows the supervisor her whole premium, and every other department's part. Hiding small totals would stop the first, at the cost of a report that doesn't add up.
 6. **Should a department whose minutes cost whole cents be charged exactly that?** It isn't always. The week's base is rounded and then shared, so a department's part can be up to a cent and a half from its own cost. At 18.75 an hour, 8 hours are charged as 150.01 if two other departments used 61 minutes each. Another way of sharing would move cents in past reports.
 7. **Should gross pay be rounded once?** It isn't. The base and the premium are rounded apart, so their sum can be a cent from the nearest to the exact pay. At 15.25 an hour, a day of 8 h 20 min is worth 129.625 and pays 129.62. Rounding once would move cents in past statements.
 8. **Should a rate that was entered for the wrong date be removable?** It can only be replaced, and it then goes on overriding any raise that's dated before it. The same goes for overtime rules.
-9. **When a payroll clerk leaves, should the tokens that they issued end too?** They don't. Payroll sees each token that it issues, so a clerk who kept one can still sign in as that person until it's replaced.
-10. **Should one account's requests be limited?** They aren't. Each write with an idempotency key is kept for a day, so a script that submits and withdraws a shift can add about 2 MB every ten seconds. A limit would have to allow for the largest real import.
 11. **Are "Kitchen", "kitchen" and "Kitchen " one department?** No, and a name can be all spaces. A mistake stays, since a department can't be renamed or removed.
 
 ## Rules that must always hold
@@ -22,12 +15,17 @@ The brief leaves these open. Each has the answer that the service gives today.
 4. My department's part of a premium follows the hours that it used, and not where in the week they fell.
 5. A shift that isn't approved is never paid or charged. The only report that it affects is the warnings.
 6. Only a supervisor of a shift's department approves it, and never their own.
-7. No other employee sees my rates or my pay statement, unless they're in payroll. A supervisor whom I work for can work my rate out (question 5).
+7. No other employee sees my rates or my pay statement, unless they're in payroll. A supervisor whom I work for may see what I cost, and so can work my rate out.
 8. Once my token is revoked or replaced, it can't be used, even by a request that was still arriving. One that the service had begun to carry out may finish.
 
 ## Other rules
 - A shift is whole minutes, lasts up to 168 hours, and is all paid. For an unpaid break, submit the time before and after it as two shifts.
 - A shift's minutes are those that really passed, so a night when the clocks change is an hour shorter or longer.
+- A shift is cut at midnight, so each minute counts toward the local day and week in which it's worked. 16:00 to 04:00 is 8 hours of one day and 4 of the next.
+- The whole week's hours share a daily premium. Daily and weekly premiums go into one pot for each employee and week, so a department shares in a long day that it had no part of.
+- An employee has one hourly rate on any day, whatever the department. A minute is priced at its own day's rate, even if it's overtime and the rate changed in midweek.
+- Weeks aren't closed, for now. Reports are worked out when they're asked for, so a late approval, a voided shift or a backdated rate or threshold changes a past week.
+- Supervisors may see what their staff cost. The overtime report also shows them such an employee's whole premium, and every other department's part.
 - Dates and times are in the years 2000 to 2999.
 - Anyone may submit a shift to any department, and may do so in advance, which lets the warnings see a planned week.
 - An employee can have 1,000 shifts pending at once.
@@ -42,3 +40,5 @@ The brief leaves these open. Each has the answer that the service gives today.
 - A supervisor is warned of those who have a pending or approved shift in one of their departments that week. The warning counts every department's hours.
 - The labor cost report takes up to 366 days, and widens them to whole weeks. A supervisor's totals cover only their departments.
 - Accounts and departments can't be renamed or removed, and a role can't be changed. Revoking a token ends someone's access, and leaves their shifts and pay. `ADMIN_TOKEN` ends only when that setting changes.
+- A token outlasts the payroll clerk who issued it.
+- An account's requests aren't limited.

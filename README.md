@@ -72,6 +72,10 @@ An account's role is `employee` or `payroll`, and any account can be made a supe
 
 In a report, `base` is every minute at the plain rate, and `premium` is what overtime adds. A warning's `level` is `reached` if approved shifts are past the threshold, `expected` if pending ones would take them past it, and otherwise `approaching`.
 
+## Whom it trusts
+- **Tokens outlast the clerk who issued them.** Payroll sees each token that it issues, so a clerk who kept one can still sign in as that person. When a clerk leaves, revoke their own token, and replace each that they issued with `POST /accounts/:id/token`. The service doesn't record who issued which, so if in doubt replace them all. Change `ADMIN_TOKEN` too, if they knew it.
+- **Requests aren't limited.** An account can send as many as it likes, and each write with an idempotency key is kept for a day, so a runaway script can fill the database. Revoking its token stops it.
+
 ## What's proved, and what's tested
 The proofs are about the calculation, for any shifts, rates, rules and midnights that it's given. They cover the calls that return, so they don't rule out a report that fails. They can't see what a SQL statement finds.
 
