@@ -73,17 +73,18 @@ fn act(client: TestClient, action: Str, shift_id: Int) -> Reply {
   client.post("/shifts/{shift_id}/{action}", "")
 }
 
-// Ann earns 30.00 an hour, and Sam supervises all three departments. Overtime begins after 8 hours
-// in a day or 40 in a week, and weeks start on Monday in UTC.
+// Sam supervises all three departments. Overtime begins after 8 hours in a day or 40 in a week, and
+// weeks start on Monday in UTC.
 data Hotel { ann: Person, sam: Person, kitchen: Int, bar: Int, desk: Int }
 
-fn open_hotel() -> Hotel {
+// The rules and Ann's rate both begin on `since`.
+fn open_hotel(since: Str = "2027-01-04", rate: Str = "30") -> Hotel {
   (ann, sam) = (hire("ann"), hire("sam"))
   ids = ["Kitchen", "Bar", "Desk"].map(name => add_department(name))
   for id in ids { appoint(sam, id) }
   expect set_calendar().status() == 204
-  set_rules("2027-01-04")
-  expect set_rate(ann, "2027-01-04", "30").status() == 204
+  set_rules(since)
+  expect set_rate(ann, since, rate).status() == 204
   Hotel { ann, sam, kitchen: ids[0], bar: ids[1], desk: ids[2] }
 }
 
@@ -674,6 +675,37 @@ test "the longest shift is paid down to its last minute, in the next week" {
     _ = hotel.approved(hotel.kitchen, "2027-02-01T00:01", 168h)
     expect hotel.statement("2027-02-01") == "2400 6719 960 6959.25"
     expect hotel.statement("2027-02-08") == "1 0 0 0.50"
+  })
+}
+
+// ## Odd cents
+
+// Returns the JSON of some fields of the object at `path`, with spaces between.
+fn fields_at(reply: Reply, path: Str, fields: [Str]) -> Text {
+  fields.map(field => reply.json_at("{path}.{field}")).join(" ")
+}
+
+test "every report has gross pay to the nearest cent, and the premium that's left after the base" {
+  with_server(() => {
+    hotel = open_hotel("2026-01-05", "15.25")
+    _ = hotel.approved(hotel.kitchen, "2026-02-02T08:00", 500m)
+    one_day = payroll().get("/reports/pay?week=2026-02-02")
+    expect fields_at(one_day, "statements.0", ["base", "premium", "gross"]) == "127.08 2.55 129.63"
+
+    _ = hotel.approved(hotel.bar, "2026-02-03T08:00", 240m)
+    pay = payroll().get("/reports/pay?week=2026-02-02")
+    expect fields_at(pay, "statements.0", ["base", "premium", "gross"]) == "188.08 2.55 190.63"
+    expect fields_at(pay, "statements.0.charges.0", ["base", "premium"]) == "127.08 1.72"
+    expect fields_at(pay, "statements.0.charges.1", ["base", "premium"]) == "61.00 0.83"
+
+    cost = payroll().get("/reports/labor-cost?from=2026-02-02&to=2026-02-02")
+    expect fields_at(cost, "overall", ["base", "premium", "total"]) == "188.08 2.55 190.63"
+    expect fields_at(cost, "departments.0.overall", ["base", "premium"]) == "127.08 1.72"
+    expect fields_at(cost, "departments.1.overall", ["base", "premium"]) == "61.00 0.83"
+
+    overtime = payroll().get("/reports/overtime?week=2026-02-02")
+    expect overtime.json_at("employees.0.premium") == "2.55"
+    expect fields_at(overtime, "employees.0.departments", ["0.premium", "1.premium"]) == "1.72 0.83"
   })
 }
 

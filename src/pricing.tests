@@ -65,10 +65,13 @@ test "the odd cent of a base can go to a department whose own minutes cost whole
     == ["1: 150.01 + 0.00", "2: 19.06 + 0.00", "3: 19.06 + 0.00"]
 }
 
-// The exact amounts are 129.625 and 137.8125. This is an open question in NOTES.md too.
-test "rounding the base and the premium apart can move gross pay by a cent either way" {
-  expect pay_for([(1, 0, 500)], 15.25).gross == 129.62
-  expect pay_for([(1, 0, 510)], 15.75).gross == 137.82
+// The exact amounts are 129.625, 137.8125 and 126.19375.
+test "gross pay is the exact pay to the nearest cent, however the base was rounded" {
+  expect pay_for([(1, 0, 500)], 15.25).gross == 129.63
+  expect pay_for([(1, 0, 510)], 15.75).gross == 137.81
+
+  pay = pay_for([(1, 0, 491)], 15.25)
+  expect "{pay.base} + {pay.premium} = {pay.gross}" == "124.80 + 1.39 = 126.19"
 }
 
 test "a week with no rest, at the highest rate and multiplier, is priced exactly" {
