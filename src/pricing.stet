@@ -71,6 +71,11 @@ spec fn exact_premium(lines: [Line], multipliers: Multipliers) -> Int {
   )
 }
 
+// In 6,000ths of a cent.
+spec fn exact_pay(lines: [Line], multipliers: Multipliers) -> Int {
+  100 * exact_base(lines) + exact_premium(lines, multipliers)
+}
+
 pub spec fn minutes_in(lines: [Line]) -> Int { lines.sum(line => line.time.stint.minutes) }
 
 pub spec fn overtime_in(lines: [Line]) -> Int {
@@ -151,9 +156,12 @@ fn usage_by_department(lines: [Line]) -> List<Usage> {
 pub fn price(lines: [Line], multipliers: Multipliers) -> Pay {
   require lines.any(line => line.time.stint.minutes > 0)
 
-  // The base and the premium are each the exact amount, to the nearest cent.
+  // Gross pay and the base are each the exact amount, to the nearest cent.
+  claim -3000 < result.gross.units * 6000 - exact_pay(lines, multipliers) <= 3000
   claim -30 < result.base.units * 60 - exact_base(lines) <= 30
-  claim -3000 < result.premium.units * 6000 - exact_premium(lines, multipliers) <= 3000
+
+  // The premium is less than a cent from what overtime adds, so rounding alone never makes one.
+  claim (result.premium.units * 6000 - exact_premium(lines, multipliers)).abs() < 6000
 
   // Every minute is charged, and each charge has all of its department's minutes.
   claim result.charges.sum(charge => charge.minutes) == minutes_in(lines)

@@ -104,7 +104,7 @@ def expected_statement(person, minutes, week):
     _, _, daily, weekly, _, _ = in_force(RULES, week)
     extra = {"regular": 0, "daily_overtime": Fraction(daily) - 1, "weekly_overtime": Fraction(weekly) - 1}
     counted = Counter((shift["id"], shift["department"], day, kind) for shift, day, kind in minutes)
-    lines, used, overtime, costs, premium = {}, Counter(), Counter(), Counter(), 0
+    lines, used, overtime, costs, pay = {}, Counter(), Counter(), Counter(), 0
     for (shift, department, day, kind), n in counted.items():
         rate = Fraction(in_force(person.rates, day))
         lines[shift, day] = {
@@ -114,14 +114,15 @@ def expected_statement(person, minutes, week):
         used[department] += n
         overtime[department] += 0 if kind == "regular" else n
         costs[department] += n * rate / 60
-        premium += n * rate / 60 * extra[kind]
+        pay += n * rate / 60 * (1 + extra[kind])
 
-    base, premium = to_cent(sum(costs.values())), to_cent(premium)
+    base, gross = to_cent(sum(costs.values())), to_cent(pay)
+    premium = gross - base
     bases, premiums = shared(base, costs), shared(premium, used)
     return {
         "employee_id": person.id, "name": person.name,
         **{f"{kind}_minutes": sum(each == kind for _, _, each in minutes) for kind in extra},
-        "base": base, "premium": premium, "gross": base + premium,
+        "base": base, "premium": premium, "gross": gross,
         "charges": [
             {"department_id": d, "minutes": used[d], "overtime_minutes": overtime[d], "base": bases[d], "premium": premiums[d]}
             for d in sorted(used)
@@ -176,8 +177,9 @@ def check_statement(statement, minutes, rates, week):
         premium += plain * extra[kind]
 
     exact_base = sum(bases.values())
-    base, premium = to_cent(exact_base), to_cent(premium)
-    assert [Fraction(statement[field]) for field in ("base", "premium", "gross")] == [base, premium, base + premium]
+    base, gross = to_cent(exact_base), to_cent(exact_base + premium)
+    premium = gross - base
+    assert [Fraction(statement[field]) for field in ("base", "premium", "gross")] == [base, premium, gross]
     assert sum(charge["base"] + charge["premium"] for charge in statement["charges"]) == statement["gross"]
     assert [(charge["department_id"], charge["minutes"]) for charge in statement["charges"]] == sorted(used.items())
     for charge in statement["charges"]:
