@@ -4,14 +4,13 @@
 The brief leaves these open. Each has the answer that the service gives today.
 
 6. **Should a department whose minutes cost whole cents be charged exactly that?** It isn't always. The week's base is rounded and then shared, so a department's part can be up to a cent and a half from its own cost. At 18.75 an hour, 8 hours are charged as 150.01 if two other departments used 61 minutes each. Another way of sharing would move cents in past reports.
-7. **Should gross pay be rounded once?** It isn't. The base and the premium are rounded apart, so their sum can be a cent from the nearest to the exact pay. At 15.25 an hour, a day of 8 h 20 min is worth 129.625 and pays 129.62. Rounding once would move cents in past statements.
 8. **Should a rate that was entered for the wrong date be removable?** It can only be replaced, and it then goes on overriding any raise that's dated before it. The same goes for overtime rules.
 11. **Are "Kitchen", "kitchen" and "Kitchen " one department?** No, and a name can be all spaces. A mistake stays, since a department can't be renamed or removed.
 
 ## Rules that must always hold
 1. Each minute that I've had approved is paid once: as regular time, daily overtime or weekly overtime.
 2. A minute that's paid as daily overtime never counts toward my weekly threshold.
-3. What the departments are charged adds up to my gross pay, to the cent.
+3. My gross pay is my exact pay to the nearest cent, and the departments' charges add up to it.
 4. My department's part of a premium follows the hours that it used, and not where in the week they fell.
 5. A shift that isn't approved is never paid or charged. The only report that it affects is the warnings.
 6. Only a supervisor of a shift's department approves it, and never their own.
@@ -34,7 +33,7 @@ The brief leaves these open. Each has the answer that the service gives today.
 - Being in payroll doesn't let anyone approve a shift. But payroll appoints supervisors and issues every token, so it's trusted.
 - Rates and overtime rules can be replaced, but not removed.
 - A rate is from 0.01 to 100,000.00, and a multiplier from 1.00 to 10.00. There's one currency.
-- A week's base and premium are each rounded once for an employee, and half a cent rounds up.
+- A week's gross pay and base are each rounded once for an employee, and half a cent rounds up. The premium is gross pay less the base.
 - When an amount is shared, odd cents go to the departments that rounding cost the most, and in a tie to the lowest id.
 - A day stops being reported as approaching its threshold once it's over.
 - A supervisor is warned of those who have a pending or approved shift in one of their departments that week. The warning counts every department's hours.

@@ -84,7 +84,7 @@ The proofs are about the calculation, for any shifts, rates, rules and midnights
 - A day's daily overtime is what it has over the daily threshold. Weekly overtime is what the week has over the weekly threshold once daily overtime is left out.
 - Daily overtime is a day's last minutes, and weekly overtime is the last of the week's other minutes.
 - Each minute is priced at the latest rate that has begun by its day.
-- Gross pay is the base plus the premium, and each of those is its exact amount to the nearest cent. Their sum can be a cent from the nearest, which is a question in NOTES.md.
+- Gross pay is the week's exact pay to the nearest cent, with half a cent rounding up, and the base is rounded in the same way. The premium is gross pay less the base, and is less than a cent from its exact amount.
 - The departments' charges add up to gross pay, to the cent. None is negative, and no department has two.
 - A department's base is less than a cent and a half from what its own minutes cost. It can be a whole cent off, which is a question in NOTES.md.
 - A department's part of the premium is less than a cent from its share of the employee's minutes.

@@ -220,7 +220,8 @@ pub fn price(lines: [Line], multipliers: Multipliers) -> Pay {
     premium_parts += line.premium_parts(multipliers)
   }
 
-  (base, premium) = (to_nearest_cent(base_parts), to_nearest_cent(premium_parts))
+  (base, gross) = (to_nearest_cent(base_parts), to_nearest_cent(base_parts + premium_parts))
+  premium = gross - base
   usages = usage_by_department(lines)
   bases = decimal.split_by_weights(base.units, usages.map(usage => usage.base_parts))
     else panic("some department has a base")
@@ -235,7 +236,7 @@ pub fn price(lines: [Line], multipliers: Multipliers) -> Pay {
     premium: Money.units(premiums[i]),
   })
 
-  Pay { base, premium, gross: base + premium, charges }
+  Pay { base, premium, gross, charges }
 }
 
 // ## Lemmas
