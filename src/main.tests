@@ -709,6 +709,23 @@ test "every report has gross pay to the nearest cent, and the premium that's lef
   })
 }
 
+test "no report charges a department for another's odd cent" {
+  with_server(() => {
+    hotel = open_hotel("2026-01-05", "18.75")
+    _ = hotel.approved(hotel.kitchen, "2026-02-02T08:00", 480m)
+    _ = hotel.approved(hotel.bar, "2026-02-03T08:00", 61m)
+    _ = hotel.approved(hotel.desk, "2026-02-04T08:00", 61m)
+
+    pay = payroll().get("/reports/pay?week=2026-02-02")
+    cost = payroll().get("/reports/labor-cost?from=2026-02-02&to=2026-02-02")
+    expect pay.json_at("statements.0.gross") == "188.13"
+    for i, charged in ["150.00", "19.07", "19.06"] {
+      expect pay.json_at("statements.0.charges.{i}.base") == charged
+      expect cost.json_at("departments.{i}.overall.total") == charged
+    }
+  })
+}
+
 // ## Labor cost
 
 test "labor cost has a row for each department and a column for each week" {

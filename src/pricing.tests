@@ -58,11 +58,11 @@ test "after a raise, each department pays the rate of the days that it used" {
   expect pay.bills() == ["1: 20.00 + 10.00", "2: 40.00 + 10.00"]
 }
 
-// The first department's minutes cost exactly 150.00, and the others' 19.0625 each. This is an open
-// question in NOTES.md.
-test "the odd cent of a base can go to a department whose own minutes cost whole cents" {
-  expect pay_for([(1, 0, 480), (2, 1, 61), (3, 2, 61)], 18.75).bills()
-    == ["1: 150.01 + 0.00", "2: 19.06 + 0.00", "3: 19.06 + 0.00"]
+// The first department's minutes cost exactly 150.00, and the others' 19.0625 each.
+test "no odd cent goes to a department whose own minutes cost whole cents" {
+  pay = pay_for([(1, 0, 480), (2, 1, 61), (3, 2, 61)], 18.75)
+  expect pay.gross == 188.13
+  expect pay.bills() == ["1: 150.00 + 0.00", "2: 19.07 + 0.00", "3: 19.06 + 0.00"]
 }
 
 // The exact amounts are 129.625, 137.8125 and 126.19375.
