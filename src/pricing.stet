@@ -180,25 +180,9 @@ pub fn price(lines: [Line], multipliers: Multipliers) -> Pay {
     charge.overtime_minutes == overtime_for(lines, charge.department_id)
   }
 
-  // A department's base is less than a cent from its share of the week's, by what its minutes cost.
+  // A department's base is less than a cent from what its own minutes cost.
   claim every charge in result.charges {
-    (
-      charge.base.units * exact_base(lines)
-        - result.base.units * exact_base_for(lines, charge.department_id)
-    ).abs() < exact_base(lines)
-  }
-
-  // The week's base was rounded too, so that's under a cent and a half from what its minutes cost.
-  claim every charge in result.charges {
-    (charge.base.units * 60 - exact_base_for(lines, charge.department_id)).abs() < 90
-  } by {
-    own_cost_is_part_of_whole(lines, charge.department_id)
-    share_is_near_own_cost(
-      charge.base.units,
-      result.base.units,
-      exact_base_for(lines, charge.department_id),
-      exact_base(lines),
-    )
+    (charge.base.units * 60 - exact_base_for(lines, charge.department_id)).abs() < 60
   }
 
   // A department's part of the premium is less than a cent from its share of the minutes.
@@ -237,18 +221,4 @@ pub fn price(lines: [Line], multipliers: Multipliers) -> Pay {
   })
 
   Pay { base, premium, gross, charges }
-}
-
-// ## Lemmas
-
-proof fn own_cost_is_part_of_whole(lines: [Line], department_id: Int) {
-  claim 0 <= exact_base_for(lines, department_id) <= exact_base(lines)
-}
-
-// `share` and `rounded` are in cents, and `own` and `whole` in sixtieths of a cent.
-proof fn share_is_near_own_cost(share: Int, rounded: Int, own: Int, whole: Int) {
-  require 0 <= own <= whole, -30 < rounded * 60 - whole <= 30
-  require (share * whole - rounded * own).abs() < whole
-
-  claim (share * 60 - own).abs() < 90
 }

@@ -91,9 +91,9 @@ def to_cent(amount):
     return Fraction(math.floor(amount * 100 + Fraction(1, 2)), 100)
 
 
-def shared(amount, weights):
-    """Odd cents go to the departments that rounding cost the most, and in a tie to the lowest id."""
-    exact = {department: amount * 100 * weight / sum(weights.values()) for department, weight in weights.items()}
+def shared(amount, parts):
+    """Rounds each exact part down. Odd cents go to the largest fractions of a cent, and in a tie to the lowest id."""
+    exact = {department: part * 100 for department, part in parts.items()}
     cents = {department: math.floor(share) for department, share in exact.items()}
     while sum(cents.values()) < amount * 100:
         cents[max(sorted(cents), key=lambda department: exact[department] - cents[department])] += 1
@@ -118,7 +118,8 @@ def expected_statement(person, minutes, week):
 
     base, gross = to_cent(sum(costs.values())), to_cent(pay)
     premium = gross - base
-    bases, premiums = shared(base, costs), shared(premium, used)
+    bases = shared(base, costs)
+    premiums = shared(premium, {department: premium * n / len(minutes) for department, n in used.items()})
     return {
         "employee_id": person.id, "name": person.name,
         **{f"{kind}_minutes": sum(each == kind for _, _, each in minutes) for kind in extra},
@@ -184,7 +185,7 @@ def check_statement(statement, minutes, rates, week):
     assert [(charge["department_id"], charge["minutes"]) for charge in statement["charges"]] == sorted(used.items())
     for charge in statement["charges"]:
         cent = Fraction(1, 100)
-        assert abs(Fraction(charge["base"]) - base * bases[charge["department_id"]] / exact_base) < cent
+        assert abs(Fraction(charge["base"]) - bases[charge["department_id"]]) < cent
         assert abs(Fraction(charge["premium"]) - premium * charge["minutes"] / len(minutes)) < cent
 
 
