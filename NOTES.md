@@ -3,7 +3,6 @@
 ## Open questions about the spec
 The brief leaves these open. Each has the answer that the service gives today.
 
-6. **Should a department whose minutes cost whole cents be charged exactly that?** It isn't always. The week's base is rounded and then shared, so a department's part can be up to a cent and a half from its own cost. At 18.75 an hour, 8 hours are charged as 150.01 if two other departments used 61 minutes each. Another way of sharing would move cents in past reports.
 8. **Should a rate that was entered for the wrong date be removable?** It can only be replaced, and it then goes on overriding any raise that's dated before it. The same goes for overtime rules.
 11. **Are "Kitchen", "kitchen" and "Kitchen " one department?** No, and a name can be all spaces. A mistake stays, since a department can't be renamed or removed.
 
@@ -16,6 +15,7 @@ The brief leaves these open. Each has the answer that the service gives today.
 6. Only a supervisor of a shift's department approves it, and never their own.
 7. No other employee sees my rates or my pay statement, unless they're in payroll. A supervisor whom I work for may see what I cost, and so can work my rate out.
 8. Once my token is revoked or replaced, it can't be used, even by a request that was still arriving. One that the service had begun to carry out may finish.
+9. My department's base for an employee's week is less than a cent from what its own minutes cost.
 
 ## Other rules
 - A shift is whole minutes, lasts up to 168 hours, and is all paid. For an unpaid break, submit the time before and after it as two shifts.
@@ -34,7 +34,7 @@ The brief leaves these open. Each has the answer that the service gives today.
 - Rates and overtime rules can be replaced, but not removed.
 - A rate is from 0.01 to 100,000.00, and a multiplier from 1.00 to 10.00. There's one currency.
 - A week's gross pay and base are each rounded once for an employee, and half a cent rounds up. The premium is gross pay less the base.
-- When an amount is shared, odd cents go to the departments that rounding cost the most, and in a tie to the lowest id.
+- For each employee and week, a department's base starts as the cost of its own minutes, rounded down, and its premium as its share by minutes, rounded down. The cents that remain of each go one each to the largest fractions of a cent, and in a tie to the lowest id.
 - A day stops being reported as approaching its threshold once it's over.
 - A supervisor is warned of those who have a pending or approved shift in one of their departments that week. The warning counts every department's hours.
 - The labor cost report takes up to 366 days, and widens them to whole weeks. A supervisor's totals cover only their departments.

@@ -86,7 +86,7 @@ The proofs are about the calculation, for any shifts, rates, rules and midnights
 - Each minute is priced at the latest rate that has begun by its day.
 - Gross pay is the week's exact pay to the nearest cent, with half a cent rounding up, and the base is rounded in the same way. The premium is gross pay less the base, and is less than a cent from its exact amount.
 - The departments' charges add up to gross pay, to the cent. None is negative, and no department has two.
-- A department's base is less than a cent and a half from what its own minutes cost. It can be a whole cent off, which is a question in NOTES.md.
+- A department's base is less than a cent from what its own minutes cost, so it's exact if they cost whole cents. The labor cost report adds these up, so its totals can be further off.
 - A department's part of the premium is less than a cent from its share of the employee's minutes.
 
 **Proved of the reports** (reports.stet, pivot.stet, warnings.stet):

@@ -54,6 +54,34 @@ fn to_nearest_cent(parts: Int) -> Money {
   Money.units((parts + parts_per_cent / 2).floor_div(parts_per_cent))
 }
 
+// Rounds amounts in parts to cents that add up to their rounded total. Each is rounded down, and
+// the cents that remain go one each to the largest fractions, and in a tie to the earliest.
+fn round_together(amounts: [Int]) -> List<Int> {
+  claim result.size == amounts.size
+  claim -3000 < result.sum() * 6000 - amounts.sum() <= 3000
+  claim every i, each in result { (each * 6000 - amounts[i]).abs() < 6000 }
+
+  fractions = amounts.map(parts => parts.floor_mod(parts_per_cent))
+  inexact = List.filled_by(amounts.size, i => i).filter(i => fractions[i] > 0)
+  largest_first = inexact.sorted_by(i => -fractions[i])
+
+  var cents = amounts.map(parts => parts.floor_div(parts_per_cent))
+  odd_cents = to_nearest_cent(amounts.sum()).units - cents.sum()
+  spec floors = cents
+  for given, at in largest_first[..odd_cents] {
+    invariant cents.size == amounts.size and cents.sum() == floors.sum() + given
+    invariant every later in given..largest_first.size {
+      cents[largest_first[later]] == floors[largest_first[later]]
+    }
+
+    invariant every i, each in cents { (each * 6000 - amounts[i]).abs() < 6000 }
+
+    cents[at] += 1
+  }
+
+  cents
+}
+
 // ## The rules, for claims
 
 // In sixtieths of a cent.
@@ -207,8 +235,7 @@ pub fn price(lines: [Line], multipliers: Multipliers) -> Pay {
   (base, gross) = (to_nearest_cent(base_parts), to_nearest_cent(base_parts + premium_parts))
   premium = gross - base
   usages = usage_by_department(lines)
-  bases = decimal.split_by_weights(base.units, usages.map(usage => usage.base_parts))
-    else panic("some department has a base")
+  bases = round_together(usages.map(usage => usage.base_parts))
   premiums = decimal.split_by_weights(premium.units, usages.map(usage => usage.minutes))
     else panic("some department has a minute")
 

@@ -65,6 +65,17 @@ test "no odd cent goes to a department whose own minutes cost whole cents" {
   expect pay.bills() == ["1: 150.00 + 0.00", "2: 19.07 + 0.00", "3: 19.06 + 0.00"]
 }
 
+// At 0.01 an hour, a minute costs a sixtieth of a cent.
+test "a base's odd cents go one each to the largest fractions, however small the department" {
+  expect pay_for(
+    [(1, 0, 459), (2, 1, 40), (3, 2, 40), (4, 3, 59), (5, 4, 40), (6, 5, 1)],
+    0.01,
+  ).charges.map(charge => charge.base.units) == [7, 1, 1, 1, 1, 0]
+  expect pay_for([(3, 0, 31), (2, 1, 30), (1, 2, 30)], 0.01).charges
+      .map(charge => charge.base.units)
+    == [1, 0, 1]
+}
+
 // The exact amounts are 129.625, 137.8125 and 126.19375.
 test "gross pay is the exact pay to the nearest cent, however the base was rounded" {
   expect pay_for([(1, 0, 500)], 15.25).gross == 129.63
