@@ -841,6 +841,26 @@ test "a removal needs payroll and the exact date, but no calendar" {
   })
 }
 
+test "an approval and the removal of what would price it can't both get through" {
+  with_server(() => {
+    hotel = open_hotel()
+    id = hotel.pending(hotel.kitchen, "2027-02-01T09:00", 8h)
+    (path, in_use, missing) = each(
+      ("/accounts/2/rates/2027-01-04", "rate_in_use", "no_rate"),
+      ("/overtime-rules/2027-01-04", "rules_in_use", "no_overtime_rules"),
+    )
+    first = each(0..2)
+    outcomes = tasks.map_index(2, i => {
+      outcome(
+        if i == first { act(hotel.sam.client, "approve", id) } else { payroll().delete(path) }
+      )
+    })
+
+    expect ["200, 409 {in_use}", "204, 409 {missing}"].has(outcomes.sorted().join(", "))
+    expect payroll().get("/reports/pay?week=2027-02-01").status() == 200
+  })
+}
+
 // ## Labor cost
 
 test "labor cost has a row for each department and a column for each week" {
