@@ -3,7 +3,6 @@
 ## Open questions about the spec
 The brief leaves these open. Each has the answer that the service gives today.
 
-8. **Should a rate that was entered for the wrong date be removable?** It can only be replaced, and it then goes on overriding any raise that's dated before it. The same goes for overtime rules.
 11. **Are "Kitchen", "kitchen" and "Kitchen " one department?** No, and a name can be all spaces. A mistake stays, since a department can't be renamed or removed.
 
 ## Rules that must always hold
@@ -16,6 +15,7 @@ The brief leaves these open. Each has the answer that the service gives today.
 7. No other employee sees my rates or my pay statement, unless they're in payroll. A supervisor whom I work for may see what I cost, and so can work my rate out.
 8. Once my token is revoked or replaced, it can't be used, even by a request that was still arriving. One that the service had begun to carry out may finish.
 9. My department's base for an employee's week is less than a cent from what its own minutes cost.
+10. No removal of a rate or of overtime rules leaves an approved minute that can't be priced, even if it arrives together with an approval.
 
 ## Other rules
 - A shift is whole minutes, lasts up to 168 hours, and is all paid. For an unpaid break, submit the time before and after it as two shifts.
@@ -31,7 +31,8 @@ The brief leaves these open. Each has the answer that the service gives today.
 - A shift can't be approved until it has ended, and payroll has set the calendar, rules for its week and a rate for its first day.
 - A shift can't be edited. Withdraw, reject or void it, which frees its time, and submit another.
 - Being in payroll doesn't let anyone approve a shift. But payroll appoints supervisors and issues every token, so it's trusted.
-- Rates and overtime rules can be replaced, but not removed.
+- Once a rate or a date's overtime rules are removed, everything is as if that date had never had an entry, in past weeks too. An entry that it had replaced doesn't come back.
+- Only an approved shift prevents a removal. A pending one may be left with no rate or rules, and then can't be approved. The warnings for a week with no rules are refused with `no_overtime_rules`.
 - A rate is from 0.01 to 100,000.00, and a multiplier from 1.00 to 10.00. There's one currency.
 - A week's gross pay and base are each rounded once for an employee, and half a cent rounds up. The premium is gross pay less the base.
 - For each employee and week, a department's base starts as the cost of its own minutes, rounded down, and its premium as its share by minutes, rounded down. The cents that remain of each go one each to the largest fractions of a cent, and in a tie to the lowest id.

@@ -46,11 +46,13 @@ An account's role is `employee` or `payroll`, and any account can be made a supe
 | `GET /accounts` | Anyone signed in | Lists you, and those whose shifts you can see. Payroll sees all |
 | `POST`, `DELETE /accounts/:id/token` | Payroll | Issues a token in place of the last one, or revokes it |
 | `PUT /accounts/:id/rates/:date` | Payroll | Sets the `hourly_rate` from that date on |
+| `DELETE /accounts/:id/rates/:date` | Payroll | Removes the rate with exactly that date. It's 409 `rate_in_use` if a day of an approved shift would have none |
 | `GET /accounts/:id/rates` | Payroll, that employee | Lists the rates |
 | `POST /departments` | Payroll | Adds one with a `name` |
 | `PUT`, `DELETE /departments/:id/supervisors/:account_id` | Payroll | Appoints or removes a supervisor |
 | `PUT /calendar` | Payroll | Sets `time_zone` and `week_starts_on`. **They can't change once a shift is approved** |
 | `PUT /overtime-rules/:date` | Payroll | Sets the rules below, for weeks that start on or after that date |
+| `DELETE /overtime-rules/:date` | Payroll | Removes the rules with exactly that date. It's 409 `rules_in_use` if a week of an approved shift would have none |
 | `GET /departments`, `/calendar`, `/overtime-rules` | Anyone signed in | Shows them |
 | `POST /shifts` | Anyone signed in | Submits your own, with `department_id`, `starts_at` and `ends_at` |
 | `GET /shifts`, `/shifts/:id` | Its employee, its supervisors, payroll | Filters by `status`, `employee_id` and `department_id` |
@@ -107,6 +109,7 @@ The compiler also refuses a route that takes one of the server library's signed-
 - Finding the right shifts, rates, rules and local midnights, and reading whether a shift is approved.
 - Which employees and departments a report lists, their names, that each employee is added to the labor cost once, and the JSON.
 - Which department gets an odd cent.
+- That a removal is refused just when it would leave an approved minute with no rate or rules, even if it races an approval. test/removals.py sends both to two copies of the server at once, and compares what happens with a model.
 - The rest of the warnings: their levels and minutes, and that none is a false alarm.
 - Who may see or do what, and that the name on a decision is the caller's.
 - That every route refuses a token that was revoked or replaced while the request was arriving.

@@ -38,7 +38,8 @@ fn pending_shift(user: User, edit tx: Tx, id: Int) -> Shift {
 }
 
 // Rates and rules hold until they're replaced, so those that cover a shift's first minute cover the
-// rest. Neither can be removed, and the calendar is now fixed, so a report can always price it.
+// rest. A removal that would uncover it is refused, and the calendar is now fixed, so a report can
+// always price it.
 fn must_be_payable(edit tx: Tx, shift: Shift) {
   calendar = policy.calendar(edit tx)
   first_day = calendar.date_at(shift.starts_at)

@@ -6,7 +6,7 @@ import time { Date }
 import server/db { Page, Tx }
 import server/owned
 import server/verbs { Verbs }
-import ./access { Payroll, User }
+import ./access { Payroll, Shifts, User }
 import ./classify { Thresholds }
 import ./pricing { Multiplier, Multipliers }
 import ./weeks { Calendar, Week, Weekday, WorkDate }
@@ -16,6 +16,7 @@ pub fn add_routes(edit router: access.Router) {
   router.change("PUT /calendar", set_calendar)
   router.read("GET /overtime-rules", list_rules)
   router.change("PUT /overtime-rules/:effective_on", set_rules)
+  router.change("DELETE /overtime-rules/:effective_on", remove_rules)
 }
 
 // ## The calendar
@@ -58,6 +59,14 @@ pub fn calendar(edit tx: Tx) -> Calendar {
   choice = saved_choice(edit tx)
     else fail error.conflict("payroll hasn't set the calendar", code: "no_calendar")
   Calendar.of(choice.time_zone, choice.week_starts_on) else panic("a saved time zone was checked")
+}
+
+// Returns the day of the earliest approved minute in `shifts`, or none if none is approved.
+pub fn first_approved_day(edit tx: Tx, shifts: sql.Rows<Shifts>) -> Date? {
+  start = try tx.one<Moment>(
+    "select starts_at from {shifts} where status = 'approved' order by starts_at limit 1"
+  )
+  calendar(edit tx).date_at(start)
 }
 
 // ## Overtime rules
@@ -118,14 +127,31 @@ fn set_rules(payroll: Payroll, edit tx: Tx, effective_on: WorkDate, new: NewRule
   })
 }
 
+// If the first week with an approved minute still has rules, so does every later one. If it
+// doesn't, failing undoes the removal.
+fn remove_rules(payroll: Payroll, edit tx: Tx, effective_on: WorkDate) {
+  table = access.overtime_rules_for_payroll(payroll)
+  tx.must_change("delete from {table} where effective_on = {effective_on}")
+
+  all = access.shifts_for_payroll(payroll).read_only()
+  first_day = first_approved_day(edit tx, all) else return
+  first_week = calendar(edit tx).week_of(first_day)
+  if find_rules(edit tx, first_week) is none {
+    fail error.conflict("an approved shift would have no overtime rules", code: "rules_in_use")
+  }
+}
+
 // The rules that are in force on a week's first day hold for all of it.
-pub fn rules_for(edit tx: Tx, week: Week) -> Rules {
+fn find_rules(edit tx: Tx, week: Week) -> Rules? {
   tx.one<Rules>("""
     select * from {access.overtime_rules()} where effective_on <= {week.first_day}
     order by effective_on desc limit 1
     """)
-    else fail error.conflict(
-      "payroll has no overtime rules in force on the first day of that week",
-      code: "no_overtime_rules",
-    )
+}
+
+pub fn rules_for(edit tx: Tx, week: Week) -> Rules {
+  find_rules(edit tx, week) else fail error.conflict(
+    "payroll has no overtime rules in force on the first day of that week",
+    code: "no_overtime_rules",
+  )
 }

@@ -1,5 +1,4 @@
-// Each employee's hourly rate. A rate holds from its date until that of the next one. Rates can be
-// replaced but not removed, so a shift that had a rate when it was approved always has one.
+// Each employee's hourly rate. A rate holds from its date until that of the next one.
 import error
 import json { Json }
 import sql { Row }
@@ -9,12 +8,14 @@ import server/owned
 import server/verbs { Verbs }
 import ./access { Payroll, User }
 import ./accounts
+import ./policy
 import ./pricing { HourlyRate }
 import ./weeks { Week, WorkDate }
 
 pub fn add_routes(edit router: access.Router) {
   router.query("GET /accounts/:id/rates", list_rates)
   router.change("PUT /accounts/:id/rates/:effective_on", set_rate)
+  router.change("DELETE /accounts/:id/rates/:effective_on", remove_rate)
 }
 
 pub data Rate is Json, Row { employee_id: Int, effective_on: Date, hourly_rate: HourlyRate }
@@ -33,6 +34,21 @@ fn set_rate(payroll: Payroll, edit tx: Tx, id: Int, effective_on: WorkDate, new:
     values ({id}, {effective_on}, {new.hourly_rate})
     on conflict (employee_id, effective_on) do update set hourly_rate = excluded.hourly_rate
     """)
+}
+
+// If the employee's first approved day still has a rate, so does every later one. If it doesn't,
+// failing undoes the removal.
+fn remove_rate(payroll: Payroll, edit tx: Tx, id: Int, effective_on: WorkDate) {
+  tx.must_change("""
+    delete from {access.rates_for_payroll(payroll)}
+    where employee_id = {id} and effective_on = {effective_on}
+    """)
+
+  theirs = access.shifts_for_payroll(payroll).read_only().where("employee_id = {id}")
+  first_day = policy.first_approved_day(edit tx, theirs) else return
+  if not access.has_rate(edit tx, id, first_day) {
+    fail error.conflict("an approved shift would have no rate", code: "rate_in_use")
+  }
 }
 
 // Returns each employee's rates, without those that ended before the week or begin after it.
