@@ -115,7 +115,7 @@ The compiler also refuses a route that takes one of the server library's signed-
 - That every route refuses a token that was revoked or replaced while the request was arriving.
 - That no reply to an ordinary employee depends on a colleague's rate or pay. Three scenes are each played with two different secrets, and the replies of every route are compared. They don't compare how long a reply takes. A supervisor whose department is charged can work out a wage, as NOTES.md says.
 
-test/model.py sends random shifts to two copies of the server at once, for past weeks and those around today. It then reads every report as payroll, as supervisors and as staff, and compares each whole reply with a model that goes a minute at a time. test/large.py runs each report on a year of 500 employees. With `EMPLOYEES=5000`, which is 1.6 million shifts, a year's labor cost took 4 to 8 seconds, a weekly report took under half a second, and the server used about 40 MB. test/history.py counts the shifts that Postgres reads for a page of a list or a week's report, for six kinds of reader, and fails if it goes through the years before.
+test/model.py sends random shifts to two copies of the server at once, for past weeks and those around today. It then reads every report as payroll, as supervisors and as staff, and compares each whole reply with a model that goes a minute at a time. test/large.py runs each report on a year of 500 employees. With `EMPLOYEES=5000`, which is 1.6 million shifts, a year's labor cost took 4 to 8 seconds, a weekly report took under half a second, and the server used about 40 MB. test/history.py counts the shifts that Postgres reads for a page of a list, a week's report or a removal, for six kinds of caller, and fails if it goes through the other years.
 
 ## The code
 In src/, weeks.stet cuts shifts into days, classify.stet sorts their minutes, pricing.stet prices and charges them, and timesheets.stet feeds those from the database. warnings.stet and pivot.stet shape reports. access.stet says who reaches which rows, database.stet has the tables, and the rest are routes.

@@ -1,5 +1,5 @@
 #!/usr/bin/env python3
-"""Checks that a request for one week or one page doesn't read through the years before it.
+"""Checks that a request for one week, one page or one removal doesn't read through years of shifts.
 
 It counts the shifts that Postgres reads, which unlike a time doesn't depend on the machine.
 """
@@ -16,6 +16,7 @@ ALLOWED = EMPLOYEES * DAYS // 10  # For all the readers of one path together.
 # Each employee works every day, for two of the first four departments. The fifth was only used on
 # the first day, and the rest never were. Only that day has shifts that aren't approved. They're
 # loaded already decided, which the table's rules would refuse, so those are off until the end.
+# The admin's only shift comes after all the others.
 HISTORY = f"""
     alter table shift disable trigger user;
     insert into department (name) select 'Department ' || n from generate_series(1, {DEPARTMENTS}) n;
@@ -26,6 +27,8 @@ HISTORY = f"""
     from generate_series(0, {DAYS - 1}) day, account,
       lateral (select timestamptz '2020-01-06 09:00Z' + day * interval '24 hours' as start) as times
     where name like 'Employee %' order by day, id;
+    insert into shift (employee_id, department_id, starts_at, ends_at, status, decided_by)
+    select 1, 1, max(ends_at), max(ends_at) + interval '1 hour', 'approved', 2 from shift;
     update shift set status = 'pending', decided_by = null where id = 1;
     update shift set status = 'rejected' where id = 2;
     update shift set status = 'voided', voided_by = 1 where id = 3;
@@ -52,11 +55,11 @@ def sql(*statements):
     return subprocess.check_output([*command, os.environ["DATABASE_URL"]], text=True).strip()
 
 
-def shifts_read_for(statuses, path):
-    """Each reader gets the path once. `statuses` has the status that each one's token should get."""
+def shifts_read_for(statuses, path, method="GET"):
+    """Each reader calls the path once. `statuses` has the status that each one's token should get."""
     before = int(sql(AWAIT_CLOSE, SHIFTS_READ))
     with running() as server:
-        assert {token: server.send("GET", path, token=token)[0] for token in statuses} == statuses, path
+        assert {token: server.send(method, path, token=token)[0] for token in statuses} == statuses, path
     return int(sql(AWAIT_CLOSE, SHIFTS_READ)) - before
 
 
@@ -84,6 +87,7 @@ paths = [
     *(f"/reports/{report}?week=2024-06-03" for report in ("pay", "overtime", "warnings")),
     "/reports/labor-cost?from=2024-06-03&to=2024-06-03",
 ]
+refused_removals = [f"{path}/2020-01-01" for path in (rates, "/accounts/1/rates", "/overtime-rules")]
 
 # Postgres plans a statement for its values at first, and may later use one plan for everybody's.
 reads = {}
@@ -93,8 +97,13 @@ for plan in "custom", "generic":
     for path in paths:
         statuses = {token: 404 if path == rates and name in supervised else 200 for name, token in readers.items()}
         reads[plan, path] = shifts_read_for(statuses, path)
-        print(f"{reads[plan, path]:7}  {plan:7}  {path}")
+    for path in refused_removals:
+        statuses = {token: 409 if name == "payroll" else 403 for name, token in readers.items()}
+        reads[plan, path] = shifts_read_for(statuses, path, "DELETE")
 sql(f"{alter_role} reset plan_cache_mode")
+
+for (plan, path), count in reads.items():
+    print(f"{count:7}  {plan:7}  {path}")
 
 assert reads["custom", "/reports/pay?week=2024-06-03"] >= EMPLOYEES * 7, "Postgres isn't counting"
 assert max(reads.values()) <= ALLOWED, {case: count for case, count in reads.items() if count > ALLOWED}
