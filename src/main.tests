@@ -1093,6 +1093,8 @@ fn set_up_department(name: Str) -> Customer {
     _ = set_rate(employee, effective_on, "30")
   }
 
+  set_rules("2027-02-08")
+  _ = remove_rules("2027-02-08")
   next = employee.client.get("/overtime-rules?limit=1").text_at("next")
   _ = employee.client.get("/overtime-rules?after={next}")
 
@@ -1103,6 +1105,7 @@ fn set_up_department(name: Str) -> Customer {
 
   _ = act(supervisor.client, "approve", shift_ids[0])
   _ = act(supervisor.client, "reject", shift_ids[1])
+  _ = employee.client.delete("/shifts/{shift_ids[4]}")
   _ = employee.client.get("/reports/pay?week=2027-02-01")
   _ = employee.client.get("/accounts/{employee.id}/rates")
   _ = supervisor.client.get("/reports/labor-cost?from=2027-02-01&to=2027-02-07")
