@@ -36,9 +36,11 @@ fn hire(name: Str, role: Str = "employee") -> Person {
   Person { id, client: with_token(name, token) }
 }
 
-fn add_department(name: Str) -> Int {
-  payroll().post("/departments", json.object().text("name", name).finish()).int_at("id")
+fn post_department(name: Str) -> Reply {
+  payroll().post("/departments", json.object().text("name", name).finish())
 }
+
+fn add_department(name: Str) -> Int { post_department(name).int_at("id") }
 
 fn appoint(person: Person, department_id: Int) {
   expect payroll().put("/departments/{department_id}/supervisors/{person.id}", "").status() == 204
@@ -130,6 +132,31 @@ test "only payroll adds a department, and each has its own name" {
     expect payroll().post("/departments", kitchen).body == `{"id":1,"name":"Kitchen"}`
     expect payroll().post("/departments", kitchen).text_at("code") == "name_taken"
     expect payroll().post("/departments", `{"name":""}`).status() == 400
+  })
+}
+
+test "a department can't be entered again in another case, or with spaces around it" {
+  with_server(() => {
+    _ = open_hotel()
+    for name in ["kitchen", " Kitchen ", "Kitchen "] {
+      expect outcome(post_department(name)) == "409 name_taken"
+    }
+
+    expect payroll().get("/departments").int_at("items.size") == 3
+  })
+}
+
+test "a department's name is checked and saved without the white space at its ends" {
+  with_server(() => {
+    for name in ["   ", "x".repeat(101)] {
+      refused = post_department(name)
+      expect refused.status() == 400 and refused.text_at("field") == "name"
+    }
+
+    added = post_department(" Front Desk ")
+    expect added.status() == 201 and added.text_at("name") == "Front Desk"
+    expect payroll().get("/departments").text_at("items.0.name") == "Front Desk"
+    expect post_department(" {"é".repeat(100)} ").text_at("name") == "é".repeat(100)
   })
 }
 
