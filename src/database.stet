@@ -143,5 +143,23 @@ pub Migrations is db.Schema {
         on shift (status, starts_at, id) where status in ('rejected', 'voided')
         """,
     ),
+    // Two names match if they have the same key, which drops what `unicode.trim` does. Under "C",
+    // `lower` only changes A to Z. Where names already match, the oldest stands for them all.
+    db.step(
+      "department_named_once",
+      """
+        create function department_key(name text) returns text language sql immutable
+        return lower(btrim(name collate "C",
+          U&'\\0009\\000A\\000B\\000C\\000D\\0020\\0085\\00A0\\1680\\2000\\2001\\2002\\2003'
+            || U&'\\2004\\2005\\2006\\2007\\2008\\2009\\200A\\2028\\2029\\202F\\205F\\3000'));
+        alter table department add is_old_twin boolean not null default false;
+        update department set is_old_twin = true where exists (
+          select 1 from department older
+          where older.id < department.id
+            and department_key(older.name) = department_key(department.name));
+        create unique index department_named_once on department (department_key(name))
+        where not is_old_twin
+        """,
+    ),
   ]
 }

@@ -42,6 +42,11 @@ fn post_department(name: Str) -> Reply {
 
 fn add_department(name: Str) -> Int { post_department(name).int_at("id") }
 
+fn department_names() -> List<Text> {
+  reply = payroll().get("/departments")
+  List.filled_by(reply.int_at("items.size"), i => reply.text_at("items.{i}.name"))
+}
+
 fn appoint(person: Person, department_id: Int) {
   expect payroll().put("/departments/{department_id}/supervisors/{person.id}", "").status() == 204
 }
@@ -157,6 +162,95 @@ test "a department's name is checked and saved without the white space at its en
     expect added.status() == 201 and added.text_at("name") == "Front Desk"
     expect payroll().get("/departments").text_at("items.0.name") == "Front Desk"
     expect post_department(" {"é".repeat(100)} ").text_at("name") == "é".repeat(100)
+  })
+}
+
+table Padding | text: Str {
+  nothing     | ""
+  spaces      | "  "
+  controls    | "\t\u{b}\r\n"
+  wide        | "\u{a0}\u{3000}"
+}
+
+// Spellings are of one name if they have the same number.
+table Spelling | text: Str     | number: Int {
+  blank        | ""            | 0
+  plain        | "Front Desk"  | 1
+  lower        | "front desk"  | 1
+  upper        | "FRONT DESK"  | 1
+  two_spaces   | "Front  Desk" | 2
+  accent       | "Café"        | 3
+  mixed_accent | "CAFé"        | 3
+  upper_accent | "CAFÉ"        | 4
+}
+
+test "each name is listed once, as it was first spelled" (
+  names: [(Padding, Spelling, Padding); 8],
+) {
+  with_server(() => {
+    var listed = Map<Int, Text>()
+    for (before, spelling, after) in names {
+      answer = outcome(post_department("{before.text}{spelling.text}{after.text}"))
+      if spelling == :blank {
+        expect answer == "400"
+      } else if listed.has(spelling.number) {
+        expect answer == "409 name_taken"
+      } else {
+        expect answer == "201"
+        listed[spelling.number] = spelling.text
+      }
+    }
+
+    expect department_names() == listed.values()
+  })
+}
+
+test "of several clerks who enter one department at once, just one adds it" {
+  with_server(() => {
+    names = ["Kitchen", each("Kitchen", "kitchen"), " KITCHEN "]
+    outcomes = tasks.map_index(names.size, i => outcome(post_department(names[i])))
+    expect outcomes.sorted() == ["201", "409 name_taken", "409 name_taken"]
+    expect department_names().size == 1
+  })
+}
+
+test "a database that has twin departments opens, keeps their names and takes no more" {
+  before_the_rule = database.Migrations.steps[..16]
+  old: Sql = """
+    insert into department (name)
+    values ('Kitchen '), ('kitchen'), ('Kitchen'), ('   '), (' '), (chr(160) || 'Bar' || chr(9))
+    """
+  test_db.run(main, before_the_rule, inserts: [old], () => {
+    for name in ["Kitchen", "kitchen", "KITCHEN", "bar"] {
+      expect outcome(post_department(name)) == "409 name_taken"
+    }
+
+    expect post_department("   ").status() == 400
+    expect post_department("Patio").status() == 201
+    expect department_names()
+      == ["Kitchen ", "kitchen", "Kitchen", "   ", " ", "\u{a0}Bar\t", "Patio"]
+  })
+}
+
+test "the database itself refuses a twin, by Unicode's white space and the case of A to Z alone" {
+  with_server(() => {
+    _ = add_department("Kitchen")
+    expect refusal_of("insert into department (name) values (' kitchen')")
+      .contains("department_named_once")
+
+    // This tries every character.
+    changed = test_db.rows("""
+      select chr(n), department_key(chr(n)) from generate_series(1, 1114111) n
+      where n not between 55296 and 57343 and department_key(chr(n)) <> chr(n) order by n
+      """)
+    var expected = List<List<Text?>>()
+    for n in 1..=0x10_ffff {
+      c = Char.of(u32(n)) else continue
+      if c.is_space() { expected.push(["{c}", ""]) }
+      if c is 'A'..='Z' { expected.push(["{c}", "{c.lower_ascii()}"]) }
+    }
+
+    expect changed == expected
   })
 }
 
@@ -523,7 +617,7 @@ test "an approval and a new calendar can't both get through" {
 fn refusal_of(statement: sql.Statement) -> Text {
   with db.Pool = db.new_pool(), Db = test_db.of_scene() {
     db.transaction(tx => tx.execute(statement)) catch e {
-      return if e.cause is :constraint(name) { copy name } else { "{e}" }
+      return if e.cause is :constraint(name) | :duplicate(name) { copy name } else { "{e}" }
     }
   }
 
