@@ -1,9 +1,7 @@
 # Notes
 
 ## Open questions about the spec
-The brief leaves these open. Each has the answer that the service gives today.
-
-11. **Are "Kitchen", "kitchen" and "Kitchen " one department?** No, and a name can be all spaces. A mistake stays, since a department can't be renamed or removed.
+None.
 
 ## Rules that must always hold
 1. Each minute that I've had approved is paid once: as regular time, daily overtime or weekly overtime.
@@ -39,6 +37,8 @@ The brief leaves these open. Each has the answer that the service gives today.
 - A day stops being reported as approaching its threshold once it's over.
 - A supervisor is warned of those who have a pending or approved shift in one of their departments that week. The warning counts every department's hours.
 - The labor cost report takes up to 366 days, and widens them to whole weeks. A supervisor's totals cover only their departments.
+- A new department's name loses the white space at its ends, and then has to have 1 to 100 characters. White space is Unicode's, so it includes tabs, line breaks and no-break spaces.
+- Two departments' names match if they differ only by white space at the ends and the case of A to Z. So "Café" and "CAFÉ" are two names. Older departments whose names match, or are blank or padded, keep them.
 - Accounts and departments can't be renamed or removed, and a role can't be changed. Revoking a token ends someone's access, and leaves their shifts and pay. `ADMIN_TOKEN` ends only when that setting changes.
 - A token outlasts the payroll clerk who issued it.
 - An account's requests aren't limited.

@@ -2,10 +2,10 @@
 
 A timesheet service on Postgres. Staff submit shifts, supervisors approve them, and payroll enters wage rates and overtime thresholds. The service sorts each approved minute into regular time, daily overtime or weekly overtime, prices it, and shares the premium among departments by the hours that each used. So the last department of the week doesn't get the whole overtime bill.
 
-NOTES.md has the questions that the brief left open, and the finer rules.
+NOTES.md has the rules that must always hold, and the finer ones.
 
 ## Running it
-It needs Postgres 14 or later, and creates its own tables. Build it with `stet build`, and then:
+It needs a UTF8 database on Postgres 14 or later, and creates its own tables. Build it with `stet build`, and then:
 
     export ADMIN_TOKEN=$(openssl rand -hex 16)
     kit/bin/with-database tmp/main &
@@ -48,7 +48,7 @@ An account's role is `employee` or `payroll`, and any account can be made a supe
 | `PUT /accounts/:id/rates/:date` | Payroll | Sets the `hourly_rate` from that date on |
 | `DELETE /accounts/:id/rates/:date` | Payroll | Removes the rate with exactly that date. It's 409 `rate_in_use` if a day of an approved shift would have none |
 | `GET /accounts/:id/rates` | Payroll, that employee | Lists the rates |
-| `POST /departments` | Payroll | Adds one with a `name` |
+| `POST /departments` | Payroll | Adds one with a `name`, less any white space at its ends. It's 409 `name_taken` if another has that name, ignoring such space and the case of A to Z |
 | `PUT`, `DELETE /departments/:id/supervisors/:account_id` | Payroll | Appoints or removes a supervisor |
 | `PUT /calendar` | Payroll | Sets `time_zone` and `week_starts_on`. **They can't change once a shift is approved** |
 | `PUT /overtime-rules/:date` | Payroll | Sets the rules below, for weeks that start on or after that date |
@@ -103,12 +103,13 @@ The compiler also refuses a route that takes one of the server library's signed-
 
 **Checked on every call:** an employee's shifts reach the calculation in order, and don't overlap.
 
-**Checked by the database on every write:** an employee's pending and approved shifts never overlap. A shift begins as pending, and its employee, department and times never change. It's decided in the name of one of its department's supervisors, who isn't its employee. A decided shift isn't deleted, and its status only changes from approved to voided.
+**Checked by the database on every write:** an employee's pending and approved shifts never overlap. A shift begins as pending, and its employee, department and times never change. It's decided in the name of one of its department's supervisors, who isn't its employee. A decided shift isn't deleted, and its status only changes from approved to voided. A new department's name doesn't match another's.
 
 **Only tested:**
 - Finding the right shifts, rates, rules and local midnights, and reading whether a shift is approved.
 - Which employees and departments a report lists, their names, that each employee is added to the labor cost once, and the JSON.
 - Which department gets an odd cent.
+- That a new department's name is trimmed, and isn't blank.
 - That a removal is refused just when it would leave an approved minute with no rate or rules, even if it races an approval. test/removals.py sends both to two copies of the server at once, and compares what happens with a model.
 - The rest of the warnings: their levels and minutes, and that none is a false alarm.
 - Who may see or do what, and that the name on a decision is the caller's.

@@ -2,6 +2,7 @@
 import error
 import json { Json }
 import sql { Row }
+import unicode
 import server/db { Page, Tx }
 import server/http { Created }
 import server/owned
@@ -29,12 +30,14 @@ fn list_departments(_: User, paging: owned.Wanted<500>) -> Page<Listed> {
 }
 
 type Name = Text where 1 <= it.char_count() <= 100
-data NewDepartment is Json { name: Name }
+data NewDepartment is Json { name: Text }
 
+// The table's index says which names match.
 fn add_department(payroll: Payroll, edit tx: Tx, new: NewDepartment) -> Created<Department> {
+  name = error.check_field("name", Name.of(unicode.trim(new.name)), "must have 1 to 100 characters")
   added = tx.execute_one<Department>("""
-    insert into {access.departments_for_payroll(payroll)} (name) values ({new.name})
-    on conflict (name) do nothing returning *
+    insert into {access.departments_for_payroll(payroll)} (name) values ({name})
+    on conflict do nothing returning *
     """)
   Created(added else fail error.conflict("a department has that name", code: "name_taken"))
 }
