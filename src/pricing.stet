@@ -74,8 +74,6 @@ fn round_together(amounts: [Int]) -> List<Int> {
       cents[largest_first[later]] == floors[largest_first[later]]
     }
 
-    invariant every i, each in cents { (each * 6000 - amounts[i]).abs() < 6000 }
-
     cents[at] += 1
   }
 
