@@ -10,10 +10,15 @@ None.
 4. My department's part of a premium follows the hours that it used, and not where in the week they fell.
 5. A shift that isn't approved is never paid or charged. The only report that it affects is the warnings.
 6. Only a supervisor of a shift's department approves it, and never their own.
-7. No other employee sees my rates or my pay statement, unless they're in payroll. A supervisor whom I work for may see what I cost, and so can work my rate out.
+7. No other employee sees my rates, my pay statement or its adjustments, unless they're in payroll. A supervisor whom I work for, or have worked for, may see what I cost, and so can work my rate out.
 8. Once my token is revoked or replaced, it can't be used, even by a request that was still arriving. One that the service had begun to carry out may finish.
 9. My department's base for an employee's week is less than a cent from what its own minutes cost.
 10. No removal of a rate or of overtime rules leaves an approved minute that can't be priced, even if it arrives together with an approval.
+11. A closed week's statements and labor cost figures never change.
+12. My closed week plus all its adjustments equals that week as worked out now, to the minute and the cent, for me and for each department. Nothing is paid twice or lost, even if a change arrives together with a closing.
+13. A week's department charges, with their adjustments, add up to its statements' `total_due`, to the cent.
+
+For a closed week, rules 1 to 5 and 9 hold of the week taken together with its adjustments.
 
 ## Other rules
 - A shift is whole minutes, lasts up to 168 hours, and is all paid. For an unpaid break, submit the time before and after it as two shifts.
@@ -21,7 +26,14 @@ None.
 - A shift is cut at midnight, so each minute counts toward the local day and week in which it's worked. 16:00 to 04:00 is 8 hours of one day and 4 of the next.
 - The whole week's hours share a daily premium. Daily and weekly premiums go into one pot for each employee and week, so a department shares in a long day that it had no part of.
 - An employee has one hourly rate on any day, whatever the department. A minute is priced at its own day's rate, even if it's overtime and the rate changed in midweek.
-- Weeks aren't closed, for now. Reports are worked out when they're asked for, so a late approval, a voided shift or a backdated rate or threshold changes a past week.
+- A week that isn't closed is worked out when it's asked for, so a late approval, a voided shift or a backdated rate or threshold changes it. That includes every week before the first closed one, which can never be closed and makes no adjustments.
+- An empty week can be closed, and so can one with pending shifts. Nothing reopens a week.
+- Adjustments go into the week after the last closed one, however long ago that was. They follow every change until that week is closed too.
+- A late shift can create overtime in its own week, and move other departments' shares of that premium. Its minutes never count toward the thresholds of the week that carries it.
+- An adjustment leaves out a charge whose figures are all zero, and is itself left out if it has only zeros and no charges. So moving hours to another department makes one with a gross of 0.00.
+- Someone with adjustments and no approved time in the week gets a statement with zeros and no lines.
+- A negative `total_due` stays in its week. It isn't taken from a later one.
+- The overtime report and the warnings describe the work, so they're worked out afresh even for a closed week, and leave out adjustments.
 - Supervisors may see what their staff cost. The overtime report also shows them such an employee's whole premium, and every other department's part.
 - Dates and times are in the years 2000 to 2999.
 - Anyone may submit a shift to any department, and may do so in advance, which lets the warnings see a planned week.
@@ -29,14 +41,14 @@ None.
 - A shift can't be approved until it has ended, and payroll has set the calendar, rules for its week and a rate for its first day.
 - A shift can't be edited. Withdraw, reject or void it, which frees its time, and submit another.
 - Being in payroll doesn't let anyone approve a shift. But payroll appoints supervisors and issues every token, so it's trusted.
-- Once a rate or a date's overtime rules are removed, everything is as if that date had never had an entry, in past weeks too. An entry that it had replaced doesn't come back.
+- Once a rate or a date's overtime rules are removed, everything is as if that date had never had an entry, in past weeks too, though a closed week gets an adjustment instead. An entry that it had replaced doesn't come back.
 - Only an approved shift prevents a removal. A pending one may be left with no rate or rules, and then can't be approved. The warnings for a week with no rules are refused with `no_overtime_rules`.
 - A rate is from 0.01 to 100,000.00, and a multiplier from 1.00 to 10.00. There's one currency.
 - A week's gross pay and base are each rounded once for an employee, and half a cent rounds up. The premium is gross pay less the base.
 - For each employee and week, a department's base starts as the cost of its own minutes, rounded down, and its premium as its share by minutes, rounded down. The cents that remain of each go one each to the largest fractions of a cent, and in a tie to the lowest id.
 - A day stops being reported as approaching its threshold once it's over.
 - A supervisor is warned of those who have a pending or approved shift in one of their departments that week. The warning counts every department's hours.
-- The labor cost report takes up to 366 days, and widens them to whole weeks. A supervisor's totals cover only their departments.
+- The labor cost report takes up to 366 days, and widens them to whole weeks. A supervisor's totals cover only their departments, and include those departments' adjustments even for someone who no longer works there.
 - A new department's name loses the white space at its ends, and then has to have 1 to 100 characters. White space is Unicode's, so it includes tabs, line breaks and no-break spaces.
 - Two departments' names match if they differ only by white space at the ends and the case of A to Z. So "Café" and "CAFÉ" are two names. Older departments whose names match, or are blank or padded, keep them.
 - Accounts and departments can't be renamed or removed, and a role can't be changed. Revoking a token ends someone's access, and leaves their shifts and pay. `ADMIN_TOKEN` ends only when that setting changes.
