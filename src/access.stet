@@ -135,6 +135,9 @@ Shifts is tables.Shared {
   fixed = ["employee_id", "department_id", "starts_at", "ends_at"]
 }
 
+pub type ClosedWeeks {}
+ClosedWeeks is tables.Shared { name = "closed_week" }
+
 // ## Accounts and departments
 
 pub fn accounts_for_payroll(payroll: Payroll) -> sql.Writable<Accounts, sql.Everyone> {
@@ -268,4 +271,12 @@ pub fn shifts_of_staff(user: User, week: Week) -> sql.Rows<Shifts> {
       select theirs.employee_id from {supervised} theirs
       where theirs.status in ('pending', 'approved'))
     """)
+}
+
+// ## Closed weeks
+
+pub fn closed_weeks() -> sql.Rows<ClosedWeeks> { ClosedWeeks.rows().read_only() }
+
+pub fn closed_weeks_for_payroll(_: Payroll) -> sql.Writable<ClosedWeeks, sql.Everyone> {
+  ClosedWeeks.rows()
 }

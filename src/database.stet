@@ -161,5 +161,24 @@ pub Migrations is db.Schema {
         where not is_old_twin
         """,
     ),
+    db.step(
+      "create_closed_week",
+      """
+        create table closed_week (
+          week date primary key,
+          closed_at timestamptz not null,
+          closed_by bigint not null references account)
+        """,
+    ),
+    db_rules.on_insert(
+      "weeks_close_in_order",
+      "closed_week",
+      """
+        exists (select 1 from closed_week where week = new.week - 7)
+          or not exists (select 1 from closed_week where week <> new.week)
+        """,
+    ),
+    db_rules.on_update("closed_week_is_not_edited", "closed_week", "false"),
+    db_rules.on_delete("closed_week_is_kept", "closed_week", "false"),
   ]
 }

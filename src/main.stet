@@ -14,6 +14,7 @@ import server/http
 import ./access { Role }
 import ./accounts
 import ./approvals
+import ./closing
 import ./database
 import ./departments
 import ./policy
@@ -33,6 +34,7 @@ fn add_routes(edit router: access.Router) {
   rates.add_routes(edit router)
   shifts.add_routes(edit router)
   approvals.add_routes(edit router)
+  closing.add_routes(edit router)
   reports.add_routes(edit router)
   router.health("/healthz", () => true)
 }

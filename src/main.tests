@@ -1131,6 +1131,102 @@ test "a day is over, and a new week begins, at the employer's midnight" {
   })
 }
 
+// ## Closing a week
+
+fn close(week: Str, client: TestClient = payroll()) -> Reply {
+  client.post("/closed-weeks", json.object().text("week", week).finish())
+}
+
+test "payroll closes a week by any of its dates, and anyone signed in can list those" {
+  with_server(() => {
+    (hotel, clerk) = (open_hotel(), hire("clerk", "payroll"))
+    expect hotel.ann.client.get("/closed-weeks").json_at("items") == "[]"
+    callers = [anonymous(), hotel.ann.client, hotel.sam.client]
+    expect callers.map(client => close("2026-02-02", client).status()) == [401, 403, 403]
+    for body in [`{}`, `{"week":"2026-02-30"}`, `{"week":"1999-12-31"}`] {
+      expect payroll().post("/closed-weeks", body).status() == 400
+    }
+
+    before = Clock.now()
+    (first, second) = (close("2026-02-02"), close("2026-02-15", clerk.client))
+    expect first.status() == 201 and second.status() == 201
+    expect second.text_at("week") == "2026-02-09" and second.int_at("closed_by") == clerk.id
+    expect time.parse(second.text_at("closed_at")) is some(moment)
+      and before <= moment <= Clock.now()
+
+    expect hotel.ann.client.get("/closed-weeks").json_at("items") == "[{first.body},{second.body}]"
+    next = hotel.ann.client.get("/closed-weeks?limit=1").text_at("next")
+    expect hotel.ann.client.get("/closed-weeks?after={next}").json_at("items") == "[{second.body}]"
+    expect anonymous().get("/closed-weeks").status() == 401
+  })
+}
+
+test "a closing is refused with the first code that applies" {
+  with_server(() => {
+    expect outcome(close("2027-03-01")) == "409 no_calendar"
+    expect set_calendar().status() == 204
+    for (week, answer) in [
+      ("2027-03-01", "409 not_ended"),
+      ("2026-02-02", "201"),
+      ("2026-02-04", "409 already_closed"),
+      ("2026-02-16", "409 out_of_order"),
+      ("2026-01-26", "409 out_of_order"),
+      ("2027-03-01", "409 not_ended"),
+      ("2026-02-15", "201"),
+      ("2026-02-02", "409 already_closed"),
+      ("2026-02-01", "409 out_of_order"),
+    ] {
+      expect outcome(close(week)) == answer
+    }
+  })
+}
+
+test "a week can be closed from the employer's midnight, and then the calendar can't change" {
+  with_server(() => {
+    expect set_calendar("America/Chicago").status() == 204
+    scenarios.move_clock(at("2027-03-08T05:59") - Clock.now())
+    expect outcome(close("2027-03-01")) == "409 not_ended"
+    scenarios.move_clock(1m)
+    expect outcome(close("2027-03-01")) == "201"
+    expect outcome(set_calendar()) == "409 calendar_in_use"
+    expect set_calendar("America/Chicago").status() == 204
+  })
+}
+
+test "of two first closings at once, just one happens" {
+  with_server(() => {
+    expect set_calendar().status() == 204
+    (other, code) = each(("2026-02-03", "already_closed"), ("2026-02-16", "out_of_order"))
+    outcomes = tasks.map_index(2, i => outcome(close(if i == 0 { "2026-02-02" } else { other })))
+    expect outcomes.sorted() == ["201", "409 {code}"]
+  })
+}
+
+test "a closing that arrives with a new calendar goes by the calendar that's kept" {
+  with_server(() => {
+    expect set_calendar().status() == 204
+    first = each(0..2)
+    replies = tasks.map_index(2, i => {
+      if i == first { close("2026-02-04") } else { set_calendar("UTC", "sunday") }
+    })
+
+    expect ["2026-02-01 204", "2026-02-02 409 calendar_in_use"].has(
+      "{replies[first].text_at("week")} {outcome(replies[1 - first])}"
+    )
+  })
+}
+
+test "the database itself refuses to reopen a week, or to skip one" {
+  with_server(() => {
+    expect set_calendar().status() == 204 and close("2026-02-02").status() == 201
+    expect refusal_of("delete from closed_week").contains("closed_week_is_kept")
+    expect refusal_of("update closed_week set week = week + 7")
+      .contains("closed_week_is_not_edited")
+    expect refusal_of("insert into closed_week values ('2026-02-16', now(), 1)")
+      .contains("weeks_close_in_order")
+  })
+}
+
 // ## What a colleague can learn
 // Each of these plays a scene twice, with different pay for Ann. It then calls every route,
 // including any that's added later, and fails if an outsider's replies differ by a byte.
@@ -1227,9 +1323,17 @@ fn set_up_department(name: Str) -> Customer {
   _ = act(supervisor.client, "approve", shift_ids[0])
   _ = act(supervisor.client, "reject", shift_ids[1])
   _ = employee.client.delete("/shifts/{shift_ids[4]}")
-  _ = employee.client.get("/reports/pay?week=2027-02-01")
+
+  // The first department's shift is paid in a closed week, and the second's is approved too late.
+  for week in if id == 1 { ["2027-01-25", "2027-02-01"] } else { ["2027-02-08", "2027-02-15"] } {
+    _ = close(week)
+  }
+
+  later = employee.client.get("/closed-weeks?limit=1").text_at("next")
+  _ = employee.client.get("/closed-weeks?after={later}")
+  for week in ["2027-02-01", "2027-02-08"] { _ = employee.client.get("/reports/pay?week={week}") }
   _ = employee.client.get("/accounts/{employee.id}/rates")
-  _ = supervisor.client.get("/reports/labor-cost?from=2027-02-01&to=2027-02-07")
+  _ = supervisor.client.get("/reports/labor-cost?from=2027-02-01&to=2027-02-22")
   for report in ["overtime", "warnings"] {
     _ = supervisor.client.get("/reports/{report}?week=2027-02-01")
   }
@@ -1241,6 +1345,7 @@ fn set_up_department(name: Str) -> Customer {
       "POST /accounts",
       "/accounts/:id/token",
       "/accounts/:id/rates/:effective_on",
+      "POST /closed-weeks",
       "POST /departments",
       "/departments/:id/supervisors/:account_id",
       "/overtime-rules/:effective_on",
@@ -1261,6 +1366,7 @@ test "each route keeps departments apart, and payroll's routes refuse everyone e
     :shared("GET /calendar"),
     :untested("PUT /calendar"),  // It's fixed once a shift is approved, so a scene above tests it.
     :shared("GET /overtime-rules"),
+    :shared("GET /closed-weeks"),
     :shared_input("POST /shifts", "department_id"),  // Anyone may work for any department.
   ])
 }

@@ -9,6 +9,7 @@ import server/verbs { Verbs }
 import ./access { Payroll, Shifts, User }
 import ./classify { Thresholds }
 import ./pricing { Multiplier, Multipliers }
+import ./records
 import ./weeks { Calendar, Week, Weekday, WorkDate }
 
 pub fn add_routes(edit router: access.Router) {
@@ -45,6 +46,10 @@ fn set_calendar(payroll: Payroll, edit tx: Tx, choice: CalendarChoice) {
       "the calendar can't change once a shift is approved",
       code: "calendar_in_use",
     )
+  }
+
+  if records.closed(edit tx) is not none {
+    fail error.conflict("the calendar can't change once a week is closed", code: "calendar_in_use")
   }
 
   tx.execute("""

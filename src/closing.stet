@@ -1,0 +1,56 @@
+// Payroll closes the weeks that it has paid, one after another.
+import error
+import json { Json }
+import sql { Row }
+import time { Date }
+import server/db { Page, Tx }
+import server/http { Created }
+import server/owned
+import server/row
+import server/verbs { Verbs }
+import ./access { Payroll, User }
+import ./policy
+import ./records { Closed }
+import ./weeks { Week, WorkDate }
+
+pub fn add_routes(edit router: access.Router) {
+  router.read("GET /closed-weeks", list_closed_weeks)
+  router.change("POST /closed-weeks", close)
+}
+
+data ClosedWeek is Json, Row { week: Date, closed_at: Moment, closed_by: Int }
+
+fn list_closed_weeks(_: User, paging: owned.Wanted<500>) -> Page<ClosedWeek> {
+  db.page<ClosedWeek>(access.closed_weeks(), "week", paging.page())
+}
+
+data Closing is Json { week: WorkDate }
+
+fn close(payroll: Payroll, edit tx: Tx, closing: Closing) -> Created<ClosedWeek> {
+  week = policy.calendar(edit tx).week_of(closing.week)
+  now = Clock.now()
+  must_be_next(week, records.closed(edit tx), now)
+
+  Created(row.required(tx.execute_one<ClosedWeek>("""
+    insert into {access.closed_weeks_for_payroll(payroll)} (week, closed_at, closed_by)
+    values ({week.first_day}, {now}, {access.payroll_id(payroll)}) returning *
+    """)))
+}
+
+fn must_be_next(week: Week, already_closed: Closed?, now: Moment) {
+  if now < week.ends_at() {
+    fail error.conflict("a week can't be closed until it has ended", code: "not_ended")
+  }
+
+  closed = already_closed else return
+  if closed.has(week) {
+    fail error.conflict("that week is closed", code: "already_closed")
+  }
+
+  if not closed.is_followed_by(week) {
+    fail error.conflict(
+      "only the week after the last closed one can be closed",
+      code: "out_of_order",
+    )
+  }
+}
