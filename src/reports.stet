@@ -9,7 +9,8 @@ import ./access { Department, User }
 import ./accounts
 import ./pivot
 import ./policy
-import ./pricing { Charge, HourlyRate, Line, Money }
+import ./pricing { Money }
+import ./statements { OwnWeek, Statement }
 import ./timesheets { PaidWeek }
 import ./warnings { Warning }
 import ./weeks { Week, WorkDate }
@@ -35,43 +36,6 @@ fn chosen_week(edit tx: Tx, date: WorkDate?) -> Week {
 data PayQuery is http.Query { week: WorkDate?, employee_id: Int? }
 data PayReport is Json { week: Date, statements: List<Statement> }
 
-data Statement {
-  employee_id: Int,
-  name: Text,
-  regular_minutes: Int,
-  daily_overtime_minutes: Int,
-  weekly_overtime_minutes: Int,
-  base: Money,
-  premium: Money,
-  gross: Money,
-  charges: List<Charge>,
-  lines: List<StatementLine>,
-}
-
-data StatementLine {
-  shift_id: Int,
-  department_id: Int,
-  date: Date,
-  hourly_rate: HourlyRate,
-  regular_minutes: Int,
-  daily_overtime_minutes: Int,
-  weekly_overtime_minutes: Int,
-}
-
-spec fn StatementLine.minutes(self) -> Int {
-  @regular_minutes + @daily_overtime_minutes + @weekly_overtime_minutes
-}
-
-spec fn StatementLine.shows(self, line: Line, week: Week) -> Bool {
-  @shift_id == line.time.stint.shift_id
-    and @department_id == line.time.stint.department_id
-    and time.days_between(week.first_day, @date) == line.time.stint.day
-    and @hourly_rate == line.rate
-    and @regular_minutes == line.time.regular
-    and @daily_overtime_minutes == line.time.daily_overtime
-    and @weekly_overtime_minutes == line.time.weekly_overtime
-}
-
 fn pay_report(user: User, edit tx: Tx, query: PayQuery) -> PayReport {
   week = chosen_week(edit tx, query.week)
   var shifts = access.shifts_for_statements(user)
@@ -79,51 +43,9 @@ fn pay_report(user: User, edit tx: Tx, query: PayQuery) -> PayReport {
 
   paid = timesheets.paid_weeks(edit tx, week, shifts)
   names = accounts.names_of(user, edit tx, paid.map(each => each.employee_id))
-  PayReport { week: week.first_day, statements: paid.map(each => statement(week, each, names)) }
-}
-
-fn statement(week: Week, paid: PaidWeek, names: accounts.Names) -> Statement {
-  // It shows the employee's own pay, and each line that was priced.
-  claim result.employee_id == paid.employee_id and result.charges == paid.pay.charges
-  claim (result.base, result.premium, result.gross)
-    == (paid.pay.base, paid.pay.premium, paid.pay.gross)
-  claim result.lines.size == paid.lines.size
-  claim every i, line in result.lines { line.shows(paid.lines[i], week) }
-
-  // Its totals are those of its lines, and its base is what they come to, to the nearest cent.
-  claim result.regular_minutes == result.lines.sum(line => line.regular_minutes)
-  claim result.daily_overtime_minutes == result.lines.sum(line => line.daily_overtime_minutes)
-  claim result.weekly_overtime_minutes == result.lines.sum(line => line.weekly_overtime_minutes)
-  claim -30
-    < result.base.units * 60 - result.lines.sum(line => line.minutes() * line.hourly_rate.units)
-    <= 30
-
-  // The departments are charged for just those minutes, and for exactly the gross pay.
-  claim result.charges.sum(charge => charge.minutes)
-    == result.regular_minutes + result.daily_overtime_minutes + result.weekly_overtime_minutes
-  claim result.charges.sum(charge => charge.base.units + charge.premium.units) == result.gross.units
-
-  lines = paid.lines.map(line => StatementLine {
-    shift_id: line.time.stint.shift_id,
-    department_id: line.time.stint.department_id,
-    date: week.date(line.time.stint.day),
-    hourly_rate: line.rate,
-    regular_minutes: line.time.regular,
-    daily_overtime_minutes: line.time.daily_overtime,
-    weekly_overtime_minutes: line.time.weekly_overtime,
-  })
-
-  Statement {
-    employee_id: paid.employee_id,
-    name: names.of(paid.employee_id),
-    regular_minutes: lines.sum(line => line.regular_minutes),
-    daily_overtime_minutes: lines.sum(line => line.daily_overtime_minutes),
-    weekly_overtime_minutes: lines.sum(line => line.weekly_overtime_minutes),
-    base: paid.pay.base,
-    premium: paid.pay.premium,
-    gross: paid.pay.gross,
-    charges: paid.pay.charges,
-    lines,
+  PayReport {
+    week: week.first_day,
+    statements: paid.map(each => Statement.of(OwnWeek.of(week, each), names.of(each.employee_id))),
   }
 }
 
