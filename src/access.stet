@@ -138,6 +138,12 @@ Shifts is tables.Shared {
 pub type ClosedWeeks {}
 ClosedWeeks is tables.Shared { name = "closed_week" }
 
+pub type RecordedPay {}
+RecordedPay is tables.Shared { name = "recorded_pay" }
+
+pub type RecordedCosts {}
+RecordedCosts is tables.Shared { name = "recorded_cost" }
+
 // ## Accounts and departments
 
 pub fn accounts_for_payroll(payroll: Payroll) -> sql.Writable<Accounts, sql.Everyone> {
@@ -279,4 +285,40 @@ pub fn closed_weeks() -> sql.Rows<ClosedWeeks> { ClosedWeeks.rows().read_only() 
 
 pub fn closed_weeks_for_payroll(_: Payroll) -> sql.Writable<ClosedWeeks, sql.Everyone> {
   ClosedWeeks.rows()
+}
+
+pub fn recorded_pay_for_payroll(_: Payroll) -> sql.Writable<RecordedPay, sql.Everyone> {
+  RecordedPay.rows()
+}
+
+pub fn recorded_costs_for_payroll(_: Payroll) -> sql.Writable<RecordedCosts, sql.Everyone> {
+  RecordedCosts.rows()
+}
+
+pub fn overseen_costs(user: User) -> sql.Rows<RecordedCosts> {
+  all = RecordedCosts.rows().read_only()
+  if user.staff is not none { all } else { all.where("department_id = any({user.supervised_ids})") }
+}
+
+// ## Whose pay a report covers
+
+// With no list of ids, it's everyone. Another module can only narrow it.
+pub type Payees { ids: List<Int>? }
+
+// A pay statement is for its employee and payroll alone.
+pub fn payees_for_statements(user: User) -> Payees {
+  Payees { ids: if user.staff is not none { none } else { some([account_id(user)]) } }
+}
+
+pub fn Payees.among(self, employee_ids: [Int]) -> Payees {
+  ids = @ids else return Payees { ids: copy employee_ids }
+  Payees { ids: ids.filter(id => employee_ids.has(id)) }
+}
+
+fn Payees.rows_in<T: sql.Named>(self, take all: sql.Rows<T>) -> sql.Rows<T> {
+  if @ids is some(ids) { all.where("employee_id = any({ids})") } else { all }
+}
+
+pub fn Payees.recorded_pay(self) -> sql.Rows<RecordedPay> {
+  @rows_in(RecordedPay.rows().read_only())
 }

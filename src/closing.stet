@@ -9,13 +9,20 @@ import server/owned
 import server/row
 import server/verbs { Verbs }
 import ./access { Payroll, User }
+import ./pivot
 import ./policy
 import ./records { Closed }
+import ./statements { OwnWeek }
+import ./timesheets
 import ./weeks { Week, WorkDate }
 
 pub fn add_routes(edit router: access.Router) {
   router.read("GET /closed-weeks", list_closed_weeks)
-  router.change("POST /closed-weeks", close)
+
+  // A closing covers every employee, so it gets as much time as a report.
+  router.with(http.Options { cpu: 5s, time_limit: 2m }, group => {
+    group.change("POST /closed-weeks", close)
+  })
 }
 
 data ClosedWeek is Json, Row { week: Date, closed_at: Moment, closed_by: Int }
@@ -31,10 +38,22 @@ fn close(payroll: Payroll, edit tx: Tx, closing: Closing) -> Created<ClosedWeek>
   now = Clock.now()
   must_be_next(week, records.closed(edit tx), now)
 
-  Created(row.required(tx.execute_one<ClosedWeek>("""
+  closed_week = row.required(tx.execute_one<ClosedWeek>("""
     insert into {access.closed_weeks_for_payroll(payroll)} (week, closed_at, closed_by)
     values ({week.first_day}, {now}, {access.payroll_id(payroll)}) returning *
-    """)))
+    """))
+  record(payroll, edit tx, week)
+  Created(closed_week)
+}
+
+// Saves what the week's pay report and its labor cost show.
+fn record(payroll: Payroll, edit tx: Tx, week: Week) {
+  paid = timesheets.paid_weeks(edit tx, week, access.shifts_for_payroll(payroll).read_only())
+  records.save_own_weeks(payroll, edit tx, paid.map(each => OwnWeek.of(week, each)))
+
+  var column = pivot.Column(week.first_day)
+  for each in paid { column.add(each.pay) }
+  records.save_costs(payroll, edit tx, column)
 }
 
 fn must_be_next(week: Week, already_closed: Closed?, now: Moment) {

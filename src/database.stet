@@ -180,5 +180,34 @@ pub Migrations is db.Schema {
     ),
     db_rules.on_update("closed_week_is_not_edited", "closed_week", "false"),
     db_rules.on_delete("closed_week_is_kept", "closed_week", "false"),
+    // A row is for the work of `week`, and is paid with the week that it's carried in. A foreign
+    // key to the employee would have a closing lock every account.
+    db.step(
+      "create_recorded_pay",
+      """
+        create table recorded_pay (
+          week date not null references closed_week,
+          employee_id bigint not null,
+          carried_in date not null references closed_week check (carried_in >= week),
+          entry jsonb not null,
+          lines jsonb not null,
+          primary key (week, employee_id, carried_in));
+        create index recorded_pay_by_statement on recorded_pay (carried_in, employee_id)
+        """,
+    ),
+    db_rules.on_update("recorded_pay_is_not_edited", "recorded_pay", "false"),
+    db_rules.on_delete("recorded_pay_is_kept", "recorded_pay", "false"),
+    db.step(
+      "create_recorded_cost",
+      """
+        create table recorded_cost (
+          week date not null references closed_week,
+          department_id bigint not null references department,
+          cost jsonb not null,
+          primary key (week, department_id))
+        """,
+    ),
+    db_rules.on_update("recorded_cost_is_not_edited", "recorded_cost", "false"),
+    db_rules.on_delete("recorded_cost_is_kept", "recorded_cost", "false"),
   ]
 }

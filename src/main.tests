@@ -704,7 +704,8 @@ test "a statement classifies and prices the week, and charges it to departments"
       expect hotel.sam.client.get("/reports/pay?{query}").json_at("statements") == "[]"
     }
 
-    expect payroll().get("/reports/pay").body == `{"week":"2027-03-01","statements":[]}`
+    expect payroll().get("/reports/pay").body
+      == `{"week":"2027-03-01","closed":false,"statements":[]}`
   })
 }
 
@@ -1227,6 +1228,83 @@ test "the database itself refuses to reopen a week, or to skip one" {
   })
 }
 
+// ## A closed week's record
+
+// Ann earns 20.00, and works in the kitchen from Monday 2 February 2026 to Friday. Those are shifts
+// 1 to 5.
+fn five_days_in_kitchen() -> Hotel {
+  hotel = open_hotel("2026-01-05", "20")
+  for day in 2..=6 {
+    _ = hotel.approved(hotel.kitchen, "2026-02-0{day}T08:00", 8h)
+  }
+
+  hotel
+}
+
+fn must_close(week: Str) { expect outcome(close(week)) == "201" }
+
+fn pay(week: Str, reader: TestClient = payroll()) -> Reply {
+  reader.get("/reports/pay?week={week}")
+}
+
+fn labor_cost(from: Str, to: Str, reader: TestClient = payroll()) -> Reply {
+  reader.get("/reports/labor-cost?from={from}&to={to}")
+}
+
+test "closing a week changes nothing in its reports but `closed`, and nor does anything later" {
+  with_server(() => {
+    (hotel, sue, bo) = (five_days_in_kitchen(), hire("sue"), hire("bo"))
+    appoint(sue, hotel.bar)
+    _ = hotel.approved(hotel.bar, "2026-02-07T08:00", 601m)
+    late = hotel.pending(hotel.desk, "2026-02-08T08:00", 8h)
+    readers = [payroll(), hotel.ann.client, hotel.sam.client, sue.client, bo.client]
+    before = readers.map(
+      reader => first_week_as_seen_by(reader).replace(`"closed":false`, `"closed":true`)
+    )
+
+    must_close("2026-02-02")
+    expect readers.map(reader => first_week_as_seen_by(reader)) == before
+
+    expect act(hotel.sam.client, "approve", late).status() == 200
+    expect act(payroll(), "void", 1).status() == 200
+    expect set_rate(hotel.ann, "2026-02-03", "31").status() == 204
+    set_rules("2026-02-02", `{"daily_threshold_minutes":60,"weekly_threshold_minutes":null}`)
+    expect readers.map(reader => first_week_as_seen_by(reader)) == before
+
+    must_close("2026-02-09")
+    expect readers.map(reader => first_week_as_seen_by(reader)) == before
+  })
+}
+
+// Accounts 2 and 3 are Ann and Sam.
+fn first_week_as_seen_by(reader: TestClient) -> Text {
+  [
+    "pay?week=2026-02-02",
+    "pay?week=2026-02-02&employee_id=2",
+    "pay?week=2026-02-02&employee_id=3",
+    "labor-cost?from=2026-02-02&to=2026-02-02",
+  ]
+    .map(path => {
+      reply = reader.get("/reports/{path}")
+      expect reply.status() == 200
+      reply.body
+    })
+    .join("\n")
+}
+
+test "the database itself refuses to change a closed week's record" {
+  with_server(() => {
+    _ = five_days_in_kitchen()
+    must_close("2026-02-02")
+    expect refusal_of("update recorded_pay set employee_id = 3")
+      .contains("recorded_pay_is_not_edited")
+    expect refusal_of("delete from recorded_pay").contains("recorded_pay_is_kept")
+    expect refusal_of("update recorded_cost set department_id = 2")
+      .contains("recorded_cost_is_not_edited")
+    expect refusal_of("delete from recorded_cost").contains("recorded_cost_is_kept")
+  })
+}
+
 // ## What a colleague can learn
 // Each of these plays a scene twice, with different pay for Ann. It then calls every route,
 // including any that's added later, and fails if an outsider's replies differ by a byte.
@@ -1329,8 +1407,13 @@ fn set_up_department(name: Str) -> Customer {
     _ = close(week)
   }
 
-  later = employee.client.get("/closed-weeks?limit=1").text_at("next")
-  _ = employee.client.get("/closed-weeks?after={later}")
+  // Each list needs a second page.
+  _ = add_department("Spare {supervisor.id}")
+  for list in ["/closed-weeks", "/shifts", "/accounts", "/departments"] {
+    after = supervisor.client.get("{list}?limit=1").text_at("next")
+    _ = supervisor.client.get("{list}?after={after}")
+  }
+
   for week in ["2027-02-01", "2027-02-08"] { _ = employee.client.get("/reports/pay?week={week}") }
   _ = employee.client.get("/accounts/{employee.id}/rates")
   _ = supervisor.client.get("/reports/labor-cost?from=2027-02-01&to=2027-02-22")

@@ -74,13 +74,16 @@ fn sum_of(costs: [Cost]) -> Cost {
 }
 
 // One week's cost for each department that was charged in it.
-pub type Column { week: Date, costs: Map<Int, Cost> = Map() }
+pub type Column { pub readonly week: Date, pub readonly costs: Map<Int, Cost> = Map() }
 
 pub fn Column.new(week: Date) -> Column {
   claim result.week == week and result.costs.is_empty()
 
   Column { week }
 }
+
+// For costs that were added up when the week was closed.
+pub fn Column.of(week: Date, take costs: Map<Int, Cost>) -> Column { Column { week, costs } }
 
 // Adds an employee's pay for the week.
 pub fn Column.add(edit self, pay: Pay) {

@@ -9,7 +9,6 @@ import server/verbs { Verbs }
 import ./access { Payroll, Shifts, User }
 import ./classify { Thresholds }
 import ./pricing { Multiplier, Multipliers }
-import ./records
 import ./weeks { Calendar, Week, Weekday, WorkDate }
 
 pub fn add_routes(edit router: access.Router) {
@@ -48,7 +47,7 @@ fn set_calendar(payroll: Payroll, edit tx: Tx, choice: CalendarChoice) {
     )
   }
 
-  if records.closed(edit tx) is not none {
+  if tx.one<Date>("select week from {access.closed_weeks()} limit 1") is not none {
     fail error.conflict("the calendar can't change once a week is closed", code: "calendar_in_use")
   }
 

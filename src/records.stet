@@ -1,8 +1,12 @@
 // What has been recorded of the closed weeks. None of it ever changes.
+import json { AsText }
 import sql { Row }
 import time { Date }
 import server/db { Tx }
-import ./access
+import ./access { Payees, Payroll, User }
+import ./ledger { Entry }
+import ./pivot { Column, Cost }
+import ./statements { OwnWeek, StatementLine }
 import ./weeks { Week }
 
 // The first days of the first and last closed weeks. Every week between them is closed too.
@@ -22,4 +26,59 @@ pub fn Closed.has(self, week: Week) -> Bool { @first <= week.first_day <= @last 
 // Whether that's the first open week.
 pub fn Closed.is_followed_by(self, week: Week) -> Bool {
   time.days_between(@last, week.first_day) == 7
+}
+
+// ## Pay
+
+data PayRow is Row {
+  week: Date,
+  employee_id: Int,
+  carried_in: Date,
+  entry: AsText<Entry>,
+  lines: AsText<List<StatementLine>>,
+}
+
+pub fn save_own_weeks(payroll: Payroll, edit tx: Tx, own_weeks: [OwnWeek]) {
+  rows = own_weeks.map(own => PayRow {
+    week: own.entry.week,
+    employee_id: own.employee_id,
+    carried_in: own.entry.week,
+    entry: AsText(own.entry),
+    lines: AsText(own.lines),
+  })
+
+  _ = tx.insert_all(access.recorded_pay_for_payroll(payroll), rows)
+}
+
+pub fn own_weeks(edit tx: Tx, week: Week, payees: Payees) -> List<OwnWeek> {
+  rows = tx.all<PayRow>("""
+    select * from {payees.recorded_pay()}
+    where week = {week.first_day} and carried_in = {week.first_day} order by employee_id
+    """)
+  rows.map(row => OwnWeek {
+    employee_id: row.employee_id,
+    entry: row.entry.value,
+    lines: row.lines.value,
+  })
+}
+
+// ## Labor cost
+
+data CostRow is Row { week: Date, department_id: Int, cost: AsText<Cost> }
+
+pub fn save_costs(payroll: Payroll, edit tx: Tx, column: Column) {
+  rows = column.costs.map((department_id, cost) => CostRow {
+    week: column.week,
+    department_id,
+    cost: AsText(cost),
+  })
+
+  _ = tx.insert_all(access.recorded_costs_for_payroll(payroll), rows)
+}
+
+// It only has the departments that the user oversees.
+pub fn costs(user: User, edit tx: Tx, week: Week) -> Column {
+  rows =
+    tx.all<CostRow>("select * from {access.overseen_costs(user)} where week = {week.first_day}")
+  Column.of(week.first_day, Map.of(rows, row => (row.department_id, row.cost.value)))
 }

@@ -1,4 +1,5 @@
-// The reports. Each is worked out when it's asked for, from one snapshot of the database.
+// The reports. Each comes from one snapshot of the database. A closed week's pay and labor cost are
+// read from its record, and everything else is worked out when it's asked for.
 import error
 import json { Json }
 import time { Date }
@@ -10,6 +11,7 @@ import ./accounts
 import ./pivot
 import ./policy
 import ./pricing { Money }
+import ./records
 import ./statements { OwnWeek, Statement }
 import ./timesheets { PaidWeek }
 import ./warnings { Warning }
@@ -34,18 +36,28 @@ fn chosen_week(edit tx: Tx, date: WorkDate?) -> Week {
 // ## Pay statements
 
 data PayQuery is http.Query { week: WorkDate?, employee_id: Int? }
-data PayReport is Json { week: Date, statements: List<Statement> }
+data PayReport is Json { week: Date, closed: Bool, statements: List<Statement> }
 
 fn pay_report(user: User, edit tx: Tx, query: PayQuery) -> PayReport {
   week = chosen_week(edit tx, query.week)
-  var shifts = access.shifts_for_statements(user)
-  if query.employee_id is some(id) { shifts = shifts.where("employee_id = {id}") }
+  var shifts = access.shifts_for_statements(user), payees = access.payees_for_statements(user)
+  if query.employee_id is some(id) {
+    shifts = shifts.where("employee_id = {id}")
+    payees = payees.among([id])
+  }
 
-  paid = timesheets.paid_weeks(edit tx, week, shifts)
-  names = accounts.names_of(user, edit tx, paid.map(each => each.employee_id))
+  is_closed = records.closed(edit tx) is some(closed) and closed.has(week)
+  own_weeks = if is_closed {
+    records.own_weeks(edit tx, week, payees)
+  } else {
+    timesheets.paid_weeks(edit tx, week, shifts).map(paid => OwnWeek.of(week, paid))
+  }
+
+  names = accounts.names_of(user, edit tx, own_weeks.map(own => own.employee_id))
   PayReport {
     week: week.first_day,
-    statements: paid.map(each => Statement.of(OwnWeek.of(week, each), names.of(each.employee_id))),
+    closed: is_closed,
+    statements: own_weeks.map(own => Statement.of(own, names.of(own.employee_id))),
   }
 }
 
@@ -60,8 +72,14 @@ fn labor_cost_report(user: User, edit tx: Tx, query: CostQuery) -> pivot.Table {
   error.check(time.days_between(query.from, query.to) < max_days, "a report covers up to 366 days")
 
   // Only one week's shifts are in memory at a time.
+  any_closed = records.closed(edit tx)
   var columns = List<pivot.Column>()
   for week in policy.calendar(edit tx).weeks_through(query.from, query.to) {
+    if any_closed is some(closed) and closed.has(week) {
+      columns.push(records.costs(user, edit tx, week))
+      continue
+    }
+
     var column = pivot.Column(week.first_day)
     for paid in timesheets.paid_weeks(edit tx, week, access.shifts_of_staff(user, week)) {
       column.add(paid.pay)

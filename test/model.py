@@ -223,7 +223,8 @@ def check_week(server, reader, week, sheets):
         while today != datetime.now(ZONE).date():  # It asks again if midnight passes meanwhile.
             today = datetime.now(ZONE).date()
             reply = server.call("GET", path, token=reader.token)
-        assert reply == {"week": str(week), field: expected_on(today)}, (reader.name, path, reply, expected_on(today))
+        is_open = {"closed": False} if report == "pay" else {}
+        assert reply == {"week": str(week), **is_open, field: expected_on(today)}, (reader.name, path, reply, expected_on(today))
 
     visible = [sheet.statement for sheet in sheets if sheet.approved and (reader.is_payroll or sheet.person is reader)]
     check("pay", "statements", lambda _: visible)
