@@ -144,6 +144,9 @@ RecordedPay is tables.Shared { name = "recorded_pay" }
 pub type RecordedCosts {}
 RecordedCosts is tables.Shared { name = "recorded_cost" }
 
+pub type ShiftChanges {}
+ShiftChanges is tables.Shared { name = "shift_change" }
+
 // ## Accounts and departments
 
 pub fn accounts_for_payroll(payroll: Payroll) -> sql.Writable<Accounts, sql.Everyone> {
@@ -300,6 +303,10 @@ pub fn overseen_costs(user: User) -> sql.Rows<RecordedCosts> {
   if user.staff is not none { all } else { all.where("department_id = any({user.supervised_ids})") }
 }
 
+pub fn shift_changes_for_payroll(_: Payroll) -> sql.Writable<ShiftChanges, sql.Everyone> {
+  ShiftChanges.rows()
+}
+
 // ## Whose pay a report covers
 
 // With no list of ids, it's everyone. Another module can only narrow it.
@@ -309,6 +316,8 @@ pub type Payees { ids: List<Int>? }
 pub fn payees_for_statements(user: User) -> Payees {
   Payees { ids: if user.staff is not none { none } else { some([account_id(user)]) } }
 }
+
+pub fn payees_for_payroll(_: Payroll) -> Payees { Payees { ids: none } }
 
 pub fn Payees.among(self, employee_ids: [Int]) -> Payees {
   ids = @ids else return Payees { ids: copy employee_ids }
@@ -321,4 +330,10 @@ fn Payees.rows_in<T: sql.Named>(self, take all: sql.Rows<T>) -> sql.Rows<T> {
 
 pub fn Payees.recorded_pay(self) -> sql.Rows<RecordedPay> {
   @rows_in(RecordedPay.rows().read_only())
+}
+
+pub fn Payees.shifts(self) -> sql.Rows<Shifts> { @rows_in(Shifts.rows().read_only()) }
+
+pub fn Payees.shift_changes(self) -> sql.Rows<ShiftChanges> {
+  @rows_in(ShiftChanges.rows().read_only())
 }

@@ -9,6 +9,8 @@ import server/owned
 import server/row
 import server/verbs { Verbs }
 import ./access { Payroll, User }
+import ./adjustments
+import ./changes { Changed }
 import ./pivot
 import ./policy
 import ./records { Closed }
@@ -34,25 +36,40 @@ fn list_closed_weeks(_: User, paging: owned.Wanted<500>) -> Page<ClosedWeek> {
 data Closing is Json { week: WorkDate }
 
 fn close(payroll: Payroll, edit tx: Tx, closing: Closing) -> Created<ClosedWeek> {
-  week = policy.calendar(edit tx).week_of(closing.week)
-  now = Clock.now()
-  must_be_next(week, records.closed(edit tx), now)
+  calendar = policy.calendar(edit tx)
+  (week, now) = (calendar.week_of(closing.week), Clock.now())
+  already_closed = records.closed(edit tx)
+  must_be_next(week, already_closed, now)
 
   closed_week = row.required(tx.execute_one<ClosedWeek>("""
     insert into {access.closed_weeks_for_payroll(payroll)} (week, closed_at, closed_by)
     values ({week.first_day}, {now}, {access.payroll_id(payroll)}) returning *
     """))
-  record(payroll, edit tx, week)
+
+  changed = if already_closed is some(closed) {
+    changes.since_closing(edit tx, calendar, closed, access.payees_for_payroll(payroll))
+  } else {
+    []
+  }
+
+  changes.forget(payroll, edit tx)
+  record(payroll, edit tx, week, changed)
   Created(closed_week)
 }
 
-// Saves what the week's pay report and its labor cost show.
-fn record(payroll: Payroll, edit tx: Tx, week: Week) {
+// Saves what the week's pay report and its labor cost show. Only one changed week's adjustments are
+// in memory at a time.
+fn record(payroll: Payroll, edit tx: Tx, week: Week, changed_weeks: [Changed]) {
   paid = timesheets.paid_weeks(edit tx, week, access.shifts_for_payroll(payroll).read_only())
   records.save_own_weeks(payroll, edit tx, paid.map(each => OwnWeek.of(week, each)))
 
   var column = pivot.Column(week.first_day)
   for each in paid { column.add(each.pay) }
+  for changed in changed_weeks {
+    owed = adjustments.for_week(edit tx, changed)
+    records.save_adjustments(payroll, edit tx, week, owed)
+  }
+
   records.save_costs(payroll, edit tx, column)
 }
 

@@ -209,5 +209,24 @@ pub Migrations is db.Schema {
     ),
     db_rules.on_update("recorded_cost_is_not_edited", "recorded_cost", "false"),
     db_rules.on_delete("recorded_cost_is_kept", "recorded_cost", "false"),
+    // The shifts that have been approved or voided since the last closing. The trigger doesn't ask
+    // which weeks are closed, since every approval would then conflict with a closing.
+    db.step(
+      "create_shift_change",
+      """
+        create table shift_change (
+          employee_id bigint not null,
+          starts_at timestamptz not null,
+          ends_at timestamptz not null);
+        create index shift_change_by_start on shift_change (starts_at);
+        create function note_shift_change() returns trigger language plpgsql as $$
+          begin
+            insert into shift_change values (new.employee_id, new.starts_at, new.ends_at);
+            return null;
+          end $$;
+        create trigger note_shift_change after update on shift for each row
+        when ('approved' in (old.status, new.status)) execute function note_shift_change()
+        """,
+    ),
   ]
 }

@@ -1305,6 +1305,166 @@ test "the database itself refuses to change a closed week's record" {
   })
 }
 
+// ## Adjustments
+
+// Ann's five days have been paid, at 800.00. Shift 6 is hers at the bar on the 7th, and is pending.
+fn paid_with_saturday_pending() -> Hotel {
+  hotel = five_days_in_kitchen()
+  expect hotel.pending(hotel.bar, "2026-02-07T08:00", 8h) == 6
+  must_close("2026-02-02")
+  hotel
+}
+
+// Saturday is then approved, and Ann works another five days in the kitchen.
+fn saturday_approved_late() -> Hotel {
+  hotel = paid_with_saturday_pending()
+  expect act(hotel.sam.client, "approve", 6).status() == 200
+  for day in 9..=13 {
+    _ = hotel.approved(hotel.kitchen, "2026-02-{day.zero_pad(2)}T08:00", 8h)
+  }
+
+  hotel
+}
+
+fn total_due(week: Str) -> Text { pay(week).json_at("statements.0.total_due") }
+fn has_no_statements(week: Str) -> Bool { pay(week).json_at("statements") == "[]" }
+
+// Each is its week, its three classes of minutes, its base, premium and gross, and then its
+// charges.
+fn adjustments_of(person: Person, week: Str) -> List<Text> {
+  reply = pay(week, person.client)
+  List.filled_by(reply.int_at("statements.0.adjustments.size"), i => {
+    path = "statements.0.adjustments.{i}"
+    minutes = fields_at(reply, path, [
+      "regular_minutes", "daily_overtime_minutes", "weekly_overtime_minutes",
+    ])
+    charges = List.filled_by(reply.int_at("{path}.charges.size"), n => {
+      fields_at(reply, "{path}.charges.{n}", [
+        "department_id", "minutes", "overtime_minutes", "base", "premium",
+      ])
+    })
+
+    "{reply.text_at("{path}.week")} {minutes} {fields_at(reply, path, ["base", "premium", "gross"])}: {charges.join(", ")}"
+  })
+}
+
+test "a late approval leaves the closed week alone, and is paid with the next" {
+  with_server(() => {
+    hotel = saturday_approved_late()
+    closed = pay("2026-02-02")
+    expect closed.json_at("closed") == "true"
+    expect fields_at(closed, "statements.0", ["gross", "adjustments", "total_due"])
+      == "800.00 [] 800.00"
+    expect closed.int_at("statements.0.lines.size") == 5
+
+    open = pay("2026-02-09")
+    expect open.json_at("closed") == "false"
+    expect hotel.statement("2026-02-09") == "2400 0 0 800.00"
+      and total_due("2026-02-09") == "1040.00"
+    expect open.json_at("statements.0.adjustments")
+      == `[{"week":"2026-02-02","regular_minutes":0,"daily_overtime_minutes":0,`
+        + `"weekly_overtime_minutes":480,"base":160.00,"premium":80.00,"gross":240.00,"charges":[`
+        + `{"department_id":1,"minutes":0,"overtime_minutes":0,"base":0.00,"premium":66.67},`
+        + `{"department_id":2,"minutes":480,"overtime_minutes":480,"base":160.00,"premium":13.33}]}]`
+    expect payroll().get("/reports/overtime?week=2026-02-02").json_at("employees.0.premium")
+      == "80.00"
+    expect has_no_statements("2026-02-16")
+
+    // It's recorded with the week that carries it, and isn't paid again.
+    must_close("2026-02-09")
+    expect pay("2026-02-09").json_at("statements") == open.json_at("statements")
+    expect has_no_statements("2026-02-16")
+  })
+}
+
+test "a voided shift is taken back, and its hours can move to another department" {
+  with_server(() => {
+    hotel = paid_with_saturday_pending()
+    expect act(payroll(), "void", 5).status() == 200
+    expect fields_at(pay("2026-02-09"), "statements.0", [
+      "name", "regular_minutes", "gross", "charges", "lines", "total_due",
+    ]) == `"ann" 0 0.00 [] [] -160.00`
+    expect pay("2026-02-09", hotel.sam.client).json_at("statements") == "[]"
+
+    at_bar = hotel.approved(hotel.bar, "2026-02-06T08:00", 8h)
+    expect adjustments_of(hotel.ann, "2026-02-09")
+      == ["2026-02-02 0 0 0 0.00 0.00 0.00: 1 -480 0 -160.00 0.00, 2 480 0 160.00 0.00"]
+
+    expect act(payroll(), "void", at_bar).status() == 200
+    _ = hotel.approved(hotel.kitchen, "2026-02-06T08:00", 8h)
+    expect has_no_statements("2026-02-09")
+  })
+}
+
+test "a shift across the end of a closed week is partly an adjustment" {
+  with_server(() => {
+    hotel = paid_with_saturday_pending()
+    night = hotel.approved(hotel.bar, "2026-02-08T20:00", 8h)
+    expect hotel.statement("2026-02-09") == "240 0 0 80.00" and total_due("2026-02-09") == "200.00"
+    expect adjustments_of(hotel.ann, "2026-02-09")
+      == ["2026-02-02 0 0 240 80.00 40.00 120.00: 1 0 0 0.00 36.36, 2 240 240 80.00 3.64"]
+
+    must_close("2026-02-09")
+    expect act(payroll(), "void", night).status() == 200
+    expect adjustments_of(hotel.ann, "2026-02-16") == [
+      "2026-02-02 0 0 -240 -80.00 -40.00 -120.00: 1 0 0 0.00 -36.36, 2 -240 -240 -80.00 -3.64",
+      "2026-02-09 -240 0 0 -80.00 0.00 -80.00: 2 -240 0 -80.00 0.00",
+    ]
+  })
+}
+
+test "time before the first closed week makes no adjustment" {
+  with_server(() => {
+    hotel = paid_with_saturday_pending()
+    must_close("2026-02-09")
+    _ = hotel.approved(hotel.kitchen, "2026-01-26T08:00", 8h)
+    expect pay("2026-01-26").json_at("closed") == "false" and total_due("2026-01-26") == "160.00"
+    expect has_no_statements("2026-02-16")
+
+    _ = hotel.approved(hotel.kitchen, "2026-02-01T23:00", 61m)
+    expect total_due("2026-01-26") == "180.00" and total_due("2026-02-16") == "0.50"
+  })
+}
+
+// Chicago's week of 2 March 2026 is an hour short, and ends at 05:00 UTC.
+test "the longest shift can adjust three weeks" {
+  with_server(() => {
+    hotel = open_hotel("2026-01-05", "60")
+    expect set_calendar("America/Chicago").status() == 204
+    set_rules("2026-01-05", `{"daily_threshold_minutes":null,"weekly_threshold_minutes":null}`)
+    for week in ["2026-02-23", "2026-03-02", "2026-03-09"] { must_close(week) }
+    _ = hotel.approved(hotel.kitchen, "2026-03-02T05:59", 168h)
+    reply = pay("2026-03-16")
+    expect [0, 1, 2].map(i => reply.json_at("statements.0.adjustments.{i}.gross"))
+      == ["1.00", "10020.00", "59.00"]
+  })
+}
+
+test "an approval that arrives together with two closings is paid once" {
+  with_server(() => {
+    hotel = paid_with_saturday_pending()
+    first = each(0..3)
+    outcomes = tasks.map_index(3, i => {
+      outcome(if i == first { act(hotel.sam.client, "approve", 6) } else { close("2026-02-09") })
+    })
+
+    expect outcomes.sorted() == ["200", "201", "409 already_closed"]
+    [carrier] = ["2026-02-09", "2026-02-16"].filter(week => not has_no_statements(week))
+      else panic("one week carries it")
+    expect total_due(carrier) == "240.00"
+  })
+}
+
+test "a closing whose reply is lost can be retried, and records the week once" {
+  with_server(() => {
+    _ = saturday_approved_late()
+    clerk = payroll().with_header("idempotency-key", "k")
+    _ = simulate(only: [:lost_reply], () => close("2026-02-09", clerk))
+    expect close("2026-02-09", clerk).status() == 201
+    expect total_due("2026-02-09") == "1040.00" and has_no_statements("2026-02-16")
+  })
+}
+
 // ## What a colleague can learn
 // Each of these plays a scene twice, with different pay for Ann. It then calls every route,
 // including any that's added later, and fails if an outsider's replies differ by a byte.

@@ -3,7 +3,7 @@ import json { AsText }
 import sql { Row }
 import time { Date }
 import server/db { Tx }
-import ./access { Payees, Payroll, User }
+import ./access { Payees, Payroll, RecordedPay, User }
 import ./ledger { Entry }
 import ./pivot { Column, Cost }
 import ./statements { OwnWeek, StatementLine }
@@ -27,6 +27,19 @@ pub fn Closed.has(self, week: Week) -> Bool { @first <= week.first_day <= @last 
 pub fn Closed.is_followed_by(self, week: Week) -> Bool {
   time.days_between(@last, week.first_day) == 7
 }
+
+// Returns the first day of each closed week that has one of the dates from `first` through `last`.
+pub fn Closed.weeks_with(self, first: Date, last: Date) -> List<Date> {
+  var found = List<Date>()
+  for n in max(@number_of(first), 0)..=min(@number_of(last), @number_of(@last)) {
+    found.push(weeks.plus_days(@first, n * 7))
+  }
+
+  found
+}
+
+// The first closed week is number 0.
+fn Closed.number_of(self, date: Date) -> Int { time.days_between(@first, date).floor_div(7) }
 
 // ## Pay
 
@@ -60,6 +73,48 @@ pub fn own_weeks(edit tx: Tx, week: Week, payees: Payees) -> List<OwnWeek> {
     entry: row.entry.value,
     lines: row.lines.value,
   })
+}
+
+// Takes each employee's adjustment for one earlier week.
+pub fn save_adjustments(
+  payroll: Payroll,
+  edit tx: Tx,
+  carried_in: Week,
+  adjustments: Map<Int, Entry>,
+) {
+  rows = adjustments.map((employee_id, entry) => PayRow {
+    week: entry.week,
+    employee_id,
+    carried_in: carried_in.first_day,
+    entry: AsText(entry),
+    lines: AsText([]),
+  })
+
+  _ = tx.insert_all(access.recorded_pay_for_payroll(payroll), rows)
+}
+
+// Returns the adjustments that a closed week carries, for each employee and oldest first.
+pub fn adjustments_in(edit tx: Tx, week: Week, payees: Payees) -> Map<Int, List<Entry>> {
+  entries_by_employee(
+    edit tx,
+    payees.recorded_pay().where("carried_in = {week.first_day} and week < carried_in"),
+  )
+}
+
+// Returns all that's been recorded for a week's work, which is its own pay and its adjustments.
+pub fn entries_for(edit tx: Tx, week: Week, payees: Payees) -> Map<Int, List<Entry>> {
+  entries_by_employee(edit tx, payees.recorded_pay().where("week = {week.first_day}"))
+}
+
+data EntryRow is Row { employee_id: Int, entry: AsText<Entry> }
+
+fn entries_by_employee(edit tx: Tx, rows: sql.Rows<RecordedPay>) -> Map<Int, List<Entry>> {
+  var entries = Map<Int, List<Entry>>()
+  for row in tx.all<EntryRow>("select employee_id, entry from {rows} order by week") {
+    entries.get_or_insert(row.employee_id, []).push(row.entry.value)
+  }
+
+  entries
 }
 
 // ## Labor cost

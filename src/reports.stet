@@ -8,6 +8,8 @@ import server/http
 import server/verbs { Verbs }
 import ./access { Department, User }
 import ./accounts
+import ./adjustments
+import ./ledger { Entry }
 import ./pivot
 import ./policy
 import ./pricing { Money }
@@ -46,19 +48,54 @@ fn pay_report(user: User, edit tx: Tx, query: PayQuery) -> PayReport {
     payees = payees.among([id])
   }
 
-  is_closed = records.closed(edit tx) is some(closed) and closed.has(week)
-  own_weeks = if is_closed {
-    records.own_weeks(edit tx, week, payees)
-  } else {
-    timesheets.paid_weeks(edit tx, week, shifts).map(paid => OwnWeek.of(week, paid))
+  any_closed = records.closed(edit tx)
+  if any_closed is some(closed) and closed.has(week) {
+    recorded = records.own_weeks(edit tx, week, payees)
+    carried = records.adjustments_in(edit tx, week, payees)
+    return PayReport {
+      week: week.first_day,
+      closed: true,
+      statements: statements_of(user, edit tx, week, recorded, carried),
+    }
   }
 
-  names = accounts.names_of(user, edit tx, own_weeks.map(own => own.employee_id))
+  own_weeks = timesheets.paid_weeks(edit tx, week, shifts).map(paid => OwnWeek.of(week, paid))
+  owed = if any_closed is some(closed) and closed.is_followed_by(week) {
+    adjustments.by_employee(edit tx, policy.calendar(edit tx), closed, payees)
+  } else {
+    Map<Int, List<Entry>>()
+  }
+
   PayReport {
     week: week.first_day,
-    closed: is_closed,
-    statements: own_weeks.map(own => Statement.of(own, names.of(own.employee_id))),
+    closed: false,
+    statements: statements_of(user, edit tx, week, own_weeks, owed),
   }
+}
+
+// Everyone with approved time or an adjustment gets one, in the order of their ids.
+fn statements_of(
+  user: User,
+  edit tx: Tx,
+  week: Week,
+  take own_weeks: List<OwnWeek>,
+  take carried: Map<Int, List<Entry>>,
+) -> List<Statement> {
+  worked = Set.of(own_weeks.map(own => own.employee_id))
+  for id, _ in carried {
+    if not worked.has(id) { own_weeks.push(OwnWeek.empty(week, id)) }
+  }
+
+  own_weeks.sort_by(own => own.employee_id)
+  names = accounts.names_of(user, edit tx, own_weeks.map(own => own.employee_id))
+  var found = List<Statement>()
+  for own in own_weeks {
+    found.push(
+      Statement.of(own, carried.swap_remove(own.employee_id) else [], names.of(own.employee_id))
+    )
+  }
+
+  found
 }
 
 // ## Labor cost by department and week

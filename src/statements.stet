@@ -17,6 +17,8 @@ pub data Statement {
   gross: Money,
   charges: List<Charge>,
   lines: List<StatementLine>,
+  adjustments: List<Entry>,
+  total_due: Money,
 }
 
 pub data StatementLine is Json {
@@ -41,6 +43,10 @@ spec fn StatementLine.shows(self, line: Line, week: Week) -> Bool {
     and @regular_minutes == line.time.regular
     and @daily_overtime_minutes == line.time.daily_overtime
     and @weekly_overtime_minutes == line.time.weekly_overtime
+}
+
+spec fn cents_in(charges: [Charge]) -> Int {
+  charges.sum(charge => charge.base.units + charge.premium.units)
 }
 
 // What a statement shows of the time that was worked in its own week.
@@ -75,8 +81,13 @@ pub fn OwnWeek.of(week: Week, paid: PaidWeek) -> OwnWeek {
   OwnWeek { employee_id: paid.employee_id, entry: Entry.of(week.first_day, paid), lines }
 }
 
-pub fn Statement.of(own: OwnWeek, name: Str) -> Statement {
-  // It shows that week as it is.
+// For someone who has adjustments, and no approved time in the week that carries them.
+pub fn OwnWeek.empty(week: Week, employee_id: Int) -> OwnWeek {
+  OwnWeek { employee_id, entry: Entry.empty(week.first_day), lines: [] }
+}
+
+pub fn Statement.of(own: OwnWeek, take adjustments: List<Entry>, name: Str) -> Statement {
+  // It shows that week as it is, whatever the adjustments.
   claim result.employee_id == own.employee_id and result.lines == own.lines
   claim result.regular_minutes == own.entry.regular_minutes
   claim result.daily_overtime_minutes == own.entry.daily_overtime_minutes
@@ -90,6 +101,13 @@ pub fn Statement.of(own: OwnWeek, name: Str) -> Statement {
     == result.regular_minutes + result.daily_overtime_minutes + result.weekly_overtime_minutes
   claim result.charges.sum(charge => charge.base.units + charge.premium.units) == result.gross.units
 
+  // What's due is that and the adjustments, and is exactly what the departments are charged.
+  claim result.adjustments == old adjustments
+  claim result.total_due.units
+    == result.gross.units + result.adjustments.sum(entry => entry.gross.units)
+  claim result.total_due.units
+    == cents_in(result.charges) + result.adjustments.sum(entry => cents_in(entry.charges))
+
   Statement {
     employee_id: own.employee_id,
     name,
@@ -101,5 +119,7 @@ pub fn Statement.of(own: OwnWeek, name: Str) -> Statement {
     gross: own.entry.gross,
     charges: own.entry.charges,
     lines: own.lines,
+    total_due: own.entry.gross + adjustments.sum(entry => entry.gross),
+    adjustments,
   }
 }

@@ -55,7 +55,7 @@ pub fn Calendar.weeks_through(self, first: Date, last: Date) -> List<Week> {
   found
 }
 
-fn plus_days(date: Date, days: Int) -> Date {
+pub fn plus_days(date: Date, days: Int) -> Date {
   date.plus_days(days) else panic("work dates are far from the ends of the calendar")
 }
 

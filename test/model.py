@@ -128,7 +128,7 @@ def expected_statement(person, minutes, week):
             {"department_id": d, "minutes": used[d], "overtime_minutes": overtime[d], "base": bases[d], "premium": premiums[d]}
             for d in sorted(used)
         ],
-        "lines": list(lines.values()),
+        "lines": list(lines.values()), "adjustments": [], "total_due": gross,
     }
 
 
