@@ -7,7 +7,7 @@ limits src/main.stet
 
   // One file says which rows a statement can reach. Plain SQL can reach any (stet doc POSTGRES).
   only src/access may use server/tables
-  only src/reports may use src/access.shifts_of_staff
+  only src/reports may use src/access.shifts_of_staff, src/access.payees_for_costs
   nobody may use db.unchecked
 
   // The library's callers are signed in before a request's body arrives, and so may have lost their

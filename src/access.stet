@@ -319,6 +319,13 @@ pub fn payees_for_statements(user: User) -> Payees {
 
 pub fn payees_for_payroll(_: Payroll) -> Payees { Payees { ids: none } }
 
+// A department may have an adjustment for anyone who ever worked for it. So for a supervisor this
+// is everyone, and is for totals and not to show.
+pub fn payees_for_costs(user: User) -> Payees {
+  oversees_any = user.staff is not none or not user.supervised_ids.is_empty()
+  Payees { ids: if oversees_any { none } else { some([]) } }
+}
+
 pub fn Payees.among(self, employee_ids: [Int]) -> Payees {
   ids = @ids else return Payees { ids: copy employee_ids }
   Payees { ids: ids.filter(id => employee_ids.has(id)) }

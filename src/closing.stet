@@ -68,6 +68,7 @@ fn record(payroll: Payroll, edit tx: Tx, week: Week, changed_weeks: [Changed]) {
   for changed in changed_weeks {
     owed = adjustments.for_week(edit tx, changed)
     records.save_adjustments(payroll, edit tx, week, owed)
+    for _, adjustment in owed { column.adjust(adjustment) }
   }
 
   records.save_costs(payroll, edit tx, column)

@@ -985,6 +985,8 @@ test "an approval and the removal of what would price it can't both get through"
 
 // ## Labor cost
 
+const no_adjustment: Str = `"adjustment":{"minutes":0,"base":0.00,"premium":0.00}}`
+
 test "labor cost has a row for each department and a column for each week" {
   with_server(() => {
     hotel = open_hotel()
@@ -1007,7 +1009,7 @@ test "labor cost has a row for each department and a column for each week" {
       "1560.00 0.00 30.00 1590.00",
     ]
     expect report.json_at("overall")
-      == `{"minutes":2940,"base":1470.00,"premium":120.00,"total":1590.00}`
+      == `{"minutes":2940,"base":1470.00,"premium":120.00,"total":1590.00,` + no_adjustment
   })
 }
 
@@ -1021,7 +1023,7 @@ test "a supervisor sees only their department's cost, which counts the hours of 
     report = sue.client.get(path)
     expect report.int_at("departments.size") == 1
     expect report.json_at("overall")
-      == `{"minutes":1440,"base":720.00,"premium":60.00,"total":780.00}`
+      == `{"minutes":1440,"base":720.00,"premium":60.00,"total":780.00,` + no_adjustment
     expect hotel.ann.client.get(path).json_at("departments") == "[]"
 
     _ = payroll().delete("/departments/{hotel.kitchen}/supervisors/{sue.id}")
@@ -1463,6 +1465,47 @@ test "a closing whose reply is lost can be retried, and records the week once" {
     expect close("2026-02-09", clerk).status() == 201
     expect total_due("2026-02-09") == "1040.00" and has_no_statements("2026-02-16")
   })
+}
+
+test "an adjustment counts in the labor cost of the week that carries it, open or closed" {
+  with_server(() => {
+    _ = saturday_approved_late()
+    report = labor_cost("2026-02-02", "2026-02-16")
+    totals = ["by_week.0.total", "by_week.1.total", "by_week.2.total", "overall.total"]
+    expect fields_at(report, "departments.0", totals) == "800.00 866.67 0.00 1666.67"
+    expect fields_at(report, "departments.1", totals) == "0.00 173.33 0.00 173.33"
+    expect report.json_at("by_week.1")
+      == `{"minutes":2400,"base":800.00,"premium":0.00,"total":1040.00,`
+        + `"adjustment":{"minutes":480,"base":160.00,"premium":80.00}}`
+    expect report.json_at("overall.adjustment") == report.json_at("by_week.1.adjustment")
+
+    must_close("2026-02-09")
+    expect labor_cost("2026-02-02", "2026-02-16").body == report.body
+  })
+}
+
+test "a supervisor's labor cost has their own adjustments, even for someone who has left" {
+  with_server(() => {
+    (hotel, sue, bea) = (paid_with_saturday_pending(), hire("sue"), hire("bea"))
+    appoint(sue, hotel.kitchen)
+    appoint(bea, hotel.bar)
+    readers = [sue.client, bea.client, hotel.ann.client]
+    expect act(payroll(), "void", 5).status() == 200
+    expect second_week_costs(readers) == ["-160.00", "0.00", "0.00"]
+
+    for id in 1..=4 { expect act(payroll(), "void", id).status() == 200 }
+    expect act(bea.client, "approve", 6).status() == 200
+    expect second_week_costs(readers) == ["-800.00", "160.00", "0.00"]
+    expect pay("2026-02-09", sue.client).json_at("statements") == "[]"
+
+    must_close("2026-02-09")
+    expect second_week_costs(readers) == ["-800.00", "160.00", "0.00"]
+    expect pay("2026-02-09", sue.client).json_at("statements") == "[]"
+  })
+}
+
+fn second_week_costs(readers: [TestClient]) -> List<Text> {
+  readers.map(reader => labor_cost("2026-02-09", "2026-02-09", reader).json_at("overall.total"))
 }
 
 // ## What a colleague can learn

@@ -2,13 +2,23 @@
 import json { Json }
 import time { Date }
 import ./access { Department }
+import ./ledger { Entry }
 import ./pricing { Charge, Money, Pay }
 
-pub data Cost is Json { minutes: Int = 0, base: Money = 0, premium: Money = 0, total: Money = 0 }
+// The first three figures are for the week's own work. `total` has the adjustment's money too.
+pub data Cost is Json {
+  minutes: Int = 0,
+  base: Money = 0,
+  premium: Money = 0,
+  total: Money = 0,
+  adjustment: Adjustment = Adjustment {},
+}
+
+pub data Adjustment { minutes: Int = 0, base: Money = 0, premium: Money = 0 }
 
 // ## The rules, for claims
 
-type Figure = minutes | base | premium | total
+type Figure = minutes | base | premium | total | adjusted_minutes | adjusted_base | adjusted_premium
 
 // Money is in cents.
 spec fn Cost.figure(self, figure: Figure) -> Int {
@@ -17,6 +27,9 @@ spec fn Cost.figure(self, figure: Figure) -> Int {
     :base => @base.units
     :premium => @premium.units
     :total => @total.units
+    :adjusted_minutes => @adjustment.minutes
+    :adjusted_base => @adjustment.base.units
+    :adjusted_premium => @adjustment.premium.units
   }
 }
 
@@ -26,12 +39,31 @@ spec fn figure_of(charge: Charge, figure: Figure) -> Int {
     :base => charge.base.units
     :premium => charge.premium.units
     :total => charge.base.units + charge.premium.units
+    :adjusted_minutes | :adjusted_base | :adjusted_premium => 0
+  }
+}
+
+spec fn adjusted_figure_of(charge: Charge, figure: Figure) -> Int {
+  match figure {
+    :minutes | :base | :premium => 0
+    :total => charge.base.units + charge.premium.units
+    :adjusted_minutes => charge.minutes
+    :adjusted_base => charge.base.units
+    :adjusted_premium => charge.premium.units
   }
 }
 
 spec fn charged_to(charges: [Charge], department_id: Int, figure: Figure) -> Int {
   charges.sum(charge => if charge.department_id == department_id {
     figure_of(charge, figure)
+  } else {
+    0
+  })
+}
+
+spec fn adjusted_for(charges: [Charge], department_id: Int, figure: Figure) -> Int {
+  charges.sum(charge => if charge.department_id == department_id {
+    adjusted_figure_of(charge, figure)
   } else {
     0
   })
@@ -62,6 +94,13 @@ fn Cost.add_charge(edit self, charge: Charge) {
   @total += charge.base + charge.premium
 }
 
+fn Cost.adjust(edit self, charge: Charge) {
+  @adjustment.minutes += charge.minutes
+  @adjustment.base += charge.base
+  @adjustment.premium += charge.premium
+  @total += charge.base + charge.premium
+}
+
 fn sum_of(costs: [Cost]) -> Cost {
   claim result.is_sum_of(costs)
 
@@ -70,6 +109,11 @@ fn sum_of(costs: [Cost]) -> Cost {
     base: costs.sum(cost => cost.base),
     premium: costs.sum(cost => cost.premium),
     total: costs.sum(cost => cost.total),
+    adjustment: Adjustment {
+      minutes: costs.sum(cost => cost.adjustment.minutes),
+      base: costs.sum(cost => cost.adjustment.base),
+      premium: costs.sum(cost => cost.adjustment.premium),
+    },
   }
 }
 
@@ -112,6 +156,25 @@ pub fn Column.add(edit self, pay: Pay) {
         + pay.charges[..at].sum(each => each.premium.units)
 
     @costs.get_or_insert(charge.department_id, Cost {}).add_charge(charge)
+  }
+}
+
+// Adds an employee's adjustment for an earlier week.
+pub fn Column.adjust(edit self, entry: Entry) {
+  // The departments' costs change by exactly what the employee is owed.
+  claim @cents() == (old self).cents() + entry.gross.units
+
+  // Each department's adjustment and total change by its own charge, and nothing else changes.
+  claim every id: Int {
+    every figure: Figure {
+      @cell(id, figure) == (old self).cell(id, figure) + adjusted_for(entry.charges, id, figure)
+    }
+  }
+
+  claim @week == old @week
+
+  for charge in entry.charges {
+    @costs.get_or_insert(charge.department_id, Cost {}).adjust(charge)
   }
 }
 

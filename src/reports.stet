@@ -9,6 +9,7 @@ import server/verbs { Verbs }
 import ./access { Department, User }
 import ./accounts
 import ./adjustments
+import ./changes
 import ./ledger { Entry }
 import ./pivot
 import ./policy
@@ -109,9 +110,10 @@ fn labor_cost_report(user: User, edit tx: Tx, query: CostQuery) -> pivot.Table {
   error.check(time.days_between(query.from, query.to) < max_days, "a report covers up to 366 days")
 
   // Only one week's shifts are in memory at a time.
+  calendar = policy.calendar(edit tx)
   any_closed = records.closed(edit tx)
   var columns = List<pivot.Column>()
-  for week in policy.calendar(edit tx).weeks_through(query.from, query.to) {
+  for week in calendar.weeks_through(query.from, query.to) {
     if any_closed is some(closed) and closed.has(week) {
       columns.push(records.costs(user, edit tx, week))
       continue
@@ -120,6 +122,17 @@ fn labor_cost_report(user: User, edit tx: Tx, query: CostQuery) -> pivot.Table {
     var column = pivot.Column(week.first_day)
     for paid in timesheets.paid_weeks(edit tx, week, access.shifts_of_staff(user, week)) {
       column.add(paid.pay)
+    }
+
+    if any_closed is some(closed) and closed.is_followed_by(week) {
+      for changed in changes.since_closing(
+        edit tx,
+        calendar,
+        closed,
+        access.payees_for_costs(user),
+      ) {
+        for _, adjustment in adjustments.for_week(edit tx, changed) { column.adjust(adjustment) }
+      }
     }
 
     columns.push(column)

@@ -148,7 +148,7 @@ def expected_cost(reader, names, sheets_by_week):
             if charge["department_id"] in departments
         ]
         sums = {key: sum(charge[key] for charge in charges) for key in ("minutes", "base", "premium")}
-        return {**sums, "total": sums["base"] + sums["premium"]}
+        return {**sums, "total": sums["base"] + sums["premium"], "adjustment": dict.fromkeys(sums, 0)}
 
     def row(departments):
         return {"by_week": [cost(departments, [week]) for week in sheets_by_week], "overall": cost(departments, sheets_by_week)}
