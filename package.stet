@@ -18,3 +18,5 @@ limits src/main.stet
   only src/access, src/rates may use src/access.rates_for_pricing
   only src/access, src/rates may use src/access.rates_for_payroll, src/access.rates_of
   only src/timesheets may use src/rates.in_week
+  only src/changes may use src/access.Payees.rates, src/access.Payees.rates_at_closing
+  only src/changes may use src/access.rates_at_closing_for_payroll

@@ -147,6 +147,12 @@ RecordedCosts is tables.Shared { name = "recorded_cost" }
 pub type ShiftChanges {}
 ShiftChanges is tables.Shared { name = "shift_change" }
 
+pub type RatesAtClosing {}
+RatesAtClosing is tables.Shared { name = "rate_at_closing" }
+
+pub type RulesAtClosing {}
+RulesAtClosing is tables.Shared { name = "rules_at_closing" }
+
 // ## Accounts and departments
 
 pub fn accounts_for_payroll(payroll: Payroll) -> sql.Writable<Accounts, sql.Everyone> {
@@ -307,6 +313,16 @@ pub fn shift_changes_for_payroll(_: Payroll) -> sql.Writable<ShiftChanges, sql.E
   ShiftChanges.rows()
 }
 
+pub fn rates_at_closing_for_payroll(_: Payroll) -> sql.Writable<RatesAtClosing, sql.Everyone> {
+  RatesAtClosing.rows()
+}
+
+pub fn rules_at_closing() -> sql.Rows<RulesAtClosing> { RulesAtClosing.rows().read_only() }
+
+pub fn rules_at_closing_for_payroll(_: Payroll) -> sql.Writable<RulesAtClosing, sql.Everyone> {
+  RulesAtClosing.rows()
+}
+
 // ## Whose pay a report covers
 
 // With no list of ids, it's everyone. Another module can only narrow it.
@@ -343,4 +359,11 @@ pub fn Payees.shifts(self) -> sql.Rows<Shifts> { @rows_in(Shifts.rows().read_onl
 
 pub fn Payees.shift_changes(self) -> sql.Rows<ShiftChanges> {
   @rows_in(ShiftChanges.rows().read_only())
+}
+
+// package.stet says who may use these two.
+pub fn Payees.rates(self) -> sql.Rows<Rates> { @rows_in(rates_for_pricing()) }
+
+pub fn Payees.rates_at_closing(self) -> sql.Rows<RatesAtClosing> {
+  @rows_in(RatesAtClosing.rows().read_only())
 }

@@ -228,5 +228,17 @@ pub Migrations is db.Schema {
         when ('approved' in (old.status, new.status)) execute function note_shift_change()
         """,
     ),
+    // Copies of the rates and the rules as they were at the last closing.
+    db.step(
+      "create_copies_at_closing",
+      """
+        create table rate_at_closing (
+          employee_id bigint not null,
+          effective_on date not null,
+          hourly_rate numeric(8, 2) not null,
+          primary key (employee_id, effective_on));
+        create table rules_at_closing (effective_on date primary key, terms text not null)
+        """,
+    ),
   ]
 }

@@ -1508,6 +1508,112 @@ fn second_week_costs(readers: [TestClient]) -> List<Text> {
   readers.map(reader => labor_cost("2026-02-09", "2026-02-09", reader).json_at("overall.total"))
 }
 
+// ## Rates and rules that reach back into closed weeks
+
+test "a backdated rate adjusts each closed week, after what was already paid for it" {
+  with_server(() => {
+    hotel = saturday_approved_late()
+    must_close("2026-02-09")
+    expect set_rate(hotel.ann, "2026-02-02", "22").status() == 204
+    expect total_due("2026-02-09") == "1040.00"
+    expect fields_at(pay("2026-02-16"), "statements.0", ["lines", "gross", "total_due"])
+      == "[] 0.00 184.00"
+    expect adjustments_of(hotel.ann, "2026-02-16") == [
+      "2026-02-02 0 0 0 96.00 8.00 104.00: 1 0 0 80.00 6.66, 2 0 0 16.00 1.34",
+      "2026-02-09 0 0 0 80.00 0.00 80.00: 1 0 0 80.00 0.00",
+    ]
+
+    expect remove_rate(hotel.ann, "2026-02-02").status() == 204
+    expect has_no_statements("2026-02-16")
+  })
+}
+
+test "a rate or rules that are removed after they were paid are taken back" {
+  with_server(() => {
+    hotel = paid_with_saturday_pending()
+    expect set_rate(hotel.ann, "2026-02-06", "25").status() == 204
+    set_rules("2026-01-27", `{"daily_threshold_minutes":null,"weekly_threshold_minutes":2340}`)
+    must_close("2026-02-09")
+    must_close("2026-02-16")
+    expect total_due("2026-02-09") == "52.50" and has_no_statements("2026-02-23")
+
+    if each(true, false) {
+      expect remove_rate(hotel.ann, "2026-02-06").status() == 204
+      expect total_due("2026-02-23") == "-42.50"
+    } else {
+      expect remove_rules("2026-01-27").status() == 204
+      expect total_due("2026-02-23") == "-12.50"
+    }
+  })
+}
+
+test "an adjustment has the odd cent of the whole week, and follows new thresholds" {
+  with_server(() => {
+    (hotel, ben) = (five_days_in_kitchen(), hire("ben"))
+    expect set_rate(ben, "2026-01-05", "15.25").status() == 204
+    ids = [2, 3].map(
+      day => submit(ben, hotel.kitchen, at("2026-02-0{day}T08:00"), 243m).int_at("id")
+    )
+    expect act(hotel.sam.client, "approve", ids[0]).status() == 200
+    must_close("2026-02-02")
+    expect pay("2026-02-02", ben.client).json_at("statements.0.gross") == "61.76"
+
+    expect act(hotel.sam.client, "approve", ids[1]).status() == 200
+    his: List<Text> = ["2026-02-02 243 0 0 61.77 0.00 61.77: 1 243 0 61.77 0.00"]
+    expect adjustments_of(ben, "2026-02-09") == his
+
+    set_rules("2026-02-02", `{"daily_threshold_minutes":420,"weekly_threshold_minutes":2400}`)
+    expect adjustments_of(ben, "2026-02-09") == his
+    expect adjustments_of(hotel.ann, "2026-02-09")
+      == ["2026-02-02 -300 300 0 0.00 50.00 50.00: 1 0 300 0.00 50.00"]
+  })
+}
+
+test "a change to any one of the terms of overtime makes an adjustment" {
+  with_server(() => {
+    hotel = five_days_in_kitchen()
+    _ = hotel.approved(hotel.bar, "2026-02-07T08:00", 9h)
+    must_close("2026-02-02")
+    for (terms, due) in [
+      (
+        `"daily_threshold_minutes":420,"weekly_threshold_minutes":2400,"daily_multiplier":1.5`,
+        "0.00",
+      ),
+      (`"daily_threshold_minutes":480,"weekly_threshold_minutes":null`, "-80.00"),
+      (
+        `"daily_threshold_minutes":480,"weekly_threshold_minutes":2400,"daily_multiplier":2`,
+        "10.00",
+      ),
+      (
+        `"daily_threshold_minutes":480,"weekly_threshold_minutes":2400,"weekly_multiplier":2`,
+        "80.00",
+      ),
+    ] {
+      set_rules("2026-01-05", "\{{terms}}")
+      expect total_due("2026-02-09") == due
+    }
+  })
+}
+
+test "a closed week outlasts its shifts, its rate, its rules and a restart" {
+  with_server(() => {
+    hotel = paid_with_saturday_pending()
+    paid = pay("2026-02-02")
+    for id in 1..=5 { expect act(payroll(), "void", id).status() == 200 }
+    expect remove_rate(hotel.ann, "2026-01-05").status() == 204
+    expect remove_rules("2026-01-05").status() == 204
+    expect outcome(set_calendar("America/Chicago")) == "409 calendar_in_use"
+
+    scenarios.kill()
+    scenarios.start([])
+    expect pay("2026-02-02").body == paid.body
+    expect fields_at(paid, "statements.0", ["lines.4.hourly_rate", "gross"]) == "20.00 800.00"
+    expect total_due("2026-02-09") == "-800.00"
+    must_close("2026-02-09")
+    expect total_due("2026-02-09") == "-800.00" and has_no_statements("2026-02-16")
+  })
+}
+
 // ## What a colleague can learn
 // Each of these plays a scene twice, with different pay for Ann. It then calls every route,
 // including any that's added later, and fails if an outsider's replies differ by a byte.

@@ -29,9 +29,10 @@ pub fn Closed.is_followed_by(self, week: Week) -> Bool {
 }
 
 // Returns the first day of each closed week that has one of the dates from `first` through `last`.
-pub fn Closed.weeks_with(self, first: Date, last: Date) -> List<Date> {
+// With no `last`, those have no end.
+pub fn Closed.weeks_with(self, first: Date, last: Date?) -> List<Date> {
   var found = List<Date>()
-  for n in max(@number_of(first), 0)..=min(@number_of(last), @number_of(@last)) {
+  for n in max(@number_of(first), 0)..=min(@number_of(last else @last), @number_of(@last)) {
     found.push(weeks.plus_days(@first, n * 7))
   }
 
