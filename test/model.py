@@ -280,66 +280,71 @@ def work(servers, token, supervisor, offered):
     return taken
 
 
-with running(0) as server, running(1) as other:
-    server.call("PUT", "/calendar", {"time_zone": ZONE.key, "week_starts_on": "sunday"})
-    for start, rules in RULES.items():
-        server.call("PUT", f"/overtime-rules/{start}", {
-            "daily_threshold_minutes": rules.daily, "weekly_threshold_minutes": rules.weekly,
-            "daily_multiplier": float(rules.daily_multiplier), "weekly_multiplier": float(rules.weekly_multiplier),
-            "daily_warning_minutes": rules.daily_margin, "weekly_warning_minutes": rules.weekly_margin,
-        })
+def main():
+    with running(0) as server, running(1) as other:
+        server.call("PUT", "/calendar", {"time_zone": ZONE.key, "week_starts_on": "sunday"})
+        for start, rules in RULES.items():
+            server.call("PUT", f"/overtime-rules/{start}", {
+                "daily_threshold_minutes": rules.daily, "weekly_threshold_minutes": rules.weekly,
+                "daily_multiplier": float(rules.daily_multiplier), "weekly_multiplier": float(rules.weekly_multiplier),
+                "daily_warning_minutes": rules.daily_margin, "weekly_warning_minutes": rules.weekly_margin,
+            })
 
-    supervisor_id, supervisor = server.hire("supervisor")
-    names = {server.call("POST", "/departments", {"name": name})["id"]: name for name in "abcde"}
-    departments = list(names)
-    for department in departments:
-        server.call("PUT", f"/departments/{department}/supervisors/{supervisor_id}")
+        supervisor_id, supervisor = server.hire("supervisor")
+        names = {server.call("POST", "/departments", {"name": name})["id"]: name for name in "abcde"}
+        departments = list(names)
+        for department in departments:
+            server.call("PUT", f"/departments/{department}/supervisors/{supervisor_id}")
 
-    # Each works for a few departments, and now and then for the last. The first four also supervise.
-    a, b, c, d, rare = departments
-    staff = []
-    for n, oversees in enumerate([[a], [b, c], [d], [rare]] + [[]] * 8):
-        employee, token = server.hire(f"employee {n}")
-        starts = [date(2025, 1, 1)] + [PAST[0] + rng.randrange(-3, 37) * DAY for _ in range(3)]
-        rates = {start: f"{rng.randrange(7, 90)}.{rng.randrange(100):02}" for start in starts}
-        for start, rate in rates.items():
-            server.call("PUT", f"/accounts/{employee}/rates/{start}", {"hourly_rate": float(rate)})
-        for department in oversees:
-            server.call("PUT", f"/departments/{department}/supervisors/{employee}")
-        usual = rng.sample([a, b, c, d], 1 + n % 4)
-        served = usual * (12 // len(usual)) + [rare]
-        shifts = work([server, other], token, supervisor, random_shifts(PAST, served) + random_shifts(PRESENT, served))
-        staff.append(Person(employee, f"employee {n}", token, oversees=oversees, rates=rates, shifts=shifts))
+        # Each works for a few departments, and now and then for the last. The first four also supervise.
+        a, b, c, d, rare = departments
+        staff = []
+        for n, oversees in enumerate([[a], [b, c], [d], [rare]] + [[]] * 8):
+            employee, token = server.hire(f"employee {n}")
+            starts = [date(2025, 1, 1)] + [PAST[0] + rng.randrange(-3, 37) * DAY for _ in range(3)]
+            rates = {start: f"{rng.randrange(7, 90)}.{rng.randrange(100):02}" for start in starts}
+            for start, rate in rates.items():
+                server.call("PUT", f"/accounts/{employee}/rates/{start}", {"hourly_rate": float(rate)})
+            for department in oversees:
+                server.call("PUT", f"/departments/{department}/supervisors/{employee}")
+            usual = rng.sample([a, b, c, d], 1 + n % 4)
+            served = usual * (12 // len(usual)) + [rare]
+            shifts = work([server, other], token, supervisor, random_shifts(PAST, served) + random_shifts(PRESENT, served))
+            staff.append(Person(employee, f"employee {n}", token, oversees=oversees, rates=rates, shifts=shifts))
 
-    # Whatever day it is, someone is near the threshold yesterday, today and tomorrow.
-    employee, token = server.hire("planner")
-    planned = [
-        {"department": a, "start": midnight(TODAY + n * DAY), "minutes": 450, "actions": []} for n in (-1, 0, 1)
-    ]
-    staff.append(Person(employee, "planner", token, shifts=work([server, other], token, supervisor, planned)))
+        # Whatever day it is, someone is near the threshold yesterday, today and tomorrow.
+        employee, token = server.hire("planner")
+        planned = [
+            {"department": a, "start": midnight(TODAY + n * DAY), "minutes": 450, "actions": []} for n in (-1, 0, 1)
+        ]
+        staff.append(Person(employee, "planner", token, shifts=work([server, other], token, supervisor, planned)))
 
-    payroll = Person(1, "admin", PAYROLL, is_payroll=True, oversees=departments)
-    readers = [payroll, Person(supervisor_id, "supervisor", supervisor, oversees=departments), *staff]
-    all_sheets = []
-    for weeks in PAST, PRESENT:
-        sheets_by_week = {week: [Timesheet(person, week) for person in staff] for week in weeks}
-        all_sheets += [sheet for sheets in sheets_by_week.values() for sheet in sheets]
-        for reader in readers:
-            cost = other.call("GET", f"/reports/labor-cost?from={weeks[0]}&to={weeks[-1]}", token=reader.token)
-            assert cost == expected_cost(reader, names, sheets_by_week), reader.name
-            for week, sheets in sheets_by_week.items():
-                check_week(other, reader, week, sheets)
+        payroll = Person(1, "admin", PAYROLL, is_payroll=True, oversees=departments)
+        readers = [payroll, Person(supervisor_id, "supervisor", supervisor, oversees=departments), *staff]
+        all_sheets = []
+        for weeks in PAST, PRESENT:
+            sheets_by_week = {week: [Timesheet(person, week) for person in staff] for week in weeks}
+            all_sheets += [sheet for sheets in sheets_by_week.values() for sheet in sheets]
+            for reader in readers:
+                cost = other.call("GET", f"/reports/labor-cost?from={weeks[0]}&to={weeks[-1]}", token=reader.token)
+                assert cost == expected_cost(reader, names, sheets_by_week), reader.name
+                for week, sheets in sheets_by_week.items():
+                    check_week(other, reader, week, sheets)
 
-    # The server's statements are the model's, and the run has met each kind of case.
-    seen = set()
-    for sheet in all_sheets:
-        if sheet.approved:
-            check_statement(sheet.statement, sheet.approved, sheet.person.rates, sheet.week)
-        seen |= {kind for _, _, kind in sheet.approved}
-        seen |= {f"{each['kind']} {each['level']}" for each in expected_warnings(sheet, TODAY)}
-        if departments_of(sheet.projected) - departments_of(sheet.approved):
-            seen.add("a department with only pending shifts")
-    assert seen == {
-        "regular", "daily_overtime", "weekly_overtime", "a department with only pending shifts",
-        *(f"{kind} {level}" for kind in ("daily", "weekly") for level in ("approaching", "expected", "reached")),
-    }, seen
+        # The server's statements are the model's, and the run has met each kind of case.
+        seen = set()
+        for sheet in all_sheets:
+            if sheet.approved:
+                check_statement(sheet.statement, sheet.approved, sheet.person.rates, sheet.week)
+            seen |= {kind for _, _, kind in sheet.approved}
+            seen |= {f"{each['kind']} {each['level']}" for each in expected_warnings(sheet, TODAY)}
+            if departments_of(sheet.projected) - departments_of(sheet.approved):
+                seen.add("a department with only pending shifts")
+        assert seen == {
+            "regular", "daily_overtime", "weekly_overtime", "a department with only pending shifts",
+            *(f"{kind} {level}" for kind in ("daily", "weekly") for level in ("approaching", "expected", "reached")),
+        }, seen
+
+
+if __name__ == "__main__":
+    main()
