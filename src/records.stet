@@ -98,7 +98,7 @@ pub fn save_adjustments(
 pub fn adjustments_in(edit tx: Tx, week: Week, payees: Payees) -> Map<Int, List<Entry>> {
   entries_by_employee(
     edit tx,
-    payees.recorded_pay().where("carried_in = {week.first_day} and week < carried_in"),
+    payees.recorded_pay().where("carried_in = {week.first_day} and week <> carried_in"),
   )
 }
 
@@ -111,7 +111,7 @@ data EntryRow is Row { employee_id: Int, entry: AsText<Entry> }
 
 fn entries_by_employee(edit tx: Tx, rows: sql.Rows<RecordedPay>) -> Map<Int, List<Entry>> {
   var entries = Map<Int, List<Entry>>()
-  for row in tx.all<EntryRow>("select employee_id, entry from {rows} order by week") {
+  for row in tx.all<EntryRow>("select employee_id, entry from {rows} order by employee_id, week") {
     entries.get_or_insert(row.employee_id, []).push(row.entry.value)
   }
 

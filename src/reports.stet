@@ -23,7 +23,11 @@ import ./weeks { Week, WorkDate }
 pub fn add_routes(edit router: access.Router) {
   // A report can cover every employee, so it gets more time than other requests.
   router.with(http.Options { cpu: 5s, time_limit: 2m }, group => {
-    group.query("GET /reports/pay", pay_report)
+    // Backdated rules can give every statement an adjustment for each of many weeks.
+    group.with(http.Options { memory: 2 << 30 }, large => {
+      large.query("GET /reports/pay", pay_report)
+    })
+
     group.query("GET /reports/labor-cost", labor_cost_report)
     group.query("GET /reports/overtime", overtime_report)
     group.query("GET /reports/warnings", warnings_report)

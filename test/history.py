@@ -1,17 +1,20 @@
 #!/usr/bin/env python3
-"""Checks that a request for one week, one page or one removal doesn't read through years of shifts.
+"""Checks that a request for one week, one page, one removal or one closing doesn't read through the years.
 
-It counts the shifts that Postgres reads, which unlike a time doesn't depend on the machine.
+It counts the shifts and records that Postgres reads, which unlike a time doesn't depend on the machine.
 """
 import os
 import subprocess
 import sys
+from datetime import date, timedelta
 
 sys.dont_write_bytecode = True
 from service import PAYROLL, running
 
 EMPLOYEES, DAYS, DEPARTMENTS = 60, 1700, 500
 ALLOWED = EMPLOYEES * DAYS // 10  # For all the readers of one path together.
+WEEK = timedelta(weeks=1)
+RULES = {"daily_threshold_minutes": 480, "weekly_threshold_minutes": 2400}
 
 # Each employee works every day, for two of the first four departments. The fifth was only used on
 # the first day, and the rest never were. Only that day has shifts that aren't approved. They're
@@ -44,9 +47,9 @@ AWAIT_CLOSE = """
       loop perform pg_sleep(0.005), pg_stat_clear_snapshot(); end loop;
     end $$
 """
-SHIFTS_READ = """
-    select seq_tup_read + (select sum(idx_tup_read) from pg_stat_user_indexes where relname = 'shift')
-    from pg_stat_user_tables where relname = 'shift'
+ROWS_READ = """
+    select sum(seq_tup_read + (select sum(idx_tup_read) from pg_stat_user_indexes where relid = tables.relid))
+    from pg_stat_user_tables tables where relname in ('shift', 'shift_change', 'recorded_pay', 'recorded_cost')
 """
 
 
@@ -55,17 +58,17 @@ def sql(*statements):
     return subprocess.check_output([*command, os.environ["DATABASE_URL"]], text=True).strip()
 
 
-def shifts_read_for(statuses, path, method="GET"):
+def rows_read_for(statuses, path, method="GET", body=None):
     """Each reader calls the path once. `statuses` has the status that each one's token should get."""
-    before = int(sql(AWAIT_CLOSE, SHIFTS_READ))
+    before = int(sql(AWAIT_CLOSE, ROWS_READ))
     with running() as server:
-        assert {token: server.send(method, path, token=token)[0] for token in statuses} == statuses, path
-    return int(sql(AWAIT_CLOSE, SHIFTS_READ)) - before
+        assert {token: server.send(method, path, body, token)[0] for token in statuses} == statuses, path
+    return int(sql(AWAIT_CLOSE, ROWS_READ)) - before
 
 
 with running() as server:
     server.call("PUT", "/calendar", {"time_zone": "UTC", "week_starts_on": "monday"})
-    server.call("PUT", "/overtime-rules/2020-01-01", {"daily_threshold_minutes": 480, "weekly_threshold_minutes": 2400})
+    server.call("PUT", "/overtime-rules/2020-01-01", RULES)
     sql(HISTORY)
     employee = 50
     readers = {"payroll": PAYROLL, "employee": server.call("POST", f"/accounts/{employee}/token")["token"]}
@@ -96,14 +99,43 @@ for plan in "custom", "generic":
     sql(f"{alter_role} set plan_cache_mode = force_{plan}_plan")
     for path in paths:
         statuses = {token: 404 if path == rates and name in supervised else 200 for name, token in readers.items()}
-        reads[plan, path] = shifts_read_for(statuses, path)
+        reads[plan, path] = rows_read_for(statuses, path)
     for path in refused_removals:
         statuses = {token: 409 if name == "payroll" else 403 for name, token in readers.items()}
-        reads[plan, path] = shifts_read_for(statuses, path, "DELETE")
+        reads[plan, path] = rows_read_for(statuses, path, "DELETE")
 sql(f"{alter_role} reset plan_cache_mode")
 
-for (plan, path), count in reads.items():
+# Four years are then closed. An old shift is voided before each closing, so each week has an adjustment.
+week = date(2020, 1, 6)
+with running() as server:
+    for n in range(208):
+        server.call("POST", f"/shifts/{100 + n * EMPLOYEES}/void")
+        server.call("POST", "/closed-weeks", {"week": str(week)})
+        week += WEEK
+sql("vacuum analyze shift, shift_change, closed_week, recorded_pay, recorded_cost, rate_at_closing, rules_at_closing")
+
+closed_reads = {}
+for n, plan in enumerate(["custom", "generic"]):
+    # Two old weeks really change. The rest of these come to nothing, though they reach back for years.
+    with running() as server:
+        server.call("POST", f"/shifts/{50_000 + n}/void")
+        for day, rate in (f"2021-0{n + 3}-01", 21), (f"2021-0{n + 3}-02", 20), ("2020-01-01", 20):
+            server.call("PUT", f"{rates}/{day}", {"hourly_rate": rate})
+        server.call("PUT", "/overtime-rules/2020-01-01", {**RULES, "daily_warning_minutes": n})
+        server.call("PUT", "/overtime-rules/2020-01-02", {**RULES, "daily_multiplier": 2})
+        server.call("DELETE", "/overtime-rules/2020-01-02")
+
+    sql(f"{alter_role} set plan_cache_mode = force_{plan}_plan")
+    for day in week - WEEK, week:
+        for path in f"/reports/pay?week={day}", f"/reports/labor-cost?from={day}&to={day}":
+            closed_reads[plan, path] = rows_read_for(dict.fromkeys(readers.values(), 200), path)
+    closed_reads[plan, "/closed-weeks"] = rows_read_for({PAYROLL: 201}, "/closed-weeks", "POST", {"week": str(week)})
+    week += WEEK
+sql(f"{alter_role} reset plan_cache_mode")
+
+for (plan, path), count in (reads | closed_reads).items():
     print(f"{count:7}  {plan:7}  {path}")
 
 assert reads["custom", "/reports/pay?week=2024-06-03"] >= EMPLOYEES * 7, "Postgres isn't counting"
 assert max(reads.values()) <= ALLOWED, {case: count for case, count in reads.items() if count > ALLOWED}
+assert max(closed_reads.values()) <= ALLOWED, closed_reads

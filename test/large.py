@@ -1,5 +1,8 @@
 #!/usr/bin/env python3
-"""Runs each report on a large employer's year, and on a week that has a shift for every minute."""
+"""Runs each report on a large employer's year, and on a week that has a shift for every minute.
+
+It then closes some of the weeks, and adjusts them all.
+"""
 import os
 import subprocess
 import sys
@@ -32,9 +35,9 @@ YEAR = f"""
 """
 
 
-def timed(server, path, token=PAYROLL):
+def timed(server, path, token=PAYROLL, body=None):
     began = time.monotonic()
-    reply = server.call("GET", path, token=token)
+    reply = server.call("POST" if body else "GET", path, body, token)
     print(f"{time.monotonic() - began:6.2f} s  {path}")
     return reply
 
@@ -65,3 +68,21 @@ with running() as server:
         assert len(timed(server, "/shifts", token)["items"]) == 500
         assert timed(server, "/shifts?status=pending", token)["items"] == []
         assert len(timed(server, "/accounts", token)["items"]) == 500
+
+    # Four weeks are closed as they are. Then overtime starts an hour sooner, which adjusts everyone's pay for each.
+    for week in "2024-06-03", "2024-06-10", "2024-06-17", "2024-06-24":
+        timed(server, "/closed-weeks", body={"week": week})
+    assert timed(server, "/reports/pay?week=2024-06-03")["statements"] == statements
+    assert timed(server, year) == cost
+
+    server.call("PUT", "/overtime-rules/2024-06-03", {"daily_threshold_minutes": 480, "weekly_threshold_minutes": 2340})
+    carrying, due = "/reports/pay?week=2024-07-01", weekly_gross + 5 * 10
+    carried = timed(server, carrying)["statements"]
+    assert [(len(each["adjustments"]), each["total_due"]) for each in carried] == [(4, due)] * EMPLOYEES
+    cost = timed(server, year)
+    assert cost["by_week"][26]["total"] == EMPLOYEES * due
+    assert timed(server, year, supervisor)["departments"] == cost["departments"][:1]
+
+    timed(server, "/closed-weeks", body={"week": "2024-07-01"})
+    assert timed(server, carrying)["statements"] == carried
+    assert timed(server, year) == cost
