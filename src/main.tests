@@ -1294,6 +1294,28 @@ fn first_week_as_seen_by(reader: TestClient) -> Text {
     .join("\n")
 }
 
+test "a database from before weeks could be closed has none closed, and its shifts can be adjusted" {
+  before_closing = database.Migrations.steps[..17]
+  old: Sql = """
+    insert into calendar (time_zone, week_starts_on) values ('UTC', 'monday');
+    insert into overtime_rules values ('2026-01-05', 480, 2400, 1.5, 1.5, 60, 240);
+    insert into account (name, role) values ('ann', 'employee');
+    insert into wage_rate values (2, '2026-01-05', 20);
+    insert into department (name) values ('Kitchen');
+    insert into supervisor values (1, 1);
+    insert into shift (employee_id, department_id, starts_at, ends_at)
+    values (2, 1, '2026-02-02 08:00Z', '2026-02-02 16:00Z');
+    update shift set status = 'approved', decided_by = 1
+    """
+  test_db.run(main, before_closing, inserts: [old], () => {
+    expect payroll().get("/closed-weeks").json_at("items") == "[]"
+    expect pay("2026-02-02").json_at("closed") == "false"
+    must_close("2026-02-02")
+    expect act(payroll(), "void", 1).status() == 200
+    expect total_due("2026-02-02") == "160.00" and total_due("2026-02-09") == "-160.00"
+  })
+}
+
 test "the database itself refuses to change a closed week's record" {
   with_server(() => {
     _ = five_days_in_kitchen()
@@ -1684,6 +1706,35 @@ test "no reply to a colleague depends on whether someone has a rate" {
   })
 }
 
+// The secret rate is in a closed week's own pay, in a recorded adjustment and in one that's owed.
+test "no reply to a colleague, or to another department's supervisor, depends on Ann's adjustments" {
+  set_time_limit(5m)
+  two_worlds.run(with_server, worlds => {
+    (hotel, sue, spa) = (open_hotel(), hire("sue"), add_department("Spa"))
+    bo = hire_colleague(hotel, edit worlds)
+    appoint(sue, spa)
+    _ = hotel.approved(hotel.kitchen, "2027-01-25T09:00", 10h)
+    must_close("2027-01-25")
+    worlds.also_get([
+      "/reports/pay?week=2027-02-08",
+      "/reports/pay?week=2027-02-08&employee_id={hotel.ann.id}",
+      "/reports/labor-cost?from=2027-01-25&to=2027-02-08",
+    ])
+    _ = worlds.secretly_either(
+      owner: hotel.ann.client,
+      outsiders: [bo.client, sue.client],
+      () => pay_and_correct(hotel.ann, "11.11"),
+      () => pay_and_correct(hotel.ann, "99.99"),
+    )
+  })
+}
+
+fn pay_and_correct(person: Person, rate: Str) -> Reply {
+  expect set_rate(person, "2027-01-04", rate).status() == 204
+  must_close("2027-02-01")
+  set_rate(person, "2027-01-04", "30")
+}
+
 // ## Access
 
 // Each "customer" is a department, with a supervisor and an employee who works for it alone.
@@ -1746,6 +1797,7 @@ fn set_up_department(name: Str) -> Customer {
     never_changes: [
       ([employee.client], "select * from shift where status <> 'pending'"),
       ([supervisor.client, employee.client], "select * from wage_rate"),
+      ([supervisor.client, employee.client], "select * from closed_week"),
     ],
   }
 }
