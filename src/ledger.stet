@@ -63,21 +63,9 @@ pub fn Entry.empty(week: Date) -> Entry {
 
 // ## The rules, for claims
 
-type Total = regular | daily_overtime | weekly_overtime | base | premium | gross
 type Part = minutes | overtime_minutes | base | premium
 
 // Money is in cents.
-spec fn Entry.total(self, total: Total) -> Int {
-  match total {
-    :regular => @regular_minutes
-    :daily_overtime => @daily_overtime_minutes
-    :weekly_overtime => @weekly_overtime_minutes
-    :base => @base.units
-    :premium => @premium.units
-    :gross => @gross.units
-  }
-}
-
 spec fn part_of(charge: Charge, part: Part) -> Int {
   match part {
     :minutes => charge.minutes
@@ -95,6 +83,10 @@ spec fn charged_to(charges: [Charge], department_id: Int, part: Part) -> Int {
   })
 }
 
+spec fn charged_in_all(charges: [Charge], part: Part) -> Int {
+  charges.sum(charge => part_of(charge, part))
+}
+
 // They're in the order of their departments, and none is all zeros.
 spec fn are_tidy(charges: [Charge]) -> Bool {
   (every i in 1..charges.size { charges[i - 1].department_id < charges[i].department_id })
@@ -109,10 +101,14 @@ spec fn are_tidy(charges: [Charge]) -> Bool {
 // what's still owed, which may be negative.
 pub fn adjustment(now: Entry, recorded: [Entry]) -> Entry {
   // Nothing is paid twice or lost, for the employee or for any department.
-  claim every total: Total {
-    recorded.sum(entry => entry.total(total)) + result.total(total) == now.total(total)
-  }
-
+  claim recorded.sum(entry => entry.regular_minutes) + result.regular_minutes == now.regular_minutes
+  claim recorded.sum(entry => entry.daily_overtime_minutes) + result.daily_overtime_minutes
+    == now.daily_overtime_minutes
+  claim recorded.sum(entry => entry.weekly_overtime_minutes) + result.weekly_overtime_minutes
+    == now.weekly_overtime_minutes
+  claim recorded.sum(entry => entry.base.units) + result.base.units == now.base.units
+  claim recorded.sum(entry => entry.premium.units) + result.premium.units == now.premium.units
+  claim recorded.sum(entry => entry.gross.units) + result.gross.units == now.gross.units
   claim every id: Int {
     every part: Part {
       recorded.sum(entry => charged_to(entry.charges, id, part))
@@ -124,7 +120,35 @@ pub fn adjustment(now: Entry, recorded: [Entry]) -> Entry {
   claim result.week == now.week and are_tidy(result.charges)
 
   var charges = copy now.charges
-  for entry in recorded { charges.append(entry.charges.map(charge => negated(charge))) }
+  for at, entry in recorded {
+    invariant every part: Part {
+      charged_in_all(charges, part)
+        == charged_in_all(now.charges, part)
+          - recorded[..at].sum(each => charged_in_all(each.charges, part))
+    }
+
+    invariant every id: Int {
+      every part: Part {
+        charged_to(charges, id, part)
+          == charged_to(now.charges, id, part)
+            - recorded[..at].sum(each => charged_to(each.charges, id, part))
+      }
+    }
+
+    charges.append(entry.charges.map(charge => negated(charge)))
+  }
+
+  net = net_by_department(charges)
+  prove net.sum(charge => charge.minutes) == charged_in_all(net, :minutes)
+  prove net.sum(charge => charge.base.units) == charged_in_all(net, :base)
+  prove net.sum(charge => charge.premium.units) == charged_in_all(net, :premium)
+  prove recorded.sum(each => charged_in_all(each.charges, :minutes)) == recorded.sum(
+    each => each.regular_minutes + each.daily_overtime_minutes + each.weekly_overtime_minutes
+  )
+  prove recorded.sum(each => charged_in_all(each.charges, :base))
+    == recorded.sum(each => each.base.units)
+  prove recorded.sum(each => charged_in_all(each.charges, :premium))
+    == recorded.sum(each => each.premium.units)
 
   Entry {
     week: now.week,
@@ -136,15 +160,21 @@ pub fn adjustment(now: Entry, recorded: [Entry]) -> Entry {
     base: now.base - recorded.sum(entry => entry.base),
     premium: now.premium - recorded.sum(entry => entry.premium),
     gross: now.gross - recorded.sum(entry => entry.gross),
-    charges: net_by_department(charges),
+    charges: net,
   }
 }
 
 // An adjustment that's empty is left out.
 pub fn Entry.is_empty(self) -> Bool {
-  claim result == (@charges.is_empty() and every total: Total { @total(total) == 0 })
+  // No minute or cent is lost by that.
+  claim if result {
+    @regular_minutes == 0 and @daily_overtime_minutes == 0 and @weekly_overtime_minutes == 0
+  }
 
-  // With no charges, there's no money either.
+  claim if result {
+    @base == 0 and @premium == 0 and @gross == 0 and @charges.is_empty()
+  }
+
   @charges.is_empty()
     and (@regular_minutes, @daily_overtime_minutes, @weekly_overtime_minutes) == (0, 0, 0)
 }
@@ -165,8 +195,31 @@ fn no_charge(department_id: Int) -> Charge {
 
 // Adds up each department's charges, and leaves out any that come to nothing.
 fn net_by_department(charges: [Charge]) -> List<Charge> {
+  claim every part: Part {
+    charged_in_all(result, part) == charged_in_all(charges, part)
+  }
+
+  claim every id: Int {
+    every part: Part {
+      charged_to(result, id, part) == charged_to(charges, id, part)
+    }
+  }
+
+  claim are_tidy(result)
+
   var sums = Map<Int, Charge>()
-  for charge in charges {
+  for at, charge in charges {
+    invariant every id, sum in sums { sum.department_id == id }
+    invariant every part: Part {
+      charged_in_all(sums.values(), part) == charged_in_all(charges[..at], part)
+    }
+
+    invariant every id: Int {
+      every part: Part {
+        charged_to(sums.values(), id, part) == charged_to(charges[..at], id, part)
+      }
+    }
+
     edit sum = sums.get_or_insert(charge.department_id, no_charge(charge.department_id))
     sum.minutes += charge.minutes
     sum.overtime_minutes += charge.overtime_minutes

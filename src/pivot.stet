@@ -173,7 +173,19 @@ pub fn Column.adjust(edit self, entry: Entry) {
 
   claim @week == old @week
 
-  for charge in entry.charges {
+  for at, charge in entry.charges {
+    invariant every id: Int {
+      every figure: Figure {
+        @cell(id, figure)
+          == (old self).cell(id, figure) + adjusted_for(entry.charges[..at], id, figure)
+      }
+    }
+
+    invariant @cents()
+      == (old self).cents()
+        + entry.charges[..at].sum(each => each.base.units)
+        + entry.charges[..at].sum(each => each.premium.units)
+
     @costs.get_or_insert(charge.department_id, Cost {}).adjust(charge)
   }
 }
