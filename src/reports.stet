@@ -113,9 +113,10 @@ fn labor_cost_report(user: User, edit tx: Tx, query: CostQuery) -> pivot.Table {
   error.check(query.from <= query.to, "`from` can't be after `to`")
   error.check(time.days_between(query.from, query.to) < max_days, "a report covers up to 366 days")
 
-  // Only one week's shifts are in memory at a time.
   calendar = policy.calendar(edit tx)
   any_closed = records.closed(edit tx)
+
+  // Only one week's shifts are in memory at a time.
   var columns = List<pivot.Column>()
   for week in calendar.weeks_through(query.from, query.to) {
     if any_closed is some(closed) and closed.has(week) {
@@ -129,12 +130,8 @@ fn labor_cost_report(user: User, edit tx: Tx, query: CostQuery) -> pivot.Table {
     }
 
     if any_closed is some(closed) and closed.is_followed_by(week) {
-      for changed in changes.since_closing(
-        edit tx,
-        calendar,
-        closed,
-        access.payees_for_costs(user),
-      ) {
+      payees = access.payees_for_costs(user)
+      for changed in changes.since_closing(edit tx, calendar, closed, payees) {
         for _, adjustment in adjustments.for_week(edit tx, changed) { column.adjust(adjustment) }
       }
     }
