@@ -1,6 +1,6 @@
 # Overtime by Department
 
-A timesheet service on Postgres. Staff submit shifts, supervisors approve them, and payroll enters wage rates and overtime thresholds. The service sorts each approved minute into regular time, daily overtime or weekly overtime, prices it, and shares the premium among departments by the hours that each used. So the last department of the week doesn't get the whole overtime bill.
+A timesheet service on Postgres. Staff submit shifts, supervisors approve them, and payroll enters wage rates and overtime thresholds. The service sorts each approved minute into regular time, daily overtime or weekly overtime, prices it, and shares the premium among departments by the hours that each used. So the last department of the week doesn't get the whole overtime bill. Once a week is paid, payroll closes it, and any later correction is carried into the next open week.
 
 NOTES.md has the rules that must always hold, and the finer ones.
 
@@ -50,7 +50,7 @@ An account's role is `employee` or `payroll`, and any account can be made a supe
 | `GET /accounts/:id/rates` | Payroll, that employee | Lists the rates |
 | `POST /departments` | Payroll | Adds one with a `name`, less any white space at its ends. It's 409 `name_taken` if another has that name, ignoring such space and the case of A to Z |
 | `PUT`, `DELETE /departments/:id/supervisors/:account_id` | Payroll | Appoints or removes a supervisor |
-| `PUT /calendar` | Payroll | Sets `time_zone` and `week_starts_on`. **They can't change once a shift is approved** |
+| `PUT /calendar` | Payroll | Sets `time_zone` and `week_starts_on`. **They can't change once a shift is approved or a week is closed** |
 | `PUT /overtime-rules/:date` | Payroll | Sets the rules below, for weeks that start on or after that date |
 | `DELETE /overtime-rules/:date` | Payroll | Removes the rules with exactly that date. It's 409 `rules_in_use` if a week of an approved shift would have none |
 | `GET /departments`, `/calendar`, `/overtime-rules` | Anyone signed in | Shows them |
@@ -59,12 +59,14 @@ An account's role is `employee` or `payroll`, and any account can be made a supe
 | `DELETE /shifts/:id` | Its employee | Withdraws a pending shift |
 | `POST /shifts/:id/approve`, `/reject` | Its department's supervisors | Decides a pending shift that isn't their own |
 | `POST /shifts/:id/void` | Payroll | Takes back an approved shift |
-| `GET /reports/pay?week=` | Payroll, or your own | Each shift's minutes by class, gross pay, and each department's charge. Filters by `employee_id` |
-| `GET /reports/labor-cost?from=&to=` | Payroll, or your departments | Departments by weeks, with totals both ways |
+| `POST /closed-weeks` | Payroll | Closes the `week` that has that date, and replies with its first day, `closed_at` and `closed_by`. **Nothing reopens it** |
+| `GET /closed-weeks` | Anyone signed in | Lists those, oldest first |
+| `GET /reports/pay?week=` | Payroll, or your own | Whether the week is `closed`. Each shift's minutes by class, gross pay, each department's charge, `adjustments` and `total_due`. Filters by `employee_id` |
+| `GET /reports/labor-cost?from=&to=` | Payroll, or your departments | Departments by weeks, with their adjustments, and totals both ways |
 | `GET /reports/overtime?week=` | Payroll, or your departments' staff | Who had overtime, where it fell, and each department's part of the premium |
 | `GET /reports/warnings?week=` | Payroll, or you and your departments' staff | Who is near a threshold or past it, counting pending shifts |
 
-`week` is any date in the week, and is the current one if it's left out. A list other than a report takes `limit` and `after`, and replies with `items` and `next`. A write can be retried safely with an `idempotency-key` header, though a retry for a token issues another. An error is `{"error": …}`, with a `code` or a `field` where that helps.
+A report's `week` is any date in the week, and is the current one if it's left out. A list other than a report takes `limit` and `after`, and replies with `items` and `next`. A write can be retried safely with an `idempotency-key` header, though a retry for a token issues another. An error is `{"error": …}`, with a `code` or a `field` where that helps.
 
 | Overtime rule | Default | Meaning |
 |-|-|-|
@@ -73,6 +75,16 @@ An account's role is `employee` or `payroll`, and any account can be made a supe
 | `daily_warning_minutes`, `weekly_warning_minutes` | 60, 240 | How near the threshold a warning begins |
 
 In a report, `base` is every minute at the plain rate, and `premium` is what overtime adds. A warning's `level` is `reached` if approved shifts are past the threshold, `expected` if pending ones would take them past it, and otherwise `approaching`.
+
+## Closed weeks
+The first closing may be of any week that has ended, and each later one has to be of the next week. A refusal is 409, with the first of `no_calendar`, `not_ended`, `already_closed` and `out_of_order` that applies. From then on, the week's pay report and labor cost show what they did at the closing.
+
+Shifts, rates and rules can still be changed for a closed week. The difference is an *adjustment*, which is the whole week as it would be worked out now, less everything that's been recorded for it. The first open week carries it, and records it when that week is closed in turn.
+- A statement's `adjustments` has at most one for each closed week, oldest first. Each has `week`, the three classes of minutes, `base`, `premium`, `gross` and `charges`. Each figure is a difference, and may be negative.
+- **`total_due` is what to pay.** It's the statement's own `gross` plus its adjustments', and may be negative. The statement's other figures cover only its own week.
+- Each cell and total of the labor cost has an `adjustment`, with `minutes`, `base` and `premium`. Its money is in `total`, and not in the cell's own `base` or `premium`.
+
+With 5,000 employees, a closing took about 0.4 seconds, whether one week was closed before it or fifty. Only the weeks that have changed since the last closing are worked out again. When new rules changed a whole year for everyone, the carrying week's reports took 3 to 5 seconds, its pay report was 176 MB and needed up to 660 MB of memory, and closing it took 12 to 15 seconds. During a closing that long, a busy server may answer some other writes with 503, and they can be retried.
 
 ## Whom it trusts
 - **Tokens outlast the clerk who issued them.** Payroll sees each token that it issues, so a clerk who kept one can still sign in as that person. When a clerk leaves, revoke their own token, and replace each that they issued with `POST /accounts/:id/token`. The service doesn't record who issued which, so if in doubt replace them all. Change `ADMIN_TOKEN` too, if they knew it.
@@ -91,32 +103,40 @@ The proofs are about the calculation, for any shifts, rates, rules and midnights
 - A department's base is less than a cent from what its own minutes cost, so it's exact if they cost whole cents. The labor cost report adds these up, so its totals can be further off.
 - A department's part of the premium is less than a cent from its share of the employee's minutes.
 
-**Proved of the reports** (reports.stet, pivot.stet, warnings.stet):
-- A pay statement, and an employee's entry in the overtime report, show the amounts that were priced. Their totals are the sums of their parts.
-- Adding an employee to a week of the labor cost table raises each department's cost by its own charge, and by nothing else.
-- Each cell of that table is its department's cost for its week, and the totals add up both ways. If every department that was charged has one row, a week's total is all the gross pay that was added.
+**Proved of an adjustment** (ledger.stet), for whatever it's told was recorded:
+- With what was recorded, it equals the week as worked out now, to the minute and the cent, for the employee and for each department.
+- Its charges add up to its gross. They're in the order of their departments, and none is all zeros.
+- One that counts as empty has no minutes, no money and no charges.
+
+**Proved of the reports** (statements.stet, reports.stet, pivot.stet, warnings.stet):
+- An open week's pay statement, and an employee's entry in the overtime report, show the amounts that were priced. Their totals are the sums of their parts.
+- A statement's `total_due` is its gross plus its adjustments', and is exactly what its charges and theirs add up to. Adjustments change none of its other figures.
+- Adding an employee to a week of the labor cost table raises each department's cost by its own charge, and by nothing else. Adding an adjustment changes each department's `adjustment` and `total` by its own charge, and nothing else.
+- Each cell of that table is its department's cost for its week, and the totals add up both ways. If every department that was charged has one row, a week's total is all the gross pay that was added, including that of adjustments.
 - If the approved and pending shifts together have overtime in the week or on a day, the employee's warnings have one for it, at `expected` or `reached`.
 
-**Checked by the compiler,** for any report that's added later too: only `price_week`, which leaves out unapproved shifts, may call the function that sets a price. Nor can a report read the table of rates, which package.stet keeps to the modules that list them and price with them. It does see the rate on each paid line, and nothing stops it from doing sums of its own with that, or from pricing only some of an employee's shifts.
+**Checked by the compiler,** for any report that's added later too: only `price_week`, which leaves out unapproved shifts, may call the function that sets a price. Nor can a report read the table of rates, which package.stet keeps to the modules that list them, price with them and look for changes in them. It does see the rate on each paid line, and nothing stops it from doing sums of its own with that, or from pricing only some of an employee's shifts.
 
 The compiler also refuses a route that takes one of the server library's signed-in callers in place of those in access.stet, which look the token up again once the whole request has arrived.
 
 **Checked on every call:** an employee's shifts reach the calculation in order, and don't overlap.
 
-**Checked by the database on every write:** an employee's pending and approved shifts never overlap. A shift begins as pending, and its employee, department and times never change. It's decided in the name of one of its department's supervisors, who isn't its employee. A decided shift isn't deleted, and its status only changes from approved to voided. A new department's name doesn't match another's.
+**Checked by the database on every write:** an employee's pending and approved shifts never overlap. A shift begins as pending, and its employee, department and times never change. It's decided in the name of one of its department's supervisors, who isn't its employee. A decided shift isn't deleted, and its status only changes from approved to voided. A new department's name doesn't match another's. Closed weeks follow one another with no gap. Neither they nor their recorded pay and costs are ever edited or deleted.
 
 **Only tested:**
 - Finding the right shifts, rates, rules and local midnights, and reading whether a shift is approved.
 - Which employees and departments a report lists, their names, that each employee is added to the labor cost once, and the JSON.
 - Which department gets an odd cent.
+- When a week may be closed, that its record is what its reports showed and reads back the same, and that nothing is added to it later.
+- Finding which closed weeks have changed and what was recorded for them, and that each adjustment reaches one statement and the labor cost once, even if a change races a closing. test/adjustments.py sends both to two copies of the server at once, and compares the pay and labor cost reports with a model.
 - That a new department's name is trimmed, and isn't blank.
 - That a removal is refused just when it would leave an approved minute with no rate or rules, even if it races an approval. test/removals.py sends both to two copies of the server at once, and compares what happens with a model.
 - The rest of the warnings: their levels and minutes, and that none is a false alarm.
 - Who may see or do what, and that the name on a decision is the caller's.
 - That every route refuses a token that was revoked or replaced while the request was arriving.
-- That no reply to an ordinary employee depends on a colleague's rate or pay. Three scenes are each played with two different secrets, and the replies of every route are compared. They don't compare how long a reply takes. A supervisor whose department is charged can work out a wage, as NOTES.md says.
+- That no reply to an ordinary employee depends on a colleague's rate or pay. Four scenes are each played with two different secrets, and the replies of every route are compared. They don't compare how long a reply takes. A supervisor whose department is charged can work out a wage, as NOTES.md says.
 
-test/model.py sends random shifts to two copies of the server at once, for past weeks and those around today. It then reads every report as payroll, as supervisors and as staff, and compares each whole reply with a model that goes a minute at a time. test/large.py runs each report on a year of 500 employees. With `EMPLOYEES=5000`, which is 1.6 million shifts, a year's labor cost took 4 to 8 seconds, a weekly report took under half a second, and the server used about 40 MB. test/history.py counts the shifts that Postgres reads for a page of a list, a week's report or a removal, for six kinds of caller, and fails if it goes through the other years.
+test/model.py sends random shifts to two copies of the server at once, for past weeks and those around today. It then reads every report as payroll, as supervisors and as staff, and compares each whole reply with a model that goes a minute at a time. test/large.py runs each report on a year of 500 employees, and closes and adjusts some of its weeks. With `EMPLOYEES=5000`, which is 1.6 million shifts, a year's labor cost took 4 to 8 seconds, a weekly report took under half a second, and the server used about 40 MB. test/history.py counts the shifts and records that Postgres reads for a page of a list, a week's report, a removal or a closing, for six kinds of caller, and fails if it goes through the other years, even once four of them are closed.
 
 ## The code
-In src/, weeks.stet cuts shifts into days, classify.stet sorts their minutes, pricing.stet prices and charges them, and timesheets.stet feeds those from the database. warnings.stet and pivot.stet shape reports. access.stet says who reaches which rows, database.stet has the tables, and the rest are routes.
+In src/, weeks.stet cuts shifts into days, classify.stet sorts their minutes, pricing.stet prices and charges them, and timesheets.stet feeds those from the database. closing.stet closes a week, and records.stet stores it. changes.stet finds the closed weeks that have changed, and adjustments.stet works out what's owed for them, by ledger.stet. statements.stet, warnings.stet and pivot.stet shape reports. access.stet says who reaches which rows, database.stet has the tables, and the rest are routes.
