@@ -130,7 +130,10 @@ def check(state, closed, weeks):
 def approval(person, day):
     """Submits a shift, and returns the change that approves it, or None if it overlaps another."""
     start = midnight(day) + rng.choice([0, 480, 1439, rng.randrange(1440)]) * MINUTE
-    minutes, department = rng.choice([1, 480, rng.randrange(1, 1500)]), rng.choice(DEPARTMENTS)
+    return submit(person, rng.choice(DEPARTMENTS), start, rng.choice([1, 480, rng.randrange(1, 1500)]))
+
+
+def submit(person, department, start, minutes):
     body = {"department_id": department, "starts_at": start.isoformat(), "ends_at": (start + minutes * MINUTE).isoformat()}
     status, reply = server.send("POST", "/shifts", body, person.token)
     if status != 201:
@@ -180,6 +183,14 @@ def apply(state, changes):
     return state
 
 
+def move_a_shift(state):
+    """Voids a shift, and has its hours approved for another department, which costs the same."""
+    path, shift = rng.choice([(path, each) for path, each in state.items() if isinstance(each, Shift)])
+    [person] = [each for each in staff if each.id == shift.employee]
+    state = apply(state, [Change("POST", f"{path}/void", None, path, None)])
+    return apply(state, [submit(person, shift.department % len(DEPARTMENTS) + 1, shift.start, shift.minutes)])
+
+
 with running(0) as server, running(1) as other, ThreadPoolExecutor(5) as pool:
     server.call("PUT", "/calendar", {"time_zone": ZONE.key, "week_starts_on": "sunday"})
     payroll = Person(1, "admin", PAYROLL, is_payroll=True, oversees=DEPARTMENTS)
@@ -197,6 +208,7 @@ with running(0) as server, running(1) as other, ThreadPoolExecutor(5) as pool:
     for n, week in enumerate(WEEKS[1:-2], 1):
         weeks = WEEKS[:n + 3]
         state = apply(state, [approval(person, week + day * DAY) for person in staff for day in rng.sample(range(7), rng.randrange(6))])
+        state = move_a_shift(state)
         for _ in range(3):
             state = apply(state, draw(state, weeks[:-1], 1))
             check(state, closed, weeks)
