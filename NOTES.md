@@ -1,7 +1,7 @@
 # Notes
 
 ## Open questions about the spec
-None.
+- Should a closed week's pay statement show a person's new name? The ticket on renaming says that reports show it for earlier work too, but doesn't mention closed weeks, and rule 11 says that their statements never change. So for now such a statement keeps the name that it had at the closing.
 
 ## Rules that must always hold
 1. Each minute that I've had approved is paid once: as regular time, daily overtime or weekly overtime.
@@ -17,6 +17,8 @@ None.
 11. A closed week's statements and labor cost figures never change.
 12. My closed week plus all its adjustments equals that week as worked out now, to the minute and the cent, for me and for each department. Nothing is paid twice or lost, even if a change arrives together with a closing.
 13. A week's department charges, with their adjustments, add up to its statements' `total_due`, to the cent.
+14. A new name changes nobody's minutes, pay or access, and no department's charges.
+15. No renaming gives a department a name that matches another's, even if two requests arrive together.
 
 For a closed week, rules 1 to 5 and 9 hold of the week taken together with its adjustments.
 
@@ -49,8 +51,10 @@ For a closed week, rules 1 to 5 and 9 hold of the week taken together with its a
 - A day stops being reported as approaching its threshold once it's over.
 - A supervisor is warned of those who have a pending or approved shift in one of their departments that week. The warning counts every department's hours.
 - The labor cost report takes up to 366 days, and widens them to whole weeks. A supervisor's totals cover only their departments, and include those departments' adjustments even for someone who no longer works there.
-- A new department's name loses the white space at its ends, and then has to have 1 to 100 characters. White space is Unicode's, so it includes tabs, line breaks and no-break spaces.
-- Two departments' names match if they differ only by white space at the ends and the case of A to Z. So "Café" and "CAFÉ" are two names. Older departments whose names match, or are blank or padded, keep them.
-- Accounts and departments can't be renamed or removed, and a role can't be changed. Revoking a token ends someone's access, and leaves their shifts and pay. `ADMIN_TOKEN` ends only when that setting changes.
+- A new department's name, and any name that's given by renaming, loses the white space at its ends, and then has to have 1 to 100 characters. White space is Unicode's, so it includes tabs, line breaks and no-break spaces.
+- Two departments' names match if they differ only by white space at the ends and the case of A to Z. So "Café" and "CAFÉ" are two names. Older departments whose names match, or are blank or padded, keep them until they're renamed.
+- While older departments share a name, renaming one of them to any spelling of it is refused, even the spelling that it has. The name is free once the last of them has another.
+- A closed week's statements keep the names that people had at its closing. Everything else shows today's names, including that week's labor cost, overtime report and warnings, and an open statement that adjusts it.
+- Accounts and departments can't be removed, and a role can't be changed. Revoking a token ends someone's access, and leaves their shifts and pay. `ADMIN_TOKEN` ends only when that setting changes.
 - A token outlasts the payroll clerk who issued it.
 - An account's requests aren't limited.
