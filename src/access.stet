@@ -141,6 +141,9 @@ ClosedWeeks is tables.Shared { name = "closed_week" }
 pub type RecordedPay {}
 RecordedPay is tables.Shared { name = "recorded_pay" }
 
+pub type RecordedNames {}
+RecordedNames is tables.Shared { name = "recorded_name" }
+
 pub type RecordedCosts {}
 RecordedCosts is tables.Shared { name = "recorded_cost" }
 
@@ -353,6 +356,10 @@ fn Payees.rows_in<T: sql.Named>(self, take all: sql.Rows<T>) -> sql.Rows<T> {
 
 pub fn Payees.recorded_pay(self) -> sql.Rows<RecordedPay> {
   @rows_in(RecordedPay.rows().read_only())
+}
+
+pub fn Payees.recorded_names(self) -> sql.Rows<RecordedNames> {
+  @rows_in(RecordedNames.rows().read_only())
 }
 
 pub fn Payees.shifts(self) -> sql.Rows<Shifts> { @rows_in(Shifts.rows().read_only()) }

@@ -25,7 +25,7 @@ fn list_accounts(user: User, paging: owned.Wanted<500>) -> Page<Account> {
   db.page<Account>(access.visible_accounts(user), "id", paging.page())
 }
 
-pub type Names { by_id: Map<Int, Text> }
+pub data Names { by_id: Map<Int, Text> }
 
 pub fn names_of(user: User, edit tx: Tx, ids: [Int]) -> Names {
   found = tx.all<Account>("select * from {access.visible_accounts(user)} where id = any({ids})")

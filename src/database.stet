@@ -240,5 +240,37 @@ pub Migrations is db.Schema {
         create table rules_at_closing (effective_on date primary key, terms text not null)
         """,
     ),
+    // The name on each of a closed week's statements. A trigger records it with the pay, so that
+    // it's there even if an older build closes the week.
+    db.step(
+      "create_recorded_name",
+      """
+        create table recorded_name (
+          week date not null,
+          employee_id bigint not null,
+          name text not null,
+          primary key (week, employee_id));
+        create function record_names() returns trigger language plpgsql as $$
+          begin
+            insert into recorded_name
+            select carried_in, id, name from added join account on id = employee_id
+            on conflict do nothing;
+            return null;
+          end $$;
+        create trigger record_names after insert on recorded_pay referencing new table as added
+        for each statement execute function record_names()
+        """,
+    ),
+    // Nobody could be renamed before this, so today's names are those of the earlier closings.
+    db.step(
+      "fill_recorded_name",
+      """
+        insert into recorded_name
+        select carried_in, id, name from recorded_pay join account on id = employee_id
+        on conflict do nothing
+        """,
+    ),
+    db_rules.on_update("recorded_name_is_not_edited", "recorded_name", "false"),
+    db_rules.on_delete("recorded_name_is_kept", "recorded_name", "false"),
   ]
 }

@@ -1326,6 +1326,42 @@ test "the database itself refuses to change a closed week's record" {
     expect refusal_of("update recorded_cost set department_id = 2")
       .contains("recorded_cost_is_not_edited")
     expect refusal_of("delete from recorded_cost").contains("recorded_cost_is_kept")
+    expect refusal_of("update recorded_name set name = 'bo'")
+      .contains("recorded_name_is_not_edited")
+    expect refusal_of("delete from recorded_name").contains("recorded_name_is_kept")
+  })
+}
+
+fn name_on_statement(week: Str, reader: TestClient = payroll()) -> Text {
+  pay(week, reader).text_at("statements.0.name")
+}
+
+// Ann was paid for the first week, and the second has only the adjustment that took it back.
+fn with_weeks_closed_before_names_were_recorded(scene: fn()) {
+  first: Sql = """
+    insert into calendar (time_zone, week_starts_on) values ('UTC', 'monday');
+    insert into account (name, role) values ('Ann Lee', 'employee');
+    insert into closed_week values ('2026-02-02', now(), 1)
+    """
+  second: Sql = """
+    insert into closed_week values ('2026-02-09', now(), 1);
+    insert into recorded_pay
+    select week, 2, week + days, jsonb_build_object(
+      'week', week, 'regular_minutes', sign * 60, 'daily_overtime_minutes', 0,
+      'weekly_overtime_minutes', 0, 'base', sign * 20, 'premium', 0, 'gross', sign * 20,
+      'charges', jsonb_build_array(jsonb_build_object(
+        'department_id', 1, 'minutes', sign * 60, 'overtime_minutes', 0, 'base', sign * 20,
+        'premium', 0))), '[]'
+    from (values (date '2026-02-02', 0, 1), ('2026-02-02', 7, -1)) as paid (week, days, sign)
+    """
+  test_db.run(main, database.Migrations.steps[..29], inserts: [first, second], scene)
+}
+
+test "weeks that were closed before names were recorded still have theirs" {
+  with_weeks_closed_before_names_were_recorded(() => {
+    for (week, due) in [("2026-02-02", "20.00"), ("2026-02-09", "-20.00")] {
+      expect name_on_statement(week) == "Ann Lee" and total_due(week) == due
+    }
   })
 }
 

@@ -4,6 +4,7 @@ import sql { Row }
 import time { Date }
 import server/db { Tx }
 import ./access { Payees, Payroll, RecordedPay, User }
+import ./accounts { Names }
 import ./ledger { Entry }
 import ./pivot { Column, Cost }
 import ./statements { OwnWeek, StatementLine }
@@ -116,6 +117,14 @@ fn entries_by_employee(edit tx: Tx, rows: sql.Rows<RecordedPay>) -> Map<Int, Lis
   }
 
   entries
+}
+
+data NameRow is Row { employee_id: Int, name: Text }
+
+// Returns the names on a closed week's statements, which are those that people had at its closing.
+pub fn names(edit tx: Tx, week: Week, payees: Payees) -> Names {
+  rows = tx.all<NameRow>("select * from {payees.recorded_names()} where week = {week.first_day}")
+  Names { by_id: Map.of(rows, row => (row.employee_id, copy row.name)) }
 }
 
 // ## Labor cost

@@ -60,7 +60,7 @@ fn pay_report(user: User, edit tx: Tx, query: PayQuery) -> PayReport {
     return PayReport {
       week: week.first_day,
       closed: true,
-      statements: statements_of(user, edit tx, week, recorded, carried),
+      statements: statements_of(week, recorded, carried, records.names(edit tx, week, payees)),
     }
   }
 
@@ -71,20 +71,20 @@ fn pay_report(user: User, edit tx: Tx, query: PayQuery) -> PayReport {
     Map<Int, List<Entry>>()
   }
 
+  names = accounts.names_of(user, edit tx, own_weeks.map(own => own.employee_id) + owed.keys())
   PayReport {
     week: week.first_day,
     closed: false,
-    statements: statements_of(user, edit tx, week, own_weeks, owed),
+    statements: statements_of(week, own_weeks, owed, names),
   }
 }
 
 // Everyone with approved time or an adjustment gets one, in the order of their ids.
 fn statements_of(
-  user: User,
-  edit tx: Tx,
   week: Week,
   take own_weeks: List<OwnWeek>,
   take carried: Map<Int, List<Entry>>,
+  names: accounts.Names,
 ) -> List<Statement> {
   worked = Set.of(own_weeks.map(own => own.employee_id))
   for id, _ in carried {
@@ -92,7 +92,6 @@ fn statements_of(
   }
 
   own_weeks.sort_by(own => own.employee_id)
-  names = accounts.names_of(user, edit tx, own_weeks.map(own => own.employee_id))
   var found = List<Statement>()
   for own in own_weeks {
     found.push(

@@ -49,7 +49,8 @@ AWAIT_CLOSE = """
 """
 ROWS_READ = """
     select sum(seq_tup_read + (select sum(idx_tup_read) from pg_stat_user_indexes where relid = tables.relid))
-    from pg_stat_user_tables tables where relname in ('shift', 'shift_change', 'recorded_pay', 'recorded_cost')
+    from pg_stat_user_tables tables
+    where relname in ('shift', 'shift_change', 'recorded_pay', 'recorded_name', 'recorded_cost')
 """
 
 
@@ -112,7 +113,10 @@ with running() as server:
         server.call("POST", f"/shifts/{100 + n * EMPLOYEES}/void")
         server.call("POST", "/closed-weeks", {"week": str(week)})
         week += WEEK
-sql("vacuum analyze shift, shift_change, closed_week, recorded_pay, recorded_cost, rate_at_closing, rules_at_closing")
+sql(
+    "vacuum analyze shift, shift_change, closed_week, rate_at_closing, rules_at_closing",
+    "vacuum analyze recorded_pay, recorded_name, recorded_cost",
+)
 
 closed_reads = {}
 for n, plan in enumerate(["custom", "generic"]):
