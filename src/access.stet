@@ -98,6 +98,12 @@ Accounts is tables.OfMember {
   member_column = "id"
 }
 
+// This allows an `Id<Accounts>`, which a change needs if it replies with a row's text.
+pub Accounts is row_ids.Table {
+  Key = Int
+  fn column() -> row_ids.Column { Accounts.whole().ids_in("id") }
+}
+
 pub type Departments {}
 pub data Department is Json, Row { id: Id<Departments>, name: Text }
 
@@ -106,7 +112,6 @@ Departments is tables.Unowned {
   Public = Department
 }
 
-// This allows an `Id<Departments>`, which a change needs if it replies with a row's text.
 pub Departments is row_ids.Table {
   Key = Int
   fn column() -> row_ids.Column { Departments.whole().ids_in("id") }

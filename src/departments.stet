@@ -2,13 +2,13 @@
 import error
 import json { Json }
 import sql { Row }
-import unicode
 import server/db { Page, Tx }
 import server/http { Created }
 import server/owned
 import server/verbs { Verbs }
 import ./access { Department, Payroll, User }
 import ./accounts
+import ./naming { NewName }
 
 pub fn add_routes(edit router: access.Router) {
   router.read("GET /departments", list_departments)
@@ -29,14 +29,10 @@ fn list_departments(_: User, paging: owned.Wanted<500>) -> Page<Listed> {
   db.page<Listed>(rows, "id", paging.page())
 }
 
-type Name = Text where 1 <= it.char_count() <= 100
-data NewDepartment is Json { name: Text }
-
 // The table's index says which names match.
-fn add_department(payroll: Payroll, edit tx: Tx, new: NewDepartment) -> Created<Department> {
-  name = error.check_field("name", Name.of(unicode.trim(new.name)), "must have 1 to 100 characters")
+fn add_department(payroll: Payroll, edit tx: Tx, new: NewName) -> Created<Department> {
   added = tx.execute_one<Department>("""
-    insert into {access.departments_for_payroll(payroll)} (name) values ({name})
+    insert into {access.departments_for_payroll(payroll)} (name) values ({new.trimmed()})
     on conflict do nothing returning *
     """)
   Created(added else fail error.conflict("a department has that name", code: "name_taken"))

@@ -1357,8 +1357,9 @@ fn with_weeks_closed_before_names_were_recorded(scene: fn()) {
   test_db.run(main, database.Migrations.steps[..29], inserts: [first, second], scene)
 }
 
-test "weeks that were closed before names were recorded still have theirs" {
+test "weeks that were closed before names were recorded keep theirs" {
   with_weeks_closed_before_names_were_recorded(() => {
+    expect rename("/accounts/2", "Ann Park").status() == 200
     for (week, due) in [("2026-02-02", "20.00"), ("2026-02-09", "-20.00")] {
       expect name_on_statement(week) == "Ann Lee" and total_due(week) == due
     }
@@ -1672,6 +1673,174 @@ test "a closed week outlasts its shifts, its rate, its rules and a restart" {
   })
 }
 
+// ## Renaming
+
+fn rename(path: Str, name: Str, client: TestClient = payroll()) -> Reply {
+  client.patch(path, json.object().text("name", name).finish())
+}
+
+// Ann Lee is account 2. Accounts 3 and 4 supervise the Kitchen and the Bar, which are departments 1
+// and 2.
+data Inn { ann: Person, chef: Person, barman: Person }
+
+// Ann works five days in the Kitchen from Monday 2 February 2026, and Saturday in the Bar.
+fn open_inn() -> Inn {
+  (ann, chef, barman) = (hire("Ann Lee"), hire("chef"), hire("barman"))
+  appoint(chef, add_department("Kitchen"))
+  appoint(barman, add_department("Bar"))
+  expect set_calendar().status() == 204
+  set_rules("2026-01-05")
+  expect set_rate(ann, "2026-01-05", "20").status() == 204
+  for day in 2..=7 {
+    (department_id, supervisor) = if day < 7 { (1, chef) } else { (2, barman) }
+    id = submit(ann, department_id, at("2026-02-0{day}T08:00"), 8h).int_at("id")
+    expect act(supervisor.client, "approve", id).status() == 200
+  }
+
+  Inn { ann, chef, barman }
+}
+
+// Returns the status and body of each list and report, as each person sees it.
+fn Inn.everything_shown(self) -> List<Text> {
+  paths = [
+    "/accounts",
+    "/accounts/2/rates",
+    "/departments",
+    "/shifts",
+    "/reports/pay?week=2026-02-02",
+    "/reports/labor-cost?from=2026-02-02&to=2026-02-09",
+    "/reports/overtime?week=2026-02-02",
+    "/reports/warnings?week=2026-02-02",
+  ]
+  [payroll(), @ann.client, @chef.client, @barman.client].flat_map(reader => paths.map(path => {
+    reply = reader.get(path)
+    "{path} {reply.status()} {reply.body}"
+  }))
+}
+
+test "a person's new name is in the lists and reports, and nothing else changes" {
+  with_server(() => {
+    inn = open_inn()
+    expected = inn.everything_shown().map(shown => shown.replace("Ann Lee", "Ann Park"))
+    renamed = rename("/accounts/2", " Ann Park ")
+    expect renamed.status() == 200
+    expect renamed.body == `{"id":2,"name":"Ann Park","role":"employee"}`
+    expect inn.everything_shown() == expected
+
+    scenarios.kill()
+    scenarios.start([])
+    expect inn.everything_shown() == expected
+    expect payroll().get("/accounts").text_at("items.1.name") == "Ann Park"
+    expect fields_at(pay("2026-02-02", inn.ann.client), "statements.0", ["name", "gross"])
+      == `"Ann Park" 1040.00`
+    for report in ["overtime", "warnings"] {
+      reply = payroll().get("/reports/{report}?week=2026-02-02")
+      expect reply.text_at("employees.0.name") == "Ann Park"
+    }
+  })
+}
+
+test "only payroll renames, and a request that's refused changes nothing" {
+  with_server(() => {
+    (inn, list) = (open_inn(), "/accounts")
+    before = inn.everything_shown()
+    for person in [inn.ann, inn.chef, inn.barman] {
+      for id in [2, 99] {
+        expect rename("{list}/{id}", "Park", person.client).status() == 403
+      }
+    }
+
+    expect rename("{list}/2", "Park", anonymous()).status() == 401
+    expect rename("{list}/99", "Park").status() == 404
+    for name in ["", "   ", "\t\u{a0}\u{3000}", "x".repeat(101)] {
+      refused = rename("{list}/2", name)
+      expect refused.status() == 400 and refused.text_at("field") == "name"
+    }
+
+    for body in [
+      `{}`,
+      `{"name":null}`,
+      `{"name":7}`,
+      `{"name":"Ann\u0000Park"}`,
+      `{"name":"Ann Park","role":"payroll"}`,
+      `{"name":"Ann Park","id":2}`,
+    ] {
+      expect payroll().patch("{list}/2", body).status() == 400
+    }
+
+    expect inn.everything_shown() == before
+  })
+}
+
+test "a new name may have 100 characters, besides the white space at its ends" {
+  with_server(() => {
+    (_, path) = (open_inn(), "/accounts/2")
+    for name in ["x".repeat(100), "é".repeat(100), "x"] {
+      expect rename(path, " {name} ").text_at("name") == name
+      expect rename(path, "\u{a0}{name}\n").text_at("name") == name
+    }
+  })
+}
+
+test "people may share a name, and the admin and someone who has left can be renamed" {
+  with_server(() => {
+    inn = open_inn()
+    expect payroll().delete("/accounts/3/token").status() == 204
+    for id in [4, 3, 1] { expect rename("/accounts/{id}", "Ann Lee").status() == 200 }
+
+    accounts = payroll().get("/accounts")
+    expect List.filled_by(4, i => fields_at(accounts, "items.{i}", ["id", "name", "role"])) == [
+      `1 "Ann Lee" "payroll"`,
+      `2 "Ann Lee" "employee"`,
+      `3 "Ann Lee" "employee"`,
+      `4 "Ann Lee" "employee"`,
+    ]
+    expect inn.chef.client.get("/accounts").status() == 401
+    expect pay("2026-02-02", inn.barman.client).json_at("statements") == "[]"
+    expect inn.barman.client.get("/accounts/2/rates").status() == 404
+  })
+}
+
+test "a closed week's statement keeps its name, and the rest show the new one" {
+  with_server(() => {
+    inn = open_inn()
+    must_close("2026-02-02")
+    readers = [payroll(), inn.ann.client]
+    before = readers.map(reader => first_week_as_seen_by(reader))
+
+    expect rename("/accounts/2", "Ann Park").status() == 200
+    expect has_no_statements("2026-02-09")
+    for report in ["overtime", "warnings"] {
+      reply = payroll().get("/reports/{report}?week=2026-02-02")
+      expect reply.text_at("employees.0.name") == "Ann Park"
+    }
+
+    // The second week has only an adjustment, and keeps the name that it's closed with.
+    expect act(payroll(), "void", 6).status() == 200
+    expect name_on_statement("2026-02-09") == "Ann Park"
+    must_close("2026-02-09")
+    expect rename("/accounts/2", "Ann Kim").status() == 200
+    for reader in readers { expect name_on_statement("2026-02-09", reader) == "Ann Park" }
+    expect readers.map(reader => first_week_as_seen_by(reader)) == before
+  })
+}
+
+test "a renaming that arrives with a closing never changes the closed statement" {
+  with_server(() => {
+    _ = open_inn()
+    (renamed, first_seen) = tasks.all(
+      () => rename("/accounts/2", "Ann Park"),
+      () => {
+        must_close("2026-02-02")
+        pay("2026-02-02").body
+      },
+    )
+
+    expect renamed.status() == 200 and pay("2026-02-02").body == first_seen
+    expect name_on_statement("2026-02-02") is "Ann Lee" | "Ann Park"
+  })
+}
+
 // ## What a colleague can learn
 // Each of these plays a scene twice, with different pay for Ann. It then calls every route,
 // including any that's added later, and fails if an outsider's replies differ by a byte.
@@ -1822,6 +1991,7 @@ fn set_up_department(name: Str) -> Customer {
     staff: [payroll()],
     staff_only: [
       "POST /accounts",
+      "PATCH /accounts/:id",
       "/accounts/:id/token",
       "/accounts/:id/rates/:effective_on",
       "POST /closed-weeks",
@@ -1832,6 +2002,7 @@ fn set_up_department(name: Str) -> Customer {
     ],
     never_changes: [
       ([employee.client], "select * from shift where status <> 'pending'"),
+      ([supervisor.client, employee.client], "select id, name, role from account"),
       ([supervisor.client, employee.client], "select * from wage_rate"),
       ([supervisor.client, employee.client], "select * from closed_week"),
     ],
