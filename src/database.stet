@@ -272,5 +272,22 @@ pub Migrations is db.Schema {
     ),
     db_rules.on_update("recorded_name_is_not_edited", "recorded_name", "false"),
     db_rules.on_delete("recorded_name_is_kept", "recorded_name", "false"),
+    // `department_named_once` leaves out old twins. So a renaming puts in the department itself,
+    // and the oldest other that has its former name. The index then refuses it if the new name
+    // matches anyone's, and goes on guarding the former one.
+    db.step(
+      "index_renamed_twins",
+      """
+        create function index_renamed_twins() returns trigger language plpgsql as $$
+          begin
+            update department set is_old_twin = false where is_old_twin and id in (new.id, (
+              select min(id) from department
+              where id <> new.id and department_key(name) = department_key(old.name)));
+            return null;
+          end $$;
+        create trigger index_renamed_twins after update of name on department
+        for each row execute function index_renamed_twins()
+        """,
+    ),
   ]
 }

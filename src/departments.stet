@@ -13,6 +13,7 @@ import ./naming { NewName }
 pub fn add_routes(edit router: access.Router) {
   router.read("GET /departments", list_departments)
   router.change("POST /departments", add_department)
+  router.change("PATCH /departments/:id", rename_department)
   router.change("PUT /departments/:id/supervisors/:account_id", add_supervisor)
   router.change("DELETE /departments/:id/supervisors/:account_id", remove_supervisor)
 }
@@ -29,13 +30,28 @@ fn list_departments(_: User, paging: owned.Wanted<500>) -> Page<Listed> {
   db.page<Listed>(rows, "id", paging.page())
 }
 
-// The table's index says which names match.
+// The table's index says which names match, here and in a renaming.
 fn add_department(payroll: Payroll, edit tx: Tx, new: NewName) -> Created<Department> {
   added = tx.execute_one<Department>("""
     insert into {access.departments_for_payroll(payroll)} (name) values ({new.trimmed()})
     on conflict do nothing returning *
     """)
-  Created(added else fail error.conflict("a department has that name", code: "name_taken"))
+  Created(added else fail name_taken())
+}
+
+fn rename_department(payroll: Payroll, edit tx: Tx, id: Int, new: NewName) -> Department {
+  name = new.trimmed()
+  renamed = tx.execute_one<Department>("""
+    update {access.departments_for_payroll(payroll)} set name = {name} where id = {id} returning *
+    """) catch e {
+    fail if e.cause is :duplicate(_) { name_taken() } else { e }
+  }
+
+  error.found(renamed)
+}
+
+fn name_taken() -> error.Error {
+  error.conflict("a department has that name", code: "name_taken")
 }
 
 fn add_supervisor(payroll: Payroll, edit tx: Tx, id: Int, account_id: Int) {

@@ -1742,7 +1742,7 @@ test "a person's new name is in the lists and reports, and nothing else changes"
 
 test "only payroll renames, and a request that's refused changes nothing" {
   with_server(() => {
-    (inn, list) = (open_inn(), "/accounts")
+    (inn, list) = (open_inn(), each("/accounts", "/departments"))
     before = inn.everything_shown()
     for person in [inn.ann, inn.chef, inn.barman] {
       for id in [2, 99] {
@@ -1774,7 +1774,8 @@ test "only payroll renames, and a request that's refused changes nothing" {
 
 test "a new name may have 100 characters, besides the white space at its ends" {
   with_server(() => {
-    (_, path) = (open_inn(), "/accounts/2")
+    _ = open_inn()
+    path = each("/accounts/2", "/departments/2")
     for name in ["x".repeat(100), "é".repeat(100), "x"] {
       expect rename(path, " {name} ").text_at("name") == name
       expect rename(path, "\u{a0}{name}\n").text_at("name") == name
@@ -1838,6 +1839,131 @@ test "a renaming that arrives with a closing never changes the closed statement"
 
     expect renamed.status() == 200 and pay("2026-02-02").body == first_seen
     expect name_on_statement("2026-02-02") is "Ann Lee" | "Ann Park"
+  })
+}
+
+test "a department's new name is in the list and the labor cost, and nothing else changes" {
+  with_server(() => {
+    inn = open_inn()
+    if each(false, true) { must_close("2026-02-02") }
+    expected = inn.everything_shown().map(shown => shown.replace(`"Bar"`, `"Terrace Bar"`))
+    renamed = rename("/departments/2", "Terrace Bar")
+    expect renamed.status() == 200 and renamed.body == `{"id":2,"name":"Terrace Bar"}`
+    expect inn.everything_shown() == expected
+
+    expect payroll().get("/departments").json_at("items.1")
+      == `{"id":2,"name":"Terrace Bar","supervisor_ids":[4]}`
+    cost = labor_cost("2026-02-02", "2026-02-02")
+    expect fields_at(cost, "departments.0", ["name", "overall.total"]) == `"Kitchen" 866.67`
+    expect fields_at(cost, "departments.1", ["name", "overall.total"]) == `"Terrace Bar" 173.33`
+    expect outcome(post_department("Bar")) == "201"
+  })
+}
+
+fn rename_department(id: Int, name: Str) -> Text { outcome(rename("/departments/{id}", name)) }
+
+test "a department's new name may match its own, but not another's" {
+  with_server(() => {
+    _ = open_inn()
+    expect rename_department(2, " kitchen") == "409 name_taken"
+    expect department_names() == ["Kitchen", "Bar"]
+    for _ in 0..2 { expect rename_department(2, "BAR") == "200" }
+    expect department_names() == ["Kitchen", "BAR"]
+    expect outcome(post_department("bar")) == "409 name_taken"
+  })
+}
+
+test "of two departments that are given one name at once, just one gets it" {
+  with_server(() => {
+    _ = open_inn()
+    names = ["Grill", each("grill", "Grill")]
+    outcomes = tasks.map_index(2, i => rename_department(i + 1, names[i]))
+    expect outcomes.sorted() == ["200", "409 name_taken"]
+    expect department_names()
+      == if outcomes[0] == "200" { [names[0], "Bar"] } else { ["Kitchen", names[1]] }
+  })
+}
+
+test "of a renaming and a new department with one name at once, just one happens" {
+  with_server(() => {
+    _ = open_inn()
+    outcomes =
+      tasks.all(() => rename_department(2, "Grill"), () => outcome(post_department("grill")))
+    expect outcomes is ("200", "409 name_taken") | ("409 name_taken", "201")
+    expect department_names().count(name => name.lower_ascii() == "grill") == 1
+  })
+}
+
+// Opens a database from before matching names were refused.
+fn with_old_departments(insert: Sql, scene: fn()) {
+  test_db.run(main, database.Migrations.steps[..16], inserts: [insert], scene)
+}
+
+test "a name that older departments share is taken until the last of them is renamed" {
+  with_old_departments("insert into department (name) values ('Kitchen'), ('kitchen ')", () => {
+    (first, second) = each((1, 2), (2, 1))
+    expect rename_department(first, "Bakery") == "200"
+    expect outcome(post_department("KITCHEN")) == "409 name_taken"
+    expect rename_department(first, "KITCHEN") == "409 name_taken"
+    expect rename_department(second, "Pantry") == "200"
+    expect outcome(post_department("KITCHEN")) == "201"
+    for name in ["pantry", "bakery"] { expect outcome(post_department(name)) == "409 name_taken" }
+  })
+}
+
+test "an older twin can't be given any spelling of the name that it shares" {
+  with_old_departments("insert into department (name) values ('Kitchen'), ('kitchen ')", () => {
+    for id in 1..=2 {
+      for name in ["Kitchen", "kitchen ", "KITCHEN"] {
+        expect rename_department(id, name) == "409 name_taken"
+      }
+    }
+
+    expect refusal_of("update department set name = 'KITCHEN' where id = 2")
+      .contains("department_named_once")
+    expect department_names() == ["Kitchen", "kitchen "]
+  })
+}
+
+type OldDepartment = Int where 0 <= it < 5
+
+// A step renames that department, or adds one if it has none.
+test "a name is refused just when another department has it, whatever was renamed before" (
+  steps: [(OldDepartment?, Padding, Spelling); 10],
+) {
+  old: Sql = """
+    insert into department (name)
+    values ('Front Desk'), ('front desk '), ('FRONT DESK'), (' '), ('  ')
+    """
+  with_old_departments(old, () => {
+    var names: List<Text> = ["Front Desk", "front desk ", "FRONT DESK", " ", "  "]
+    var numbers: List<Int> = [1, 1, 1, 0, 0]
+    for (renamed, padding, spelling) in steps {
+      sent = "{padding.text}{spelling.text}{padding.text}"
+      answer = if renamed is some(i) {
+        outcome(rename("/departments/{i + 1}", sent))
+      } else {
+        outcome(post_department(sent))
+      }
+
+      var others = copy numbers
+      if renamed is some(i) { _ = others.remove(i) }
+      if spelling == :blank {
+        expect answer == "400"
+      } else if others.has(spelling.number) {
+        expect answer == "409 name_taken"
+      } else if renamed is some(i) {
+        expect answer == "200"
+        names[i] = spelling.text
+        numbers[i] = spelling.number
+      } else {
+        expect answer == "201"
+        names.push(spelling.text)
+        numbers.push(spelling.number)
+      }
+    }
+
+    expect department_names() == names
   })
 }
 
@@ -1996,6 +2122,7 @@ fn set_up_department(name: Str) -> Customer {
       "/accounts/:id/rates/:effective_on",
       "POST /closed-weeks",
       "POST /departments",
+      "PATCH /departments/:id",
       "/departments/:id/supervisors/:account_id",
       "/overtime-rules/:effective_on",
       "/shifts/:id/void",
@@ -2003,6 +2130,7 @@ fn set_up_department(name: Str) -> Customer {
     never_changes: [
       ([employee.client], "select * from shift where status <> 'pending'"),
       ([supervisor.client, employee.client], "select id, name, role from account"),
+      ([supervisor.client, employee.client], "select * from department"),
       ([supervisor.client, employee.client], "select * from wage_rate"),
       ([supervisor.client, employee.client], "select * from closed_week"),
     ],
