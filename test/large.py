@@ -1,7 +1,7 @@
 #!/usr/bin/env python3
 """Runs each report on a large employer's year, and on a week that has a shift for every minute.
 
-It then closes some of the weeks, and adjusts them all.
+It then closes some of the weeks, adjusts them all, and renames a person and a department.
 """
 import os
 import subprocess
@@ -35,9 +35,9 @@ YEAR = f"""
 """
 
 
-def timed(server, path, token=PAYROLL, body=None):
+def timed(server, path, token=PAYROLL, body=None, method="POST"):
     began = time.monotonic()
-    reply = server.call("POST" if body else "GET", path, body, token)
+    reply = server.call(method if body else "GET", path, body, token)
     print(f"{time.monotonic() - began:6.2f} s  {path}")
     return reply
 
@@ -85,4 +85,13 @@ with running() as server:
 
     timed(server, "/closed-weeks", body={"week": "2024-07-01"})
     assert timed(server, carrying)["statements"] == carried
+    assert timed(server, year) == cost
+
+    # Account 3 is the first employee. Their closed statements keep the name, and the labor cost doesn't.
+    longest = "\N{BAGEL}" * 100
+    for path in "/accounts/3", "/departments/1":
+        assert timed(server, path, body={"name": f" {longest} "}, method="PATCH")["name"] == longest
+    assert timed(server, carrying)["statements"] == carried
+    assert timed(server, "/reports/pay?week=2024-07-08")["statements"][0]["name"] == longest
+    cost["departments"][0]["name"] = longest
     assert timed(server, year) == cost
