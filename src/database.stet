@@ -289,5 +289,12 @@ pub Migrations is db.Schema {
         for each row execute function index_renamed_twins()
         """,
     ),
+    // `department_named_once` refuses all that this did. But this made the name a key, so a
+    // renaming restarted any transaction that then referred to the department, such as a long
+    // closing.
+    db.step(
+      "drop_department_name_key",
+      "alter table department drop constraint department_name_key",
+    ),
   ]
 }

@@ -1919,6 +1919,8 @@ test "an older twin can't be given any spelling of the name that it shares" {
       }
     }
 
+    expect refusal_of("insert into department (name) values ('kitchen ')")
+      .contains("department_named_once")
     expect refusal_of("update department set name = 'KITCHEN' where id = 2")
       .contains("department_named_once")
     expect department_names() == ["Kitchen", "kitchen "]

@@ -103,6 +103,18 @@ def race_closings(server, other, pool):
     assert (cost["name"], cost["overall"]["total"]) == ("Bakery 40", 40 * 160), cost
 
 
+def rename_under_a_long_transaction(server):
+    """A closing refers to its departments at its very end. A renaming mustn't make it start again."""
+    command = ["psql", "-qAt", "-v", "ON_ERROR_STOP=1", os.environ["DATABASE_URL"]]
+    with subprocess.Popen(command, stdin=subprocess.PIPE, stdout=subprocess.PIPE, text=True) as psql:
+        print("begin isolation level serializable; select 'begun';", file=psql.stdin, flush=True)
+        assert psql.stdout.readline() == "begun\n"
+        server.call("PATCH", "/departments/2", {"name": "Cellar"})
+        psql.communicate("insert into recorded_cost values ('2025-01-06', 2, '{}'); rollback;")
+    assert psql.returncode == 0
+
+
 with running(0) as server, running(1) as other, ThreadPoolExecutor(3) as pool:
     race_departments(server, other, pool)
     race_closings(server, other, pool)
+    rename_under_a_long_transaction(server)
