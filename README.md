@@ -44,11 +44,13 @@ An account's role is `employee` or `payroll`, and any account can be made a supe
 |-|-|-|
 | `POST /accounts` | Payroll | Adds one with a `name` and a `role` |
 | `GET /accounts` | Anyone signed in | Lists you, and those whose shifts you can see. Payroll sees all |
+| `PATCH /accounts/:id` | Payroll | Changes the `name`, less any white space at its ends, and replies with the account |
 | `POST`, `DELETE /accounts/:id/token` | Payroll | Issues a token in place of the last one, or revokes it |
 | `PUT /accounts/:id/rates/:date` | Payroll | Sets the `hourly_rate` from that date on |
 | `DELETE /accounts/:id/rates/:date` | Payroll | Removes the rate with exactly that date. It's 409 `rate_in_use` if a day of an approved shift would have none |
 | `GET /accounts/:id/rates` | Payroll, that employee | Lists the rates |
 | `POST /departments` | Payroll | Adds one with a `name`, less any white space at its ends. It's 409 `name_taken` if another has that name, ignoring such space and the case of A to Z |
+| `PATCH /departments/:id` | Payroll | Changes the `name` by the same rules, and replies with `id` and `name`. It may match the department's own |
 | `PUT`, `DELETE /departments/:id/supervisors/:account_id` | Payroll | Appoints or removes a supervisor |
 | `PUT /calendar` | Payroll | Sets `time_zone` and `week_starts_on`. **They can't change once a shift is approved or a week is closed** |
 | `PUT /overtime-rules/:date` | Payroll | Sets the rules below, for weeks that start on or after that date |
@@ -77,14 +79,14 @@ A report's `week` is any date in the week, and is the current one if it's left o
 In a report, `base` is every minute at the plain rate, and `premium` is what overtime adds. A warning's `level` is `reached` if approved shifts are past the threshold, `expected` if pending ones would take them past it, and otherwise `approaching`.
 
 ## Closed weeks
-The first closing may be of any week that has ended, and each later one has to be of the next week. A refusal is 409, with the first of `no_calendar`, `not_ended`, `already_closed` and `out_of_order` that applies. From then on, the week's pay report and labor cost show what they did at the closing.
+The first closing may be of any week that has ended, and each later one has to be of the next week. A refusal is 409, with the first of `no_calendar`, `not_ended`, `already_closed` and `out_of_order` that applies. From then on, the week's pay report and labor cost figures are what they were at the closing. **Its statements keep the names that people had then,** while every other list and report shows today's names.
 
 Shifts, rates and rules can still be changed for a closed week. The difference is an *adjustment*, which is the whole week as it would be worked out now, less everything that's been recorded for it. The first open week carries it, and records it when that week is closed in turn.
 - A statement's `adjustments` has at most one for each closed week, oldest first. Each has `week`, the three classes of minutes, `base`, `premium`, `gross` and `charges`. Each figure is a difference, and may be negative.
 - **`total_due` is what to pay.** It's the statement's own `gross` plus its adjustments', and may be negative. The statement's other figures cover only its own week.
 - Each cell and total of the labor cost has an `adjustment`, with `minutes`, `base` and `premium`. Its money is in `total`, and not in the cell's own `base` or `premium`.
 
-With 5,000 employees, a closing took about 0.4 seconds, whether one week was closed before it or fifty. Only the weeks that have changed since the last closing are worked out again. When new rules changed a whole year for everyone, the carrying week's reports took 3 to 5 seconds, its pay report was 176 MB and needed up to 660 MB of memory, and closing it took 12 to 15 seconds. During a closing that long, a busy server may answer some other writes with 503, and they can be retried.
+With 5,000 employees, a closing took about 0.4 seconds, whether one week was closed before it or fifty, and recording their names has since added about 0.1. Only the weeks that have changed since the last closing are worked out again. When new rules changed a whole year for everyone, the carrying week's reports took 3 to 5 seconds, its pay report was 176 MB and needed up to 660 MB of memory, and closing it took 12 to 15 seconds. During a closing that long, a busy server may answer some other writes with 503, and they can be retried.
 
 ## Whom it trusts
 - **Tokens outlast the clerk who issued them.** Payroll sees each token that it issues, so a clerk who kept one can still sign in as that person. When a clerk leaves, revoke their own token, and replace each that they issued with `POST /accounts/:id/token`. The service doesn't record who issued which, so if in doubt replace them all. Change `ADMIN_TOKEN` too, if they knew it.
@@ -121,7 +123,7 @@ The compiler also refuses a route that takes one of the server library's signed-
 
 **Checked on every call:** an employee's shifts reach the calculation in order, and don't overlap.
 
-**Checked by the database on every write:** an employee's pending and approved shifts never overlap. A shift begins as pending, and its employee, department and times never change. It's decided in the name of one of its department's supervisors, who isn't its employee. A decided shift isn't deleted, and its status only changes from approved to voided. A new department's name doesn't match another's. Closed weeks follow one another with no gap. Neither they nor their recorded pay and costs are ever edited or deleted.
+**Checked by the database on every write:** an employee's pending and approved shifts never overlap. A shift begins as pending, and its employee, department and times never change. It's decided in the name of one of its department's supervisors, who isn't its employee. A decided shift isn't deleted, and its status only changes from approved to voided. A department that's added or renamed doesn't get a name that matches another's. Closed weeks follow one another with no gap. Neither they nor their recorded pay, names and costs are ever edited or deleted.
 
 **Only tested:**
 - Finding the right shifts, rates, rules and local midnights, and reading whether a shift is approved.
@@ -129,7 +131,8 @@ The compiler also refuses a route that takes one of the server library's signed-
 - Which department gets an odd cent.
 - When a week may be closed, that its record is what its reports showed and reads back the same, and that nothing is added to it later.
 - Finding which closed weeks have changed and what was recorded for them, and that each adjustment reaches one statement and the labor cost once, even if a change races a closing. test/adjustments.py sends both to two copies of the server at once, and compares the pay and labor cost reports with a model.
-- That a new department's name is trimmed, and isn't blank.
+- That a new department's name, or one that's given by renaming, is trimmed and isn't blank.
+- That a renaming changes nothing but the name, and no closed statement, and that a department's former name is free once none has it. test/renames.py races renamings with each other, with new departments and with closings, on two copies of the server.
 - That a removal is refused just when it would leave an approved minute with no rate or rules, even if it races an approval. test/removals.py sends both to two copies of the server at once, and compares what happens with a model.
 - The rest of the warnings: their levels and minutes, and that none is a false alarm.
 - Who may see or do what, and that the name on a decision is the caller's.
@@ -139,4 +142,4 @@ The compiler also refuses a route that takes one of the server library's signed-
 test/model.py sends random shifts to two copies of the server at once, for past weeks and those around today. It then reads every report as payroll, as supervisors and as staff, and compares each whole reply with a model that goes a minute at a time. test/large.py runs each report on a year of 500 employees, and closes and adjusts some of its weeks. With `EMPLOYEES=5000`, which is 1.6 million shifts, a year's labor cost took 4 to 8 seconds, a weekly report took under half a second, and the server used about 40 MB. test/history.py counts the shifts and records that Postgres reads for a page of a list, a week's report, a removal or a closing, for six kinds of caller, and fails if it goes through the other years, even once four of them are closed.
 
 ## The code
-In src/, weeks.stet cuts shifts into days, classify.stet sorts their minutes, pricing.stet prices and charges them, and timesheets.stet feeds those from the database. closing.stet closes a week, and records.stet stores it. changes.stet finds the closed weeks that have changed, and adjustments.stet works out what's owed for them, by ledger.stet. statements.stet, warnings.stet and pivot.stet shape reports. access.stet says who reaches which rows, database.stet has the tables, and the rest are routes.
+In src/, weeks.stet cuts shifts into days, classify.stet sorts their minutes, pricing.stet prices and charges them, and timesheets.stet feeds those from the database. closing.stet closes a week, and records.stet stores it. changes.stet finds the closed weeks that have changed, and adjustments.stet works out what's owed for them, by ledger.stet. statements.stet, warnings.stet and pivot.stet shape reports. access.stet says who reaches which rows, database.stet has the tables, naming.stet checks a name, and the rest are routes.
