@@ -93,29 +93,33 @@ With 5,000 employees, a closing took about 0.4 seconds, whether one week was clo
 - **Requests aren't limited.** An account can send as many as it likes, and each write with an idempotency key is kept for a day, so a runaway script can fill the database. Revoking its token stops it.
 
 ## What's proved, and what's tested
-The proofs are about the calculation, for any shifts, rates, rules and midnights that it's given. They cover the calls that return, so they don't rule out a report that fails. They can't see what a SQL statement finds.
+The proofs are about the calculation, for any shifts, rates, rules and midnights that it's given. They don't rule out a report that fails with an error. Nor do they cover what's read from the database or saved in it. So **a closed week's reports, which are read back from its record, are only tested.**
 
 **Proved of an employee's week** (timesheets.stet, pricing.stet):
 - Every approved minute is paid, and lands in exactly one pay class. A shift that isn't marked approved is neither paid nor charged, and doesn't push another into overtime.
 - A day's daily overtime is what it has over the daily threshold. Weekly overtime is what the week has over the weekly threshold once daily overtime is left out.
 - Daily overtime is a day's last minutes, and weekly overtime is the last of the week's other minutes.
 - Each minute is priced at the latest rate that has begun by its day.
-- Gross pay is the week's exact pay to the nearest cent, with half a cent rounding up, and the base is rounded in the same way. The premium is gross pay less the base, and is less than a cent from its exact amount.
+- Gross pay is what all the minutes earn, with overtime at its multiplier, rounded once to the nearest cent. Half a cent rounds up, and the base is rounded in the same way. The premium is gross pay less the base, and is less than a cent from its exact amount.
 - The departments' charges add up to gross pay, to the cent. None is negative, and no department has two.
-- A department's base is less than a cent from what its own minutes cost, so it's exact if they cost whole cents. The labor cost report adds these up, so its totals can be further off.
-- A department's part of the premium is less than a cent from its share of the employee's minutes.
+- A department's base is less than a cent from what its own minutes cost, so it's exact if they cost whole cents.
+- Departments share the premium in proportion to their minutes, each to within a cent.
 
-**Proved of an adjustment** (ledger.stet), for whatever it's told was recorded:
-- With what was recorded, it equals the week as worked out now, to the minute and the cent, for the employee and for each department.
+Those last two are for one employee and one week. The labor cost report adds many up, so its figures can be further off.
+
+**Proved of an adjustment** (ledger.stet). Noticing that one is owed, and finding what was already paid, are only tested.
+- Added to what was already paid, it equals the week as worked out now, to the minute and the cent, for the employee and for each department.
 - Its charges add up to its gross. They're in the order of their departments, and none is all zeros.
-- One that counts as empty has no minutes, no money and no charges.
+- It's only treated as empty if it has no minutes, no money and no charges.
 
 **Proved of the reports** (statements.stet, reports.stet, pivot.stet, warnings.stet):
-- An open week's pay statement, and an employee's entry in the overtime report, show the amounts that were priced. Their totals are the sums of their parts.
-- A statement's `total_due` is its gross plus its adjustments', and is exactly what its charges and theirs add up to. Adjustments change none of its other figures.
-- Adding an employee to a week of the labor cost table raises each department's cost by its own charge, and by nothing else. Adding an adjustment changes each department's `adjustment` and `total` by its own charge, and nothing else.
-- Each cell of that table is its department's cost for its week, and the totals add up both ways. If every department that was charged has one row, a week's total is all the gross pay that was added, including that of adjustments.
-- If the approved and pending shifts together have overtime in the week or on a day, the employee's warnings have one for it, at `expected` or `reached`.
+- The statement of someone who worked in an open week shows the minutes and pay that were worked out above, and so does their entry in the overtime report. The totals of each are the sums of its parts.
+- A statement's `total_due` is its gross plus the adjustments that it lists, and is exactly what the departments are charged for those. Adjustments change none of its other figures.
+- The labor cost report puts each charge under its own department. An adjustment's charge changes only that department's `adjustment` and `total`.
+- That report's totals add up, by department and by week. If it lists every department once, a week's total is all the pay and adjustments that it counted.
+- If an employee's approved and pending shifts together come to daily or weekly overtime, there's a warning of it, at `expected` or `reached`.
+
+Those are about each report by itself. That the labor cost counts just the pay and adjustments that are on the statements, so that the two reports agree, is only tested.
 
 **Checked by the compiler,** for any report that's added later too: only `price_week`, which leaves out unapproved shifts, may call the function that sets a price. Nor can a report read the table of rates, which package.stet keeps to the modules that list them, price with them and look for changes in them. It does see the rate on each paid line, and nothing stops it from doing sums of its own with that, or from pricing only some of an employee's shifts.
 
