@@ -3,13 +3,11 @@
 
 It counts the shifts and records that Postgres reads, which unlike a time doesn't depend on the machine.
 """
-import os
-import subprocess
 import sys
 from datetime import date, timedelta
 
 sys.dont_write_bytecode = True
-from service import PAYROLL, running
+from service import PAYROLL, running, sql
 
 EMPLOYEES, DAYS, DEPARTMENTS = 60, 1700, 500
 ALLOWED = EMPLOYEES * DAYS // 10  # For all the readers of one path together.
@@ -52,11 +50,6 @@ ROWS_READ = """
     from pg_stat_user_tables tables
     where relname in ('shift', 'shift_change', 'recorded_pay', 'recorded_name', 'recorded_cost')
 """
-
-
-def sql(*statements):
-    command = ["psql", "-qAt", "-v", "ON_ERROR_STOP=1", *(f"--command={each}" for each in statements)]
-    return subprocess.check_output([*command, os.environ["DATABASE_URL"]], text=True).strip()
 
 
 def rows_read_for(statuses, path, method="GET", body=None):

@@ -45,3 +45,8 @@ def running(copy=0):
     finally:
         process.terminate()
         process.wait()
+
+
+def sql(*statements):
+    command = ["psql", "-qAt", "-v", "ON_ERROR_STOP=1", *(f"--command={each}" for each in statements)]
+    return subprocess.check_output([*command, os.environ["DATABASE_URL"]], text=True).strip()
