@@ -7,6 +7,7 @@ import sys
 from datetime import date, timedelta
 
 sys.dont_write_bytecode = True
+from effort import rows_read
 from service import PAYROLL, running, sql
 
 EMPLOYEES, DAYS, DEPARTMENTS = 60, 1700, 500
@@ -36,28 +37,13 @@ HISTORY = f"""
     alter table shift enable trigger user
 """
 
-# A connection's counts are only sure to be in once it has closed.
-AWAIT_CLOSE = """
-    do $$ begin
-      while exists (
-        select from pg_stat_activity
-        where datname = current_database() and usename = current_user and pid <> pg_backend_pid())
-      loop perform pg_sleep(0.005), pg_stat_clear_snapshot(); end loop;
-    end $$
-"""
-ROWS_READ = """
-    select sum(seq_tup_read + (select sum(idx_tup_read) from pg_stat_user_indexes where relid = tables.relid))
-    from pg_stat_user_tables tables
-    where relname in ('shift', 'shift_change', 'recorded_pay', 'recorded_name', 'recorded_cost')
-"""
-
 
 def rows_read_for(statuses, path, method="GET", body=None):
     """Each reader calls the path once. `statuses` has the status that each one's token should get."""
-    before = int(sql(AWAIT_CLOSE, ROWS_READ))
+    before = rows_read()
     with running() as server:
         assert {token: server.send(method, path, body, token)[0] for token in statuses} == statuses, path
-    return int(sql(AWAIT_CLOSE, ROWS_READ)) - before
+    return rows_read() - before
 
 
 with running() as server:

@@ -35,9 +35,9 @@ class Server:
 
 
 @contextlib.contextmanager
-def running(copy=0):
+def running(copy=0, **overrides):
     port = int(os.environ["PORT"]) + copy
-    settings = {**os.environ, "PORT": str(port), "ADMIN_TOKEN": PAYROLL}
+    settings = {**os.environ, "PORT": str(port), "ADMIN_TOKEN": PAYROLL, **overrides}
     process = subprocess.Popen([os.environ["PROGRAM"]], env=settings, stdout=subprocess.PIPE, text=True)
     try:
         assert process.stdout.readline().startswith("ready"), "the server didn't start"
