@@ -19,6 +19,7 @@
 13. A week's department charges, with their adjustments, add up to its statements' `total_due`, to the cent.
 14. A new name changes nobody's minutes, pay or access, and no department's charges.
 15. No renaming gives a department a name that matches another's, even if two requests arrive together.
+16. The amount of work entered for weeks before the first closed one never keeps me from closing the next week.
 
 For a closed week, rules 1 to 5 and 9 hold of the week taken together with its adjustments.
 

@@ -4,10 +4,13 @@
 // since then has to be worked out again. The database notes each shift that's approved or voided.
 // Rates and rules are compared with a copy from the closing, since one entry can cover years, and
 // may well be set as it was or taken back.
+//
+// Any amount may have been entered for other weeks, so Postgres has to leave that out.
 import sql { Row }
 import time { Date }
 import server/db { Tx }
-import ./access { Payees, Payroll }
+import ./access { Payees, Payroll, ShiftChanges }
+import ./rates { Rate }
 import ./records { Closed }
 import ./weeks { Calendar, Week }
 
@@ -25,7 +28,8 @@ pub fn since_closing(
   payees: Payees,
 ) -> List<Changed> {
   var ids_by_week = Map<Date, Set<Int>>()
-  for (id, period) in of_shifts(edit tx, calendar, closed, payees) + of_rates(edit tx, payees) {
+  periods = of_shifts(edit tx, calendar, closed, payees) + of_rates(edit tx, closed, payees)
+  for (id, period) in periods {
     for week in closed.weeks_with(period.first, period.last) {
       ids_by_week.get_or_insert(week, Set()).add(id)
     }
@@ -47,9 +51,10 @@ pub fn since_closing(
 }
 
 // For a closing, which has to record what the changes come to. Its transaction doesn't see a change
-// that arrives meanwhile, so it neither pays nor forgets that one.
-pub fn forget(payroll: Payroll, edit tx: Tx) {
-  tx.execute("delete from {access.shift_changes_for_payroll(payroll)}")
+// that arrives meanwhile, so it neither pays nor forgets that one. `closed` includes its own week.
+pub fn forget(payroll: Payroll, edit tx: Tx, calendar: Calendar, closed: Closed) {
+  noted = access.shift_changes_for_payroll(payroll)
+  tx.execute("delete from {noted.where(may_reach(calendar, closed))}")
 
   rates = access.payees_for_payroll(payroll).rates()
   copied_rates = access.rates_at_closing_for_payroll(payroll)
@@ -75,15 +80,26 @@ pub fn forget(payroll: Payroll, edit tx: Tx) {
 
 data ShiftChange is Row { employee_id: Int, starts_at: Moment, ends_at: Moment }
 
+// A later shift's note waits for its own week's closing. An earlier one's is never looked at.
+fn may_reach(calendar: Calendar, closed: Closed) -> sql.Where<ShiftChanges> {
+  """
+    starts_at > {calendar.week_of(closed.first).starts_at() - weeks.max_shift_length}
+      and starts_at < {calendar.week_of(closed.last).ends_at()}
+    """
+}
+
 fn of_shifts(
   edit tx: Tx,
   calendar: Calendar,
   closed: Closed,
   payees: Payees,
 ) -> List<(Int, Period)> {
+  // An employee's changes in a week are read as one, however many there are.
   shifts = tx.all<ShiftChange>("""
-    select * from {payees.shift_changes()}
-    where starts_at < {calendar.week_of(closed.last).ends_at()}
+    select employee_id, min(starts_at) as starts_at, max(ends_at) as ends_at
+    from {payees.shift_changes().where(may_reach(calendar, closed))}
+    group by employee_id,
+      date_bin('7 days', starts_at, {calendar.week_of(closed.last).starts_at()}::timestamptz)
     """)
   shifts.map(shift => {
     (first, last) = (calendar.date_at(shift.starts_at), calendar.date_at(shift.ends_at - 1m))
@@ -113,14 +129,26 @@ fn periods_that_differ(dates: [Versions]) -> List<Period> {
 
 data RateVersions is Row { employee_id: Int, versions: Versions }
 
-fn of_rates(edit tx: Tx, payees: Payees) -> List<(Int, Period)> {
+// Leaves out the rates that ended before the closed weeks, or begin after them.
+fn in_force_during<T: sql.Named>(closed: Closed, all: sql.Rows<T>) -> sql.Rows<Rate> {
+  """
+    select employee_id, effective_on, hourly_rate from (
+      select employee_id, effective_on, hourly_rate,
+        lead(effective_on) over (partition by employee_id order by effective_on) as replaced_on
+      from {all} where effective_on < {weeks.plus_days(closed.last, 7)}) begun
+    where replaced_on is null or replaced_on > {closed.first}
+    """
+}
+
+fn of_rates(edit tx: Tx, closed: Closed, payees: Payees) -> List<(Int, Period)> {
   rows = tx.all<RateVersions>("""
     select employee_id, effective_on, before::text, after::text from (
       select employee_id, effective_on, copied.hourly_rate as before, rate.hourly_rate as after,
         bool_or(copied.hourly_rate is distinct from rate.hourly_rate)
           over (partition by employee_id) as has_any_change
-      from {payees.rates_at_closing()} copied
-        full join {payees.rates()} rate using (employee_id, effective_on)) versions
+      from {in_force_during(closed, payees.rates_at_closing())} copied
+        full join {in_force_during(closed, payees.rates())} rate
+        using (employee_id, effective_on)) versions
     where has_any_change order by employee_id, effective_on
     """)
 

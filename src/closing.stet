@@ -52,7 +52,8 @@ fn close(payroll: Payroll, edit tx: Tx, closing: Closing) -> Created<ClosedWeek>
     []
   }
 
-  changes.forget(payroll, edit tx)
+  now_closed = Closed { first: already_closed?.first else week.first_day, last: week.first_day }
+  changes.forget(payroll, edit tx, calendar, now_closed)
   record(payroll, edit tx, week, changed)
   Created(closed_week)
 }

@@ -57,7 +57,8 @@ def report_and_close(server):
 
 def effort_after(name, enter):
     enter()
-    sql("vacuum analyze shift, shift_change, wage_rate")
+    # A vacuum that has little to do would leave deleted rows in the indexes, and those count as read.
+    sql("vacuum (analyze, index_cleanup on) shift, shift_change, wage_rate")
     effort = effort_of(report_and_close)
     print(f"{effort.rows_read:9} rows {effort.bytes_sent:10} bytes  {name}")
     return effort
