@@ -382,6 +382,55 @@ test "overtime rules that are incomplete or out of range are refused" {
   })
 }
 
+// Ann has worked from 08:00 to 18:00 on 2 February 2026, at 20.00.
+fn double_time_for_a_long_day() {
+  hotel = open_hotel("2026-01-05", "20")
+  set_rules(
+    "2026-01-05",
+    `{"daily_threshold_minutes":480,"weekly_threshold_minutes":2400,`
+      + `"daily_multiplier":2,"daily_warning_minutes":30}`,
+  )
+  _ = hotel.approved(hotel.kitchen, "2026-02-02T08:00", 10h)
+  expect total_due("2026-02-02") == "240.00"
+}
+
+// Each entry's two multipliers and two margins, oldest first.
+fn listed_terms() -> List<Text> {
+  reply = payroll().get("/overtime-rules")
+  List.filled_by(reply.int_at("items.size"), i => fields_at(reply, "items.{i}", [
+    "daily_multiplier", "weekly_multiplier", "daily_warning_minutes", "weekly_warning_minutes",
+  ]))
+}
+
+test "new rules with only the thresholds keep double time, even once the older rules are gone" {
+  with_server(() => {
+    double_time_for_a_long_day()
+    set_rules("2026-02-02", `{"daily_threshold_minutes":480,"weekly_threshold_minutes":2250}`)
+    expect total_due("2026-02-02") == "240.00" and listed_terms()[1] == "2.00 1.50 30 240"
+
+    expect remove_rules("2026-01-05").status() == 204
+    expect total_due("2026-02-02") == "240.00" and listed_terms() == ["2.00 1.50 30 240"]
+
+    set_rules(
+      "2026-02-02",
+      `{"daily_threshold_minutes":480,"weekly_threshold_minutes":2250,"daily_multiplier":1.5}`,
+    )
+    expect total_due("2026-02-02") == "220.00" and listed_terms() == ["1.50 1.50 30 240"]
+  })
+}
+
+test "entering the same thresholds again adjusts nothing, and the earliest rules get the defaults" {
+  with_server(() => {
+    double_time_for_a_long_day()
+    must_close("2026-02-02")
+    set_rules("2026-01-05")
+    expect has_no_statements("2026-02-09")
+
+    set_rules("2025-12-01")
+    expect listed_terms() == ["1.50 1.50 60 240", "2.00 1.50 30 240"]
+  })
+}
+
 // ## Wage rates
 
 test "payroll enters rates, which only it and the employee can see" {
