@@ -374,6 +374,8 @@ test "overtime rules that are incomplete or out of range are refused" {
       `{"daily_threshold_minutes":480,"weekly_threshold_minutes":10081}`,
       `{"daily_threshold_minutes":480,"weekly_threshold_minutes":2400,"daily_multiplier":0.99}`,
       `{"daily_threshold_minutes":480,"weekly_threshold_minutes":2400,"daily_multiplier":1.555}`,
+      `{"daily_threshold_minutes":480,"weekly_threshold_minutes":2400,"daily_multiplier":null}`,
+      `{"daily_threshold_minutes":480,"weekly_threshold_minutes":2400,"daily_warning_minutes":null}`,
     ] {
       expect payroll().put("/overtime-rules/2027-01-04", body).status() == 400
     }
@@ -394,12 +396,19 @@ fn double_time_for_a_long_day() {
   expect total_due("2026-02-02") == "240.00"
 }
 
+// What new rules may leave out, with its default and another value.
+table Term               | usual: Str | other: Str {
+  daily_multiplier       | "1.50"     | "2.00"
+  weekly_multiplier      | "1.50"     | "1.00"
+  daily_warning_minutes  | "60"       | "0"
+  weekly_warning_minutes | "240"      | "90"
+}
+
 // Each entry's two multipliers and two margins, oldest first.
 fn listed_terms() -> List<Text> {
   reply = payroll().get("/overtime-rules")
-  List.filled_by(reply.int_at("items.size"), i => fields_at(reply, "items.{i}", [
-    "daily_multiplier", "weekly_multiplier", "daily_warning_minutes", "weekly_warning_minutes",
-  ]))
+  names = Term.all.map(term => term.name)
+  List.filled_by(reply.int_at("items.size"), i => fields_at(reply, "items.{i}", names))
 }
 
 test "new rules with only the thresholds keep double time, even once the older rules are gone" {
@@ -428,6 +437,54 @@ test "entering the same thresholds again adjusts nothing, and the earliest rules
 
     set_rules("2025-12-01")
     expect listed_terms() == ["1.50 1.50 60 240", "2.00 1.50 30 240"]
+  })
+}
+
+type RulesDay = Int where 4 <= it <= 7
+type Sent = left_out | usual | other
+type RulesEdit = set(RulesDay, [Sent; 4]) | remove(RulesDay)
+
+test "whatever was entered or removed before, new rules only change the terms that they name" (
+  edits: [RulesEdit; 10],
+) {
+  with_server(() => {
+    var entries = Map<Int, List<Text>>()
+    for each_edit in edits {
+      match each_edit {
+        :set(day, sent) => {
+          latest = entries.keys().filter(earlier => earlier <= day).max()
+          var terms = entries.get(latest else 0) else Term.all.map(term => "{term.usual}")
+          var body = `{"daily_threshold_minutes":480,"weekly_threshold_minutes":null`
+          for i, term in Term.all {
+            if sent[i] == :left_out { continue }
+            terms[i] = if sent[i] == :usual { term.usual } else { term.other }
+            body.add(",\"{term.name}\":{terms[i]}")
+          }
+
+          set_rules("2027-01-0{day}", "{body}}")
+          entries[day] = terms
+        }
+        :remove(day) => {
+          _ = remove_rules("2027-01-0{day}")
+          _ = entries.swap_remove(day)
+        }
+      }
+
+      expect listed_terms() == entries.keys().sorted().map(day => entries[day].join(" "))
+    }
+  })
+}
+
+test "clerks who each change one term at once keep one another's" {
+  with_server(() => {
+    _ = tasks.map(
+      Term.all,
+      term => set_rules(
+        "2027-01-04",
+        eight_and_forty.replace("}", ",\"{term.name}\":{term.other}}"),
+      ),
+    )
+    expect listed_terms() == ["2.00 1.00 0 90"]
   })
 }
 
