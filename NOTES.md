@@ -20,6 +20,7 @@
 14. A new name changes nobody's minutes, pay or access, and no department's charges.
 15. No renaming gives a department a name that matches another's, even if two requests arrive together.
 16. The amount of work entered for weeks before the first closed one never keeps me from closing the next week.
+17. Leaving a multiplier out of new rules never changes the one in force on their date.
 
 For a closed week, rules 1 to 5 and 9 hold of the week taken together with its adjustments.
 
@@ -45,6 +46,7 @@ For a closed week, rules 1 to 5 and 9 hold of the week taken together with its a
 - A shift can't be edited. Withdraw, reject or void it, which frees its time, and submit another.
 - Being in payroll doesn't let anyone approve a shift. But payroll appoints supervisors and issues every token, so it's trusted.
 - Once a rate or a date's overtime rules are removed, everything is as if that date had never had an entry, in past weeks too, though a closed week gets an adjustment instead. An entry that it had replaced doesn't come back.
+- A multiplier or a margin that's left out of new rules is copied once, so changing or removing the entry that it came from doesn't alter it. It can come from a midweek entry that hasn't yet applied to any week. Null isn't a way to leave one out, and is refused.
 - Only an approved shift prevents a removal. A pending one may be left with no rate or rules, and then can't be approved. The warnings for a week with no rules are refused with `no_overtime_rules`.
 - A rate is from 0.01 to 100,000.00, and a multiplier from 1.00 to 10.00. There's one currency.
 - A week's gross pay and base are each rounded once for an employee, and half a cent rounds up. The premium is gross pay less the base.

@@ -76,6 +76,8 @@ A report's `week` is any date in the week, and is the current one if it's left o
 | `daily_multiplier`, `weekly_multiplier` | 1.5 | What an overtime minute pays, as a multiple of the rate |
 | `daily_warning_minutes`, `weekly_warning_minutes` | 60, 240 | How near the threshold a warning begins |
 
+A multiplier or a margin that's left out is copied from the entry with the latest date on or before the new one's, which may be the entry that it replaces. The defaults only apply if there's none.
+
 In a report, `base` is every minute at the plain rate, and `premium` is what overtime adds. A warning's `level` is `reached` if approved shifts are past the threshold, `expected` if pending ones would take them past it, and otherwise `approaching`.
 
 ## Closed weeks

@@ -1750,7 +1750,8 @@ test "a change to any one of the terms of overtime makes an adjustment" {
         "10.00",
       ),
       (
-        `"daily_threshold_minutes":480,"weekly_threshold_minutes":2400,"weekly_multiplier":2`,
+        `"daily_threshold_minutes":480,"weekly_threshold_minutes":2400,"daily_multiplier":1.5,`
+          + `"weekly_multiplier":2`,
         "80.00",
       ),
     ] {

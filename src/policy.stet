@@ -102,14 +102,17 @@ pub fn Rules.multipliers(self) -> Multipliers {
 }
 
 // A threshold can be null but can't be left out, so that overtime isn't turned off by an oversight.
-data NewRules is Json {
+// The rest can be left out, but can't be null.
+data NewRules {
   daily_threshold_minutes: DailyThreshold??,
   weekly_threshold_minutes: WeeklyThreshold??,
-  daily_multiplier: Multiplier = 1.5,
-  weekly_multiplier: Multiplier = 1.5,
-  daily_warning_minutes: DailyMargin = 60,
-  weekly_warning_minutes: WeeklyMargin = 240,
+  daily_multiplier: Multiplier?,
+  weekly_multiplier: Multiplier?,
+  daily_warning_minutes: DailyMargin?,
+  weekly_warning_minutes: WeeklyMargin?,
 }
+
+NewRules is Json { null_is_none = false }
 
 fn list_rules(_: User, paging: owned.Wanted<500>) -> Page<Rules> {
   db.page<Rules>(access.overtime_rules(), "effective_on", paging.page())
@@ -118,16 +121,19 @@ fn list_rules(_: User, paging: owned.Wanted<500>) -> Page<Rules> {
 fn set_rules(payroll: Payroll, edit tx: Tx, effective_on: WorkDate, new: NewRules) {
   daily = error.check_field("daily_threshold_minutes", new.daily_threshold_minutes, "is needed")
   weekly = error.check_field("weekly_threshold_minutes", new.weekly_threshold_minutes, "is needed")
+
+  // What's left out is copied from this entry, which may be the one that's replaced.
+  latest = latest_rules(edit tx, effective_on)
   table = access.overtime_rules_for_payroll(payroll)
   tx.execute("delete from {table} where effective_on = {effective_on}")
   tx.insert(table, Rules {
     effective_on,
     daily_threshold_minutes: daily,
     weekly_threshold_minutes: weekly,
-    daily_multiplier: new.daily_multiplier,
-    weekly_multiplier: new.weekly_multiplier,
-    daily_warning_minutes: new.daily_warning_minutes,
-    weekly_warning_minutes: new.weekly_warning_minutes,
+    daily_multiplier: new.daily_multiplier else latest?.daily_multiplier else 1.5,
+    weekly_multiplier: new.weekly_multiplier else latest?.weekly_multiplier else 1.5,
+    daily_warning_minutes: new.daily_warning_minutes else latest?.daily_warning_minutes else 60,
+    weekly_warning_minutes: new.weekly_warning_minutes else latest?.weekly_warning_minutes else 240,
   })
 }
 
@@ -140,21 +146,22 @@ fn remove_rules(payroll: Payroll, edit tx: Tx, effective_on: WorkDate) {
   all = access.shifts_for_payroll(payroll).read_only()
   first_day = first_approved_day(edit tx, all) else return
   first_week = calendar(edit tx).week_of(first_day)
-  if find_rules(edit tx, first_week) is none {
+  if latest_rules(edit tx, first_week.first_day) is none {
     fail error.conflict("an approved shift would have no overtime rules", code: "rules_in_use")
   }
 }
 
-// The rules that are in force on a week's first day hold for all of it.
-fn find_rules(edit tx: Tx, week: Week) -> Rules? {
+// Returns the entry with the latest date on or before that one.
+fn latest_rules(edit tx: Tx, date: Date) -> Rules? {
   tx.one<Rules>("""
-    select * from {access.overtime_rules()} where effective_on <= {week.first_day}
+    select * from {access.overtime_rules()} where effective_on <= {date}
     order by effective_on desc limit 1
     """)
 }
 
+// The rules that are in force on a week's first day hold for all of it.
 pub fn rules_for(edit tx: Tx, week: Week) -> Rules {
-  find_rules(edit tx, week) else fail error.conflict(
+  latest_rules(edit tx, week.first_day) else fail error.conflict(
     "payroll has no overtime rules in force on the first day of that week",
     code: "no_overtime_rules",
   )
