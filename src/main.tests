@@ -1240,6 +1240,38 @@ test "a day is over, and a new week begins, at the employer's midnight" {
   })
 }
 
+// ## Queries
+
+// Returns the status, and after it the field if it's 400.
+fn answer_to(path: Str, client: TestClient = payroll()) -> Text {
+  reply = client.get(path)
+  if reply.status() == 400 { "400 {reply.text_at("field")}" } else { "{reply.status()}" }
+}
+
+test "a mistyped query is refused by name, and doesn't give another report" {
+  with_server(() => {
+    hotel = open_hotel()
+    for (path, field) in [
+      ("/reports/pay?wek=2026-02-02", "wek"),
+      ("/reports/pay?week=", "week"),
+      ("/reports/pay?week=2026-02-02&employee=2", "employee"),
+      ("/reports/pay?employee_id=", "employee_id"),
+      ("/reports/overtime?employee_id=2", "employee_id"),
+      ("/reports/labor-cost?from=2026-02-02&to=2026-02-08&department_id=1", "department_id"),
+      ("/reports/labor-cost?form=2026-02-02&to=2026-02-08", "form"),
+      ("/shifts?state=pending", "state"),
+      ("/accounts?role=payroll", "role"),
+    ] {
+      expect answer_to(path) == "400 {field}"
+      expect answer_to(path, anonymous()) == "401"
+    }
+
+    expect payroll().get("/reports/pay").text_at("week") == "2027-03-01"
+    id = hotel.pending(hotel.bar, "2027-02-01T09:00", 8h)
+    expect payroll().get("/shifts?status=pending&limit=5&after=").int_at("items.0.id") == id
+  })
+}
+
 // ## Closing a week
 
 fn close(week: Str, client: TestClient = payroll()) -> Reply {
