@@ -21,6 +21,7 @@
 15. No renaming gives a department a name that matches another's, even if two requests arrive together.
 16. The amount of work entered for weeks before the first closed one never keeps me from closing the next week.
 17. Leaving a multiplier out of new rules never changes the one in force on their date.
+18. A report or list never ignores part of my query.
 
 For a closed week, rules 1 to 5 and 9 hold of the week taken together with its adjustments.
 
@@ -53,6 +54,7 @@ For a closed week, rules 1 to 5 and 9 hold of the week taken together with its a
 - For each employee and week, a department's base starts as the cost of its own minutes, rounded down, and its premium as its share by minutes, rounded down. The cents that remain of each go one each to the largest fractions of a cent, and in a tie to the lowest id.
 - A day stops being reported as approaching its threshold once it's over.
 - A supervisor is warned of those who have a pending or approved shift in one of their departments that week. The warning counts every department's hours.
+- A query's names are case-sensitive, and one with no `=` has an empty value. If several are unknown or empty, the first is the `field`. `GET /calendar`, `GET /shifts/:id` and the writes aren't reports or lists, and ignore a query.
 - The labor cost report takes up to 366 days, and widens them to whole weeks. A supervisor's totals cover only their departments, and include those departments' adjustments even for someone who no longer works there.
 - A new department's name, and any name that's given by renaming, loses the white space at its ends, and then has to have 1 to 100 characters. White space is Unicode's, so it includes tabs, line breaks and no-break spaces.
 - Two departments' names match if they differ only by white space at the ends and the case of A to Z. So "Café" and "CAFÉ" are two names. Older departments whose names match, or are blank or padded, keep them until they're renamed.

@@ -68,7 +68,7 @@ An account's role is `employee` or `payroll`, and any account can be made a supe
 | `GET /reports/overtime?week=` | Payroll, or your departments' staff | Who had overtime, where it fell, and each department's part of the premium |
 | `GET /reports/warnings?week=` | Payroll, or you and your departments' staff | Who is near a threshold or past it, counting pending shifts |
 
-A report's `week` is any date in the week, and is the current one if it's left out. A list other than a report takes `limit` and `after`, and replies with `items` and `next`. A write can be retried safely with an `idempotency-key` header, though a retry for a token issues another. An error is `{"error": …}`, with a `code` or a `field` where that helps.
+A report's `week` is any date in the week, and is the current one if it's left out. A list other than a report takes `limit` and `after`, and replies with `items` and `next`. Every report and list answers 400, with the name as `field`, to a query name that it doesn't take, or to an empty value other than `after`. A write can be retried safely with an `idempotency-key` header, though a retry for a token issues another. An error is `{"error": …}`, with a `code` or a `field` where that helps.
 
 | Overtime rule | Default | Meaning |
 |-|-|-|
@@ -148,4 +148,4 @@ The compiler also refuses a route that takes one of the server library's signed-
 test/model.py sends random shifts to two copies of the server at once, for past weeks and those around today. It then reads every report as payroll, as supervisors and as staff, and compares each whole reply with a model that goes a minute at a time. test/large.py runs each report on a year of 500 employees, and closes and adjusts some of its weeks. With `EMPLOYEES=5000`, which is 1.6 million shifts, a year's labor cost took 4 to 8 seconds, a weekly report took under half a second, and the server used about 40 MB. test/history.py counts the shifts and records that Postgres reads for a page of a list, a week's report, a removal or a closing, for six kinds of caller, and fails if it goes through the other years, even once four of them are closed.
 
 ## The code
-In src/, weeks.stet cuts shifts into days, classify.stet sorts their minutes, pricing.stet prices and charges them, and timesheets.stet feeds those from the database. closing.stet closes a week, and records.stet stores it. changes.stet finds the closed weeks that have changed, and adjustments.stet works out what's owed for them, by ledger.stet. statements.stet, warnings.stet and pivot.stet shape reports. access.stet says who reaches which rows, database.stet has the tables, naming.stet checks a name, and the rest are routes.
+In src/, weeks.stet cuts shifts into days, classify.stet sorts their minutes, pricing.stet prices and charges them, and timesheets.stet feeds those from the database. closing.stet closes a week, and records.stet stores it. changes.stet finds the closed weeks that have changed, and adjustments.stet works out what's owed for them, by ledger.stet. statements.stet, warnings.stet and pivot.stet shape reports. access.stet says who reaches which rows, database.stet has the tables, naming.stet checks a name, queries.stet checks a query, and the rest are routes.

@@ -5,12 +5,12 @@ import sql { Row }
 import server/auth
 import server/db { Page, Tx }
 import server/http { Created }
-import server/owned
 import server/row
 import server/row_ids { Id }
 import server/verbs { Verbs }
 import ./access { Accounts, Payroll, Role, User }
 import ./naming { Name, NewName }
+import ./queries { Only, Paging }
 
 pub fn add_routes(edit router: access.Router) {
   router.read("GET /accounts", list_accounts)
@@ -24,7 +24,7 @@ pub fn add_routes(edit router: access.Router) {
 
 pub data Account is Json, Row { id: Id<Accounts>, name: Text, role: Role }
 
-fn list_accounts(user: User, paging: owned.Wanted<500>) -> Page<Account> {
+fn list_accounts(user: User, _: Only<Paging>, paging: Paging) -> Page<Account> {
   db.page<Account>(access.visible_accounts(user), "id", paging.page())
 }
 

@@ -5,7 +5,6 @@ import sql { Row }
 import time { Date }
 import server/db { Page, Tx }
 import server/http { Created }
-import server/owned
 import server/row
 import server/verbs { Verbs }
 import ./access { Payroll, User }
@@ -13,6 +12,7 @@ import ./adjustments
 import ./changes { Changed }
 import ./pivot
 import ./policy
+import ./queries { Only, Paging }
 import ./records { Closed }
 import ./statements { OwnWeek }
 import ./timesheets
@@ -29,7 +29,7 @@ pub fn add_routes(edit router: access.Router) {
 
 data ClosedWeek is Json, Row { week: Date, closed_at: Moment, closed_by: Int }
 
-fn list_closed_weeks(_: User, paging: owned.Wanted<500>) -> Page<ClosedWeek> {
+fn list_closed_weeks(_: User, _: Only<Paging>, paging: Paging) -> Page<ClosedWeek> {
   db.page<ClosedWeek>(access.closed_weeks(), "week", paging.page())
 }
 

@@ -4,11 +4,11 @@ import json { Json }
 import sql { Row }
 import server/db { Page, Tx }
 import server/http { Created }
-import server/owned
 import server/verbs { Verbs }
 import ./access { Department, Payroll, User }
 import ./accounts
 import ./naming { NewName }
+import ./queries { Only, Paging }
 
 pub fn add_routes(edit router: access.Router) {
   router.read("GET /departments", list_departments)
@@ -20,7 +20,7 @@ pub fn add_routes(edit router: access.Router) {
 
 data Listed is Json, Row { id: Int, name: Text, supervisor_ids: List<Int> }
 
-fn list_departments(_: User, paging: owned.Wanted<500>) -> Page<Listed> {
+fn list_departments(_: User, _: Only<Paging>, paging: Paging) -> Page<Listed> {
   rows: sql.Rows<Listed> = """
     select id, name, array(
       select account_id from {access.supervisors()}

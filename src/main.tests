@@ -1320,7 +1320,8 @@ test "every report and list takes its own names, and refuses any other part of a
         }
 
         // It's either one that the route doesn't take, or one that it has already been given.
-        expect answer_to("{path}?{whole}&{name}={odd.value}", reader) == refused
+        value = if odd == :after { "1" } else { odd.value }
+        expect answer_to("{path}?{whole}&{name}={value}", reader) == refused
         for misspelled in [name.upper_ascii(), "{name}s", "{name[1..]}"] {
           expect answer_to("{path}?{misspelled}=1{others}", reader) == "400 {misspelled}"
         }

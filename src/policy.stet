@@ -4,11 +4,11 @@ import json { Json }
 import sql { Row }
 import time { Date }
 import server/db { Page, Tx }
-import server/owned
 import server/verbs { Verbs }
 import ./access { Payroll, Shifts, User }
 import ./classify { Thresholds }
 import ./pricing { Multiplier, Multipliers }
+import ./queries { Only, Paging }
 import ./weeks { Calendar, Week, Weekday, WorkDate }
 
 pub fn add_routes(edit router: access.Router) {
@@ -114,7 +114,7 @@ data NewRules {
 
 NewRules is Json { null_is_none = false }
 
-fn list_rules(_: User, paging: owned.Wanted<500>) -> Page<Rules> {
+fn list_rules(_: User, _: Only<Paging>, paging: Paging) -> Page<Rules> {
   db.page<Rules>(access.overtime_rules(), "effective_on", paging.page())
 }
 

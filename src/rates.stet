@@ -4,12 +4,12 @@ import json { Json }
 import sql { Row }
 import time { Date }
 import server/db { Page, Tx }
-import server/owned
 import server/verbs { Verbs }
 import ./access { Payroll, User }
 import ./accounts
 import ./policy
 import ./pricing { HourlyRate }
+import ./queries { Only, Paging }
 import ./weeks { Week, WorkDate }
 
 pub fn add_routes(edit router: access.Router) {
@@ -20,7 +20,7 @@ pub fn add_routes(edit router: access.Router) {
 
 pub data Rate is Json, Row { employee_id: Int, effective_on: Date, hourly_rate: HourlyRate }
 
-fn list_rates(user: User, edit tx: Tx, id: Int, paging: owned.Wanted<500>) -> Page<Rate> {
+fn list_rates(user: User, edit tx: Tx, id: Int, _: Only<Paging>, paging: Paging) -> Page<Rate> {
   _ = error.found(tx.find<accounts.Account>(access.visible_accounts(user), id))
   tx.page<Rate>(error.found(access.rates_of(user, id)), "effective_on", paging.page())
 }

@@ -14,6 +14,7 @@ import ./ledger { Entry }
 import ./pivot
 import ./policy
 import ./pricing { Money }
+import ./queries { Only }
 import ./records
 import ./statements { OwnWeek, Statement }
 import ./timesheets { PaidWeek }
@@ -45,7 +46,7 @@ fn chosen_week(edit tx: Tx, date: WorkDate?) -> Week {
 data PayQuery is http.Query { week: WorkDate?, employee_id: Int? }
 data PayReport is Json { week: Date, closed: Bool, statements: List<Statement> }
 
-fn pay_report(user: User, edit tx: Tx, query: PayQuery) -> PayReport {
+fn pay_report(user: User, edit tx: Tx, _: Only<PayQuery>, query: PayQuery) -> PayReport {
   week = chosen_week(edit tx, query.week)
   var shifts = access.shifts_for_statements(user), payees = access.payees_for_statements(user)
   if query.employee_id is some(id) {
@@ -108,7 +109,7 @@ const max_days = 366
 
 data CostQuery is http.Query { from: WorkDate, to: WorkDate }
 
-fn labor_cost_report(user: User, edit tx: Tx, query: CostQuery) -> pivot.Table {
+fn labor_cost_report(user: User, edit tx: Tx, _: Only<CostQuery>, query: CostQuery) -> pivot.Table {
   error.check(query.from <= query.to, "`from` can't be after `to`")
   error.check(time.days_between(query.from, query.to) < max_days, "a report covers up to 366 days")
 
@@ -161,7 +162,12 @@ data Overtime {
 data Share { department_id: Int, minutes: Int, overtime_minutes: Int, premium: Money }
 
 // Lists those with overtime whose pay is partly charged to a department that the user oversees.
-fn overtime_report(user: User, edit tx: Tx, query: WeekQuery) -> OvertimeReport {
+fn overtime_report(
+  user: User,
+  edit tx: Tx,
+  _: Only<WeekQuery>,
+  query: WeekQuery,
+) -> OvertimeReport {
   week = chosen_week(edit tx, query.week)
   overseen = Set.of(overseen_departments(user, edit tx).map(department => department.id.value))
   var paid = timesheets.paid_weeks(edit tx, week, access.shifts_of_staff(user, week))
@@ -207,7 +213,12 @@ fn overtime(paid: PaidWeek, names: accounts.Names) -> Overtime {
 data WarningsReport is Json { week: Date, employees: List<Warned> }
 data Warned { employee_id: Int, name: Text, warnings: List<Warning> }
 
-fn warnings_report(user: User, edit tx: Tx, query: WeekQuery) -> WarningsReport {
+fn warnings_report(
+  user: User,
+  edit tx: Tx,
+  _: Only<WeekQuery>,
+  query: WeekQuery,
+) -> WarningsReport {
   calendar = policy.calendar(edit tx)
   today = calendar.date_at(Clock.now())
   week = calendar.week_of(query.week else today)

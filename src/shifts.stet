@@ -1,13 +1,14 @@
 // Staff submit their shifts.
 import error
+import format
 import json { Json }
 import sql { Row }
 import server/db { Page, Tx }
 import server/http { Created }
-import server/owned
 import server/row
 import server/verbs { Verbs }
 import ./access { Department, User }
+import ./queries { Only, Paging }
 import ./weeks { WorkTime }
 
 pub fn add_routes(edit router: access.Router) {
@@ -35,9 +36,14 @@ pub data Shift is Json, Row {
   voided_by: Int?,
 }
 
-data Filter is http.Query { status: Status?, employee_id: Int?, department_id: Int? }
+data Filter is http.Query {
+  status: Status?,
+  employee_id: Int?,
+  department_id: Int?,
+  paging: format.Flat<Paging>,
+}
 
-fn list_shifts(user: User, edit tx: Tx, filter: Filter, paging: owned.Wanted<500>) -> Page<Shift> {
+fn list_shifts(user: User, edit tx: Tx, _: Only<Filter>, filter: Filter) -> Page<Shift> {
   // A plan that suits a busy department or a common status would read every shift for a rare one.
   // So Postgres mustn't reuse another request's.
   _ = tx.one<Text>("select set_config('plan_cache_mode', 'force_custom_plan', true)")
@@ -46,7 +52,7 @@ fn list_shifts(user: User, edit tx: Tx, filter: Filter, paging: owned.Wanted<500
   if filter.status is some(status) { rows = rows.where("status = {status}") }
   if filter.employee_id is some(id) { rows = rows.where("employee_id = {id}") }
   if filter.department_id is some(id) { rows = rows.where("department_id = {id}") }
-  tx.page<Shift>(rows, "starts_at desc, id desc", paging.page())
+  tx.page<Shift>(rows, "starts_at desc, id desc", filter.paging.value.page())
 }
 
 fn show_shift(user: User, edit tx: Tx, id: Int) -> Shift {
