@@ -13,18 +13,20 @@ class Server:
     def __init__(self, port, process):
         self.port, self.process = port, process
 
-    def send(self, method, path, body=None, token=PAYROLL):
+    def send(self, method, path, body=None, token=PAYROLL, key=None):
         """Returns the reply's status and its JSON, in which money is a Decimal."""
         headers = {"Content-Type": "application/json", "Authorization": f"Bearer {token}"}
+        if key:
+            headers["Idempotency-Key"] = key
         with contextlib.closing(http.client.HTTPConnection("127.0.0.1", self.port, timeout=150)) as connection:
             connection.request(method, path, None if body is None else json.dumps(body), headers)
             reply = connection.getresponse()
             text = reply.read()
         return reply.status, json.loads(text, parse_float=Decimal) if text else None
 
-    def call(self, method, path, body=None, token=PAYROLL):
+    def call(self, method, path, body=None, token=PAYROLL, key=None):
         """Like send, for a request that has to succeed."""
-        status, reply = self.send(method, path, body, token)
+        status, reply = self.send(method, path, body, token, key)
         assert 200 <= status < 300, (method, path, status, reply)
         return reply
 
