@@ -1,17 +1,21 @@
 #!/usr/bin/env python3
 """Checks that a closing doesn't have to begin again because of other writes.
 
-A lock stops the closing partway, which makes it as long as a large employer's.
+A lock stops each closing partway, which makes it as long as a large employer's. Writes that change
+nobody's pay then have to go through without waiting. One that does may wait, but is paid just once.
 """
 import contextlib
 import itertools
+import json
 import os
 import subprocess
 import sys
 import time
 import uuid
 from concurrent.futures import ThreadPoolExecutor
+from dataclasses import dataclass
 from datetime import date, datetime, timedelta, timezone
+from decimal import Decimal
 
 sys.dont_write_bytecode = True
 import employer
@@ -28,6 +32,7 @@ COUNT_TRIES = """
       begin perform nextval('tries'); return null; end $$;
     create trigger count_try after insert on closed_week execute function count_try()
 """
+EARLIEST = "select {} from shift where employee_id = 2 and status = '{}' order by starts_at limit 1"
 WAITING = "select count(*) from pg_stat_activity where datname = current_database() and wait_event_type = 'Lock'"
 
 
@@ -54,28 +59,105 @@ def closing(week, stops_at, has_keys):
         wait_until(lambda: sql(WAITING) == "1")
         yield
     status, tries = closed.result()[0], int(sql("select last_value from tries"))
-    assert (status, tries) == (201, 1), f"{status} after {tries} tries"
+    assert (status, tries) == (201, 1), f"{status} after {tries} tries, at {stops_at}, with has_keys={has_keys}"
 
 
-def submit_for_2028(has_keys):
-    """Everyone in `staff` submits shifts at once. Returns their ids."""
-    def submit(token, start):
-        body = {"department_id": 1, "starts_at": start.isoformat(), "ends_at": (start + timedelta(hours=1)).isoformat()}
-        return server.call("POST", "/shifts", body, token, new_key(has_keys))["id"]
+def submit_for_2028(token, start, has_keys):
+    body = {"department_id": 1, "starts_at": start.isoformat(), "ends_at": (start + timedelta(hours=1)).isoformat()}
+    return server.call("POST", "/shifts", body, token, new_key(has_keys))["id"]
 
-    return list(pool.map(submit, staff * 3, hours_in_2028))
 
+@dataclass
+class Pay:
+    """A model of all that has been earned. Every shift has one hour of daily overtime."""
+    multiplier: Decimal = Decimal("1.5")
+    rate: int = 20  # That of employee 2, who is the only one whose rate or shifts change.
+    voided: int = 0
+
+    def earned(self, weeks):
+        return (8 + self.multiplier) * ((EMPLOYEES - 1) * weeks * 5 * 20 + (weeks * 5 - self.voided) * self.rate)
+
+
+# Each of these changes the model, and returns the request that does the same.
+def new_rules(pay):
+    pay.multiplier += Decimal("0.05")
+    return "PUT", f"/overtime-rules/{FIRST}", {**RULES, "daily_multiplier": float(pay.multiplier)}
+
+
+def new_rate(pay):
+    pay.rate += 1
+    return "PUT", f"/accounts/2/rates/{FIRST}", {"hourly_rate": pay.rate}
+
+
+def no_rate(pay):
+    pay.rate = 20
+    return "DELETE", f"/accounts/2/rates/{FIRST}"
+
+
+def void(pay):
+    pay.voided += 1
+    return "POST", f"/shifts/{sql(EARLIEST.format('id', 'approved'))}/void"
+
+
+def approval(pay):
+    pay.voided -= 1
+    times = json.loads(sql(EARLIEST.format("json_build_object('starts_at', starts_at, 'ends_at', ends_at)", "voided")))
+    shift = server.call("POST", "/shifts", {"department_id": 1, **times}, staff[0])
+    return "POST", f"/shifts/{shift['id']}/approve", None, supervisor
+
+
+def send_until_done(request, has_keys):
+    key = new_key(has_keys)
+    while (status := server.send(*request, key=key)[0]) == 503:
+        time.sleep(0.1)
+    assert status < 300, (request, status)
+
+
+def writes_that_change_no_pay(has_keys):
+    """Returns the ids of the shifts that they leave pending."""
+    withdrawn, rejected, *pending = pool.map(submit_for_2028, staff * 3, hours_in_2028, itertools.repeat(has_keys))
+    for request in [
+        ("DELETE", f"/shifts/{withdrawn}", None, staff[0]),
+        ("POST", f"/shifts/{rejected}/reject", None, supervisor),
+        ("POST", "/accounts", {"name": "Newcomer", "role": "employee"}),
+        ("PATCH", "/accounts/2", {"name": f"Employee {withdrawn}"}),
+        ("POST", "/accounts/9/token"),
+        ("POST", "/departments", {"name": f"New {withdrawn}"}),
+        ("PATCH", "/departments/1", {"name": f"Renamed {withdrawn}"}),
+    ]:
+        server.call(*request, key=new_key(has_keys))
+    return pending
+
+
+cases = list(itertools.product(
+    [False, True],
+    ["closed_week", "rate_at_closing", "recorded_pay", "recorded_cost"],
+    [new_rules, new_rate, no_rate, void, approval],
+))
 
 with running() as server, ThreadPoolExecutor(6) as pool:
-    employer.set_up(server)
+    supervisor = employer.set_up(server)[0]
     staff = [server.call("POST", f"/accounts/{employee}/token")["token"] for employee in range(2, 6)]
-    work(FIRST, 5)
-    for n in range(4):
-        close(server, FIRST + n * WEEK)
+    work(FIRST, len(cases) + 1)
+    close(server, FIRST)
     sql(COUNT_TRIES)
 
-    server.call("PUT", f"/overtime-rules/{FIRST}", {**RULES, "daily_multiplier": 2})
-    with closing(FIRST + 4 * WEEK, "recorded_cost", has_keys=True):
-        submitted = submit_for_2028(has_keys=True)
-    assert cost(server, FIRST + 4 * WEEK) == (EMPLOYEES * (1000 + 4 * 50), EMPLOYEES * 4 * 50)
-    assert {each["id"] for each in server.call("GET", "/shifts?status=pending")["items"]} == set(submitted)
+    pay, paid, pending = Pay(), cost(server, FIRST)[0], []
+    for n, (is_backdated, stops_at, change) in enumerate(cases, 1):
+        week, has_keys = FIRST + n * WEEK, n % 2 == 0
+        if is_backdated:
+            server.call(*new_rules(pay))
+
+        before = pay.earned(n + 1)
+        with closing(week, stops_at, has_keys):
+            pending += writes_that_change_no_pay(has_keys)
+            changed = pool.submit(send_until_done, change(pay), has_keys)
+            wait_until(lambda: changed.done() or sql(WAITING) == "2")
+        changed.result()
+
+        # The closing has all of the change or none of it, and the next week has the rest.
+        paid += cost(server, week)[0]
+        assert paid in (before, pay.earned(n + 1)), (stops_at, change.__name__)
+        assert paid + cost(server, week + WEEK)[1] == pay.earned(n + 1), (stops_at, change.__name__)
+
+    assert sql("select id from shift where status = 'pending' order by id").split() == [str(each) for each in sorted(pending)]
