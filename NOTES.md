@@ -19,7 +19,7 @@
 13. A week's department charges, with their adjustments, add up to its statements' `total_due`, to the cent.
 14. A new name changes nobody's minutes, pay or access, and no department's charges.
 15. No renaming gives a department a name that matches another's, even if two requests arrive together.
-16. The amount of work entered for weeks before the first closed one never keeps me from closing the next week.
+16. Neither the amount of work entered for weeks before the first closed one, nor shifts being submitted for later weeks, keeps me from closing the next week.
 17. Leaving a multiplier out of new rules never changes the one in force on their date.
 18. A report or list never ignores part of my query.
 
@@ -33,6 +33,7 @@ For a closed week, rules 1 to 5 and 9 hold of the week taken together with its a
 - An employee has one hourly rate on any day, whatever the department. A minute is priced at its own day's rate, even if it's overtime and the rate changed in midweek.
 - A week that isn't closed is worked out when it's asked for, so a late approval, a voided shift or a backdated rate or threshold changes it. That includes every week before the first closed one, which can never be closed and makes no adjustments.
 - An empty week can be closed, and so can one with pending shifts. Nothing reopens a week.
+- An approval, a void, or a change to a rate or the rules waits for a closing that's under way, whichever week it's for. Once the closing is five seconds old, those get 503 until it ends.
 - Adjustments go into the week after the last closed one, however long ago that was. They follow every change until that week is closed too.
 - A late shift can create overtime in its own week, and move other departments' shares of that premium. Its minutes never count toward the thresholds of the week that carries it.
 - An adjustment leaves out a charge whose figures are all zero, and is itself left out if it has only zeros and no charges. So moving hours to another department makes one with a gross of 0.00.

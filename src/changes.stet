@@ -50,8 +50,8 @@ pub fn since_closing(
   changed.sorted_by(each => each.week.first_day)
 }
 
-// For a closing, which has to record what the changes come to. Its transaction doesn't see a change
-// that arrives meanwhile, so it neither pays nor forgets that one. `closed` includes its own week.
+// For a closing, which has to record what the changes come to. A change that arrives meanwhile
+// waits for it, and so is neither paid nor forgotten. `closed` includes its own week.
 pub fn forget(payroll: Payroll, edit tx: Tx, calendar: Calendar, closed: Closed) {
   noted = access.shift_changes_for_payroll(payroll)
   tx.execute("delete from {noted.where(may_reach(calendar, closed))}")

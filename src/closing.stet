@@ -1,13 +1,17 @@
 // Payroll closes the weeks that it has paid, one after another.
+//
+// A closing can be long. If it were serializable, Postgres would roll it back for writes that have
+// nothing to do with it. So it runs at read committed, and locks what it depends on.
 import error
 import json { Json }
 import sql { Row }
 import time { Date }
-import server/db { Page, Tx }
+import server/db { Db, Page, Tx }
 import server/http { Created }
+import server/repeats
 import server/row
 import server/verbs { Verbs }
-import ./access { Payroll, User }
+import ./access { Bearer, Payroll, User }
 import ./adjustments
 import ./changes { Changed }
 import ./pivot
@@ -18,14 +22,32 @@ import ./statements { OwnWeek }
 import ./timesheets
 import ./weeks { Week, WorkDate }
 
-pub fn add_routes(edit router: access.Router) {
+pub fn add_routes(edit router: access.Router, read_committed: db.Database) {
+  from read_committed
+
   router.read("GET /closed-weeks", list_closed_weeks)
 
   // A closing covers every employee, so it gets as much time as a report.
   router.with(http.Options { cpu: 5s, time_limit: 2m }, group => {
-    group.change("POST /closed-weeks", close)
+    // These are the steps of `change`, which can't be given another database.
+    group.writes(closing_route, call => with Db = read_committed {
+      verbs.change_once<access.Router, Payroll, Inputs, Created<ClosedWeek>>(
+        call,
+        repeats.key_sent(call),
+        :optional,
+        (payroll, tx) => close(payroll, edit tx, call.inputs<Inputs>().closing),
+      )
+    })
   })
 }
+
+data Inputs { closing: Closing }
+
+const closing_route = http.plan<http.Writes, Bearer, http.Staff<Bearer>>(
+  "POST /closed-weeks",
+  Payroll.checks,
+  http.taken_by<Inputs>,
+)
 
 data ClosedWeek is Json, Row { week: Date, closed_at: Moment, closed_by: Int }
 
@@ -36,11 +58,12 @@ fn list_closed_weeks(_: User, _: Only<Paging>, paging: Paging) -> Page<ClosedWee
 data Closing is Json { week: WorkDate }
 
 fn close(payroll: Payroll, edit tx: Tx, closing: Closing) -> Created<ClosedWeek> {
-  calendar = policy.calendar(edit tx)
+  calendar = policy.hold_calendar(payroll, edit tx)
   (week, now) = (calendar.week_of(closing.week), Clock.now())
   already_closed = records.closed(edit tx)
   must_be_next(week, already_closed, now)
 
+  // From here until the commit, the database holds off every write that would change pay.
   closed_week = row.required(tx.execute_one<ClosedWeek>("""
     insert into {access.closed_weeks_for_payroll(payroll)} (week, closed_at, closed_by)
     values ({week.first_day}, {now}, {access.payroll_id(payroll)}) returning *

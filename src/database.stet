@@ -209,8 +209,8 @@ pub Migrations is db.Schema {
     ),
     db_rules.on_update("recorded_cost_is_not_edited", "recorded_cost", "false"),
     db_rules.on_delete("recorded_cost_is_kept", "recorded_cost", "false"),
-    // The shifts that have been approved or voided since the last closing. The trigger doesn't ask
-    // which weeks are closed, since every approval would then conflict with a closing.
+    // The shifts that have been approved or voided, until a closing deals with them. The trigger
+    // doesn't ask which weeks are closed, since it can't see a closing that it waited for.
     db.step(
       "create_shift_change",
       """
@@ -295,6 +295,65 @@ pub Migrations is db.Schema {
     db.step(
       "drop_department_name_key",
       "alter table department drop constraint department_name_key",
+    ),
+    // Whatever changes pay shares a lock, which a closing takes for itself. Locking the tables
+    // would do too, but a closing would then wait for their vacuums.
+    db.step(
+      "closing_holds_off_changes",
+      """
+        create function hold_off_changes() returns trigger language plpgsql as $$
+          begin
+            perform pg_advisory_xact_lock(hashtext(tg_table_schema || '.closing'));
+            return null;
+          end $$;
+        create trigger hold_off_changes after insert on closed_week
+        for each statement execute function hold_off_changes()
+        """,
+    ),
+    // A write that waits keeps a connection from everyone else. So it gives up once the closing is
+    // five seconds old, and its caller gets 503. Both times are Postgres's own, which in a scene
+    // `now()` isn't.
+    db.step(
+      "create_wait_for_closing",
+      """
+        create function wait_for_closing() returns trigger language plpgsql
+        set lock_timeout = '5s' as $$
+          declare
+            lock_id int = hashtext(tg_table_schema || '.closing');
+          begin
+            if pg_try_advisory_xact_lock_shared(lock_id) then return null; end if;
+            perform set_config('lock_timeout', greatest(1, ceil(1000 * extract(
+              epoch from closing.xact_start + interval '5s' - own.query_start)))::text, true)
+            from pg_locks held
+              join pg_stat_activity closing using (pid)
+              join pg_stat_activity own on own.pid = pg_backend_pid() and own.datid = held.database
+            where held.relation = 'closed_week'::regclass and held.mode = 'RowExclusiveLock'
+              and closing.xact_start is not null;
+            perform pg_advisory_xact_lock_shared(lock_id);
+            return null;
+          end $$
+        """,
+    ),
+    db.step(
+      "shift_change_waits_for_closing",
+      """
+        create trigger wait_for_closing before insert on shift_change
+        for each statement execute function wait_for_closing()
+        """,
+    ),
+    db.step(
+      "wage_rate_waits_for_closing",
+      """
+        create trigger wait_for_closing before insert or update or delete on wage_rate
+        for each statement execute function wait_for_closing()
+        """,
+    ),
+    db.step(
+      "overtime_rules_wait_for_closing",
+      """
+        create trigger wait_for_closing before insert or update or delete on overtime_rules
+        for each statement execute function wait_for_closing()
+        """,
     ),
   ]
 }

@@ -27,14 +27,16 @@ import ./timesheets
 // Only `price_week` sets a price, and it's proved to leave out any shift that isn't approved.
 claim never uses pricing.price except [timesheets.price_week]
 
-fn add_routes(edit router: access.Router) {
+fn add_routes(edit router: access.Router, for_closings: db.Database) {
+  from for_closings
+
   accounts.add_routes(edit router)
   departments.add_routes(edit router)
   policy.add_routes(edit router)
   rates.add_routes(edit router)
   shifts.add_routes(edit router)
   approvals.add_routes(edit router)
-  closing.add_routes(edit router)
+  closing.add_routes(edit router, for_closings)
   reports.add_routes(edit router)
   router.health("/healthz", () => true)
 }
@@ -59,6 +61,11 @@ fn main() {
   var opened = db.open_from_settings(db.all_serializable())
   opened.migrate<database.Migrations>()
 
+  // A closing is the exception, and takes locks instead. Closings take turns, so it needs few
+  // connections.
+  var for_closings = db.open_from_settings(db.all_read_committed())
+  for_closings.set_max_connections(4)
+
   // Up to four cores serve requests. They share what's created above, and the database's
   // connections. Each has its own copy of anything that's created inside this call
   // (`stet doc SERVICE.cores`).
@@ -70,7 +77,7 @@ fn main() {
         http_config,
         request => access.sign_in(request, admin_token),
         http.json_errors,
-        add_routes,
+        router => add_routes(edit router, for_closings),
       )
     }
   })

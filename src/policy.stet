@@ -59,9 +59,20 @@ fn set_calendar(payroll: Payroll, edit tx: Tx, choice: CalendarChoice) {
     """)
 }
 
-pub fn calendar(edit tx: Tx) -> Calendar {
-  choice = saved_choice(edit tx)
-    else fail error.conflict("payroll hasn't set the calendar", code: "no_calendar")
+pub fn calendar(edit tx: Tx) -> Calendar { calendar_of(saved_choice(edit tx)) }
+
+// For a closing. Another closing then waits for it, and so does a new calendar. That only begins
+// again, and so sees the closed week, if the row was written and not just locked.
+pub fn hold_calendar(payroll: Payroll, edit tx: Tx) -> Calendar {
+  calendar_of(
+    tx.execute_one<CalendarChoice>(
+      "update {access.calendar_for_payroll(payroll)} set time_zone = time_zone returning *"
+    )
+  )
+}
+
+fn calendar_of(saved: CalendarChoice?) -> Calendar {
+  choice = saved else fail error.conflict("payroll hasn't set the calendar", code: "no_calendar")
   Calendar.of(choice.time_zone, choice.week_starts_on) else panic("a saved time zone was checked")
 }
 

@@ -49,11 +49,11 @@ def new_key(has_keys):
 
 @contextlib.contextmanager
 def closing(week, stops_at, has_keys):
-    """Closes the week, which can't write to the table `stops_at` until the block has ended."""
+    """Closes the week, which can't get at the table `stops_at` until the block has ended."""
     sql("select setval('tries', 1, false)")
     command = ["psql", "-qAt", os.environ["DATABASE_URL"]]
     with subprocess.Popen(command, stdin=subprocess.PIPE, stdout=subprocess.PIPE, text=True) as holder:
-        print(f"begin; lock table {stops_at} in share mode; select 'held';", file=holder.stdin, flush=True)
+        print(f"begin; lock table {stops_at}; select 'held';", file=holder.stdin, flush=True)
         assert holder.stdout.readline() == "held\n"
         closed = pool.submit(server.send, "POST", "/closed-weeks", {"week": str(week)}, key=new_key(has_keys))
         wait_until(lambda: sql(WAITING) == "1")
@@ -106,13 +106,6 @@ def approval(pay):
     return "POST", f"/shifts/{shift['id']}/approve", None, supervisor
 
 
-def send_until_done(request, has_keys):
-    key = new_key(has_keys)
-    while (status := server.send(*request, key=key)[0]) == 503:
-        time.sleep(0.1)
-    assert status < 300, (request, status)
-
-
 def writes_that_change_no_pay(has_keys):
     """Returns the ids of the shifts that they leave pending."""
     withdrawn, rejected, *pending = pool.map(submit_for_2028, staff * 3, hours_in_2028, itertools.repeat(has_keys))
@@ -131,14 +124,14 @@ def writes_that_change_no_pay(has_keys):
 
 cases = list(itertools.product(
     [False, True],
-    ["closed_week", "rate_at_closing", "recorded_pay", "recorded_cost"],
+    ["closed_week", "rules_at_closing", "recorded_pay", "recorded_cost"],
     [new_rules, new_rate, no_rate, void, approval],
 ))
 
 with running() as server, ThreadPoolExecutor(6) as pool:
     supervisor = employer.set_up(server)[0]
     staff = [server.call("POST", f"/accounts/{employee}/token")["token"] for employee in range(2, 6)]
-    work(FIRST, len(cases) + 1)
+    work(FIRST, len(cases) + 2)
     close(server, FIRST)
     sql(COUNT_TRIES)
 
@@ -151,13 +144,27 @@ with running() as server, ThreadPoolExecutor(6) as pool:
         before = pay.earned(n + 1)
         with closing(week, stops_at, has_keys):
             pending += writes_that_change_no_pay(has_keys)
-            changed = pool.submit(send_until_done, change(pay), has_keys)
+            request, key = change(pay), new_key(has_keys)
+            changed = pool.submit(server.send, *request, key=key)
             wait_until(lambda: changed.done() or sql(WAITING) == "2")
-        changed.result()
+        status = changed.result()[0]
+        assert status in (200, 204, 503), (request, status)
+        if status == 503:
+            server.call(*request, key=key)
 
         # The closing has all of the change or none of it, and the next week has the rest.
         paid += cost(server, week)[0]
         assert paid in (before, pay.earned(n + 1)), (stops_at, change.__name__)
         assert paid + cost(server, week + WEEK)[1] == pay.earned(n + 1), (stops_at, change.__name__)
+
+    # More writes than there are connections arrive during a long closing. They're refused, so a read gets one.
+    week += WEEK
+    with closing(week, "recorded_cost", has_keys=True), ThreadPoolExecutor(40) as crowd:
+        request = new_rate(pay)
+        assert set(crowd.map(lambda _: server.send(*request)[0], range(200))) == {503}
+        server.call("GET", "/calendar")
+    assert cost(server, week + WEEK)[1] == 0
+    server.call(*request)
+    assert paid + cost(server, week)[0] + cost(server, week + WEEK)[1] == pay.earned(len(cases) + 2)
 
     assert sql("select id from shift where status = 'pending' order by id").split() == [str(each) for each in sorted(pending)]
