@@ -1761,6 +1761,25 @@ test "a supervisor's labor cost has their own adjustments, even for someone who 
   })
 }
 
+test "when someone's only shift moves to another department, both supervisors see their part" {
+  with_server(() => {
+    (hotel, sue, bea) = (open_hotel("2026-01-05", "20"), hire("sue"), hire("bea"))
+    appoint(sue, hotel.kitchen)
+    appoint(bea, hotel.bar)
+    id = hotel.approved(hotel.kitchen, "2026-02-02T08:00", 8h)
+    must_close("2026-02-02")
+    expect act(payroll(), "void", id).status() == 200
+    _ = hotel.approved(hotel.bar, "2026-02-02T08:00", 8h)
+
+    seen = [sue.client, bea.client, hotel.sam.client].map(reader => {
+      report = labor_cost("2026-02-09", "2026-02-09", reader)
+      fields_at(report, "overall.adjustment", ["minutes", "base"])
+    })
+
+    expect seen == ["-480 -160.00", "480 160.00", "0 0.00"]
+  })
+}
+
 fn second_week_costs(readers: [TestClient]) -> List<Text> {
   readers.map(reader => labor_cost("2026-02-09", "2026-02-09", reader).json_at("overall.total"))
 }
