@@ -343,16 +343,30 @@ pub fn payees_for_statements(user: User) -> Payees {
 
 pub fn payees_for_payroll(_: Payroll) -> Payees { Payees { ids: none } }
 
-// A department may have an adjustment for anyone who ever worked for it. So for a supervisor this
-// is everyone, and is for totals and not to show.
-pub fn payees_for_costs(user: User) -> Payees {
-  oversees_any = user.staff is not none or not user.supervised_ids.is_empty()
-  Payees { ids: if oversees_any { none } else { some([]) } }
+// A department may have an adjustment for anyone who has had a shift approved for it, even one
+// that's been voided. Their pay includes other departments', so it's for totals and not to show.
+pub fn payees_for_costs(user: User, edit tx: Tx) -> Payees {
+  if user.staff is not none { return Payees { ids: none } }
+
+  // It asks `shift_worked` for each next employee, where `distinct` would read all of their shifts.
+  ids = tx.all<Int>("""
+    with recursive staff (department_id, employee_id) as (
+      select id, 0::bigint from unnest({user.supervised_ids}::bigint[]) as supervised (id)
+      union all
+      select staff.department_id, next.employee_id from staff, lateral (
+        select shift.employee_id from {Shifts.rows()}
+        where shift.decided_by is not null and shift.status <> 'rejected'
+          and shift.department_id = staff.department_id and shift.employee_id > staff.employee_id
+        order by shift.employee_id limit 1) next)
+    select distinct employee_id from staff where employee_id > 0
+    """)
+  Payees { ids }
 }
 
 pub fn Payees.among(self, employee_ids: [Int]) -> Payees {
   ids = @ids else return Payees { ids: copy employee_ids }
-  Payees { ids: ids.filter(id => employee_ids.has(id)) }
+  wanted = Set.of(employee_ids)
+  Payees { ids: ids.filter(id => wanted.has(id)) }
 }
 
 fn Payees.rows_in<T: sql.Named>(self, take all: sql.Rows<T>) -> sql.Rows<T> {

@@ -355,5 +355,21 @@ pub Migrations is db.Schema {
         for each statement execute function wait_for_closing()
         """,
     ),
+    // The shifts that are approved or voided. If it said so plainly, Postgres might read all of it
+    // for one week's, whenever it believes that few are approved.
+    db.step(
+      "index_shift_worked",
+      """
+        create index concurrently if not exists shift_worked
+        on shift (department_id, employee_id) where decided_by is not null and status <> 'rejected'
+        """,
+    ),
+    db.step(
+      "index_shift_change_by_employee",
+      """
+        create index concurrently if not exists shift_change_by_employee
+        on shift_change (employee_id, starts_at)
+        """,
+    ),
   ]
 }

@@ -130,7 +130,7 @@ fn labor_cost_report(user: User, edit tx: Tx, _: Only<CostQuery>, query: CostQue
     }
 
     if any_closed is some(closed) and closed.is_followed_by(week) {
-      payees = access.payees_for_costs(user)
+      payees = access.payees_for_costs(user, edit tx)
       for changed in changes.since_closing(edit tx, calendar, closed, payees) {
         for _, adjustment in adjustments.for_week(edit tx, changed) { column.adjust(adjustment) }
       }
