@@ -10,6 +10,9 @@ limits src/main.stet
   only src/reports may use src/access.shifts_of_staff, src/access.payees_for_costs
   nobody may use db.unchecked
 
+  // Only a closing runs at read committed, since it takes the locks that that needs.
+  only src/main, src/closing may use db.Db.implement
+
   // The library's callers are signed in before a request's body arrives, and so may have lost their
   // token since. A route takes one of access.stet's.
   nobody may use http.SignedIn.admit, http.Staff.admit, http.MaybeStaff.admit
