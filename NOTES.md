@@ -1,7 +1,7 @@
 # Notes
 
 ## Open questions about the spec
-- Should a closed week's pay statement show a person's new name? The ticket on renaming says that reports show it for earlier work too, but doesn't mention closed weeks, and rule 11 says that their statements never change. So for now such a statement keeps the name that it had at the closing.
+None.
 
 ## Rules that must always hold
 1. Each minute that I've had approved is paid once: as regular time, daily overtime or weekly overtime.

@@ -88,7 +88,9 @@ Shifts, rates and rules can still be changed for a closed week. The difference i
 - **`total_due` is what to pay.** It's the statement's own `gross` plus its adjustments', and may be negative. The statement's other figures cover only its own week.
 - Each cell and total of the labor cost has an `adjustment`, with `minutes`, `base` and `premium`. Its money is in `total`, and not in the cell's own `base` or `premium`.
 
-With 5,000 employees, a closing took about 0.4 seconds, whether one week was closed before it or fifty, and recording their names has since added about 0.1. Only the weeks that have changed since the last closing are worked out again. When new rules changed a whole year for everyone, the carrying week's reports took 3 to 5 seconds, its pay report was 176 MB and needed up to 660 MB of memory, and closing it took 12 to 15 seconds. During a closing that long, a busy server may answer some other writes with 503, and they can be retried.
+With 5,000 employees, a closing took about 0.4 seconds, whether one week was closed before it or fifty, and recording their names has since added about 0.1. Only the weeks that have changed since the last closing are worked out again. When new rules changed a whole year for everyone, the carrying week's reports took 3 to 5 seconds, its pay report was 176 MB and needed up to 660 MB of memory, and closing it took 12 to 15 seconds, even with 120 shifts a second being submitted. A supervisor's labor cost only works out those who have worked for their departments, and took 0.2 seconds for 100 of them. Entering 1.6 million shifts for weeks before the first closed one slowed neither the open week's reports nor its closing.
+
+**Approvals, voids, and changes to rates or rules wait for a closing.** Once it has run for five seconds, they get 503 until it ends, and can be retried. Shifts can still be submitted. Each copy of the server has up to four database connections for closings, besides its usual 16.
 
 ## Whom it trusts
 - **Tokens outlast the clerk who issued them.** Payroll sees each token that it issues, so a clerk who kept one can still sign in as that person. When a clerk leaves, revoke their own token, and replace each that they issued with `POST /accounts/:id/token`. The service doesn't record who issued which, so if in doubt replace them all. Change `ADMIN_TOKEN` too, if they knew it.
@@ -129,7 +131,7 @@ The compiler also refuses a route that takes one of the server library's signed-
 
 **Checked on every call:** an employee's shifts reach the calculation in order, and don't overlap.
 
-**Checked by the database on every write:** an employee's pending and approved shifts never overlap. A shift begins as pending, and its employee, department and times never change. It's decided in the name of one of its department's supervisors, who isn't its employee. A decided shift isn't deleted, and its status only changes from approved to voided. A department that's added or renamed doesn't get a name that matches another's. Closed weeks follow one another with no gap. Neither they nor their recorded pay, names and costs are ever edited or deleted.
+**Checked by the database on every write:** an employee's pending and approved shifts never overlap. A shift begins as pending, and its employee, department and times never change. It's decided in the name of one of its department's supervisors, who isn't its employee. A decided shift isn't deleted, and its status only changes from approved to voided. A department that's added or renamed doesn't get a name that matches another's. Closed weeks follow one another with no gap. No shift is approved or voided, and no rate or rules change, while a closing is working out pay. Neither they nor their recorded pay, names and costs are ever edited or deleted.
 
 **Only tested:**
 - Finding the right shifts, rates, rules and local midnights, and reading whether a shift is approved.
@@ -137,6 +139,10 @@ The compiler also refuses a route that takes one of the server library's signed-
 - Which department gets an odd cent.
 - When a week may be closed, that its record is what its reports showed and reads back the same, and that nothing is added to it later.
 - Finding which closed weeks have changed and what was recorded for them, and that each adjustment reaches one statement and the labor cost once, even if a change races a closing. test/adjustments.py sends both to two copies of the server at once, and compares the pay and labor cost reports with a model.
+- That a closing isn't held up by work for other weeks, or restarted by other writes. test/backlog.py compares what it reads before and after each kind of backlog, and test/busy_closing.py stops closings partway and sends writes meanwhile.
+- That a supervisor's reports take effort in line with their own staff, which test/supervisors.py compares with payroll's.
+- That a multiplier or a margin that's left out of new rules is copied from the right entry.
+- That no report or list ignores part of a query. The test finds each route by itself.
 - That a new department's name, or one that's given by renaming, is trimmed and isn't blank.
 - That a renaming changes nothing but the name, and no closed statement, and that a department's former name is free once none has it. test/renames.py races renamings with each other, with new departments and with closings, on two copies of the server.
 - That a removal is refused just when it would leave an approved minute with no rate or rules, even if it races an approval. test/removals.py sends both to two copies of the server at once, and compares what happens with a model.
