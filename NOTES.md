@@ -26,41 +26,42 @@ None.
 For a closed week, rules 1 to 5 and 9 hold of the week taken together with its adjustments.
 
 ## Other rules
+These are the ones that neither SPEC.md nor README.md gives.
+
+### Shifts
 - A shift is whole minutes, lasts up to 168 hours, and is all paid. For an unpaid break, submit the time before and after it as two shifts.
-- A shift's minutes are those that really passed, so a night when the clocks change is an hour shorter or longer.
-- A shift is cut at midnight, so each minute counts toward the local day and week in which it's worked. 16:00 to 04:00 is 8 hours of one day and 4 of the next.
-- The whole week's hours share a daily premium. Daily and weekly premiums go into one pot for each employee and week, so a department shares in a long day that it had no part of.
-- An employee has one hourly rate on any day, whatever the department. A minute is priced at its own day's rate, even if it's overtime and the rate changed in midweek.
-- A week that isn't closed is worked out when it's asked for, so a late approval, a voided shift or a backdated rate or threshold changes it. That includes every week before the first closed one, which can never be closed and makes no adjustments.
-- An empty week can be closed, and so can one with pending shifts. Nothing reopens a week.
-- An approval, a void, or a change to a rate or the rules waits for a closing that's under way, whichever week it's for. Once the closing is five seconds old, those get 503 until it ends.
-- Adjustments go into the week after the last closed one, however long ago that was. They follow every change until that week is closed too.
-- A late shift can create overtime in its own week, and move other departments' shares of that premium. Its minutes never count toward the thresholds of the week that carries it.
-- An adjustment leaves out a charge whose figures are all zero, and is itself left out if it has only zeros and no charges. So moving hours to another department makes one with a gross of 0.00.
-- Someone with adjustments and no approved time in the week gets a statement with zeros and no lines.
-- A negative `total_due` stays in its week. It isn't taken from a later one.
-- The overtime report and the warnings describe the work, so they're worked out afresh even for a closed week, and leave out adjustments.
-- Supervisors may see what their staff cost. The overtime report also shows them such an employee's whole premium, and every other department's part.
-- Dates and times are in the years 2000 to 2999.
-- Anyone may submit a shift to any department, and may do so in advance, which lets the warnings see a planned week.
-- An employee can have 1,000 shifts pending at once.
+- A shift is cut at midnight, so each minute counts toward the local day and week in which it's worked. 16:00 to 04:00 is 8 hours of one day and 4 of the next. Its minutes are those that really passed, so a night when the clocks change is an hour shorter or longer.
+- Anyone may submit a shift to any department, and may do so in advance, which lets the warnings see a planned week. An employee can have 1,000 pending at once.
 - A shift can't be approved until it has ended, and payroll has set the calendar, rules for its week and a rate for its first day.
-- A shift can't be edited. Withdraw, reject or void it, which frees its time, and submit another.
-- Being in payroll doesn't let anyone approve a shift. But payroll appoints supervisors and issues every token, so it's trusted.
-- Once a rate or a date's overtime rules are removed, everything is as if that date had never had an entry, in past weeks too, though a closed week gets an adjustment instead. An entry that it had replaced doesn't come back.
+- Withdrawing, rejecting or voiding a shift frees its time, so a wrong one is corrected by submitting another.
+
+### Rates and overtime rules
+- An employee has one hourly rate on any day, whatever the department. It's from 0.01 to 100,000.00, in the one currency, and a multiplier is from 1.00 to 10.00.
 - A multiplier or a margin that's left out of new rules is copied once, so changing or removing the entry that it came from doesn't alter it. It can come from a midweek entry that hasn't yet applied to any week. Null isn't a way to leave one out, and is refused.
-- Only an approved shift prevents a removal. A pending one may be left with no rate or rules, and then can't be approved. The warnings for a week with no rules are refused with `no_overtime_rules`.
-- A rate is from 0.01 to 100,000.00, and a multiplier from 1.00 to 10.00. There's one currency.
-- A week's gross pay and base are each rounded once for an employee, and half a cent rounds up. The premium is gross pay less the base.
+- Once a rate or a date's overtime rules are removed, everything is as if that date had never had an entry, in past weeks too. An entry that it had replaced doesn't come back. A pending shift may be left with no rate or rules.
+
+### Charges
+- Daily and weekly premiums go into one pot for each employee and week, which the whole week's hours share. So a department shares in a long day that it had no part of.
 - For each employee and week, a department's base starts as the cost of its own minutes, rounded down, and its premium as its share by minutes, rounded down. The cents that remain of each go one each to the largest fractions of a cent, and in a tie to the lowest id.
-- A day stops being reported as approaching its threshold once it's over.
-- A supervisor is warned of those who have a pending or approved shift in one of their departments that week. The warning counts every department's hours.
-- A query's names are case-sensitive, and one with no `=` has an empty value. If several are unknown or empty, the first is the `field`. `GET /calendar`, `GET /shifts/:id` and the writes aren't reports or lists, and ignore a query.
+
+### Closed weeks and adjustments
+- An empty week can be closed, and so can one with pending shifts.
+- A week that isn't closed is worked out when it's asked for, so a late approval, a void or a backdated rate or threshold changes it. That includes every week before the first closed one, which can never be closed and makes no adjustments.
+- Adjustments go into the week after the last closed one, however long ago that was, and follow every change until it's closed too. Their minutes never count toward its thresholds, though a late shift can create overtime in its own week and move other departments' shares of that premium.
+- An adjustment leaves out a charge that's all zeros, and is itself left out if it has only zeros and no charges. So moving hours to another department makes one with a gross of 0.00.
+- Someone with adjustments and no approved time in the week gets a statement with zeros and no lines. If its `total_due`, or any other, is negative, that isn't taken from a later week.
+
+### Reports
+- The overtime report and the warnings describe the work, so they're worked out afresh even for a closed week, and leave out adjustments.
 - The labor cost report takes up to 366 days, and widens them to whole weeks. A supervisor's totals cover only their departments, and include those departments' adjustments even for someone who no longer works there.
-- A new department's name, and any name that's given by renaming, loses the white space at its ends, and then has to have 1 to 100 characters. White space is Unicode's, so it includes tabs, line breaks and no-break spaces.
-- Two departments' names match if they differ only by white space at the ends and the case of A to Z. So "Café" and "CAFÉ" are two names. Older departments whose names match, or are blank or padded, keep them until they're renamed.
-- While older departments share a name, renaming one of them to any spelling of it is refused, even the spelling that it has. The name is free once the last of them has another.
-- A closed week's statements keep the names that people had at its closing. Everything else shows today's names, including that week's labor cost, overtime report and warnings, and an open statement that adjusts it.
+- The overtime report shows a supervisor their employee's whole premium, and every other department's part of it.
+- A supervisor is warned of those who have a pending or approved shift in one of their departments that week, and the warning counts every department's hours. A day stops being reported as approaching its threshold once it's over. The warnings for a week with no rules are refused with `no_overtime_rules`.
+
+### Accounts and names
 - Accounts and departments can't be removed, and a role can't be changed. Revoking a token ends someone's access, and leaves their shifts and pay. `ADMIN_TOKEN` ends only when that setting changes.
-- A token outlasts the payroll clerk who issued it.
-- An account's requests aren't limited.
+- A name has 1 to 100 characters, once any trimming is done. White space is Unicode's, so it includes tabs, line breaks and no-break spaces. A new account's name isn't trimmed.
+- "Café" and "CAFÉ" are two departments' names. An older database may have departments whose names match, or are blank or padded. While several share a name, none can be renamed to any spelling of it, even the one that it has. The name is free once the last of them has another.
+
+### Requests
+- Dates and times are in the years 2000 to 2999.
+- A query's names are case-sensitive, and one with no `=` has an empty value. If several are unknown or empty, the first is the `field`. A route that isn't a report or a list ignores a query.

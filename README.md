@@ -90,9 +90,10 @@ Shifts, rates and rules can still be changed for a closed week. The difference i
 
 With 5,000 employees, a closing took about 0.4 seconds, whether one week was closed before it or fifty, and recording their names has since added about 0.1. Only the weeks that have changed since the last closing are worked out again. When new rules changed a whole year for everyone, the carrying week's reports took 3 to 5 seconds, its pay report was 176 MB and needed up to 660 MB of memory, and closing it took 12 to 15 seconds, even with 120 shifts a second being submitted. A supervisor's labor cost only works out those who have worked for their departments, and took 0.2 seconds for 100 of them. Entering 1.6 million shifts for weeks before the first closed one slowed neither the open week's reports nor its closing.
 
-**Approvals, voids, and changes to rates or rules wait for a closing.** Once it has run for five seconds, they get 503 until it ends, and can be retried. Shifts can still be submitted. Each copy of the server has up to four database connections for closings, besides its usual 16.
+**Approvals, voids, and changes to rates or rules wait for a closing,** whichever week they're for. Once it has run for five seconds, they get 503 until it ends, and can be retried. Shifts can still be submitted. Each copy of the server has up to four database connections for closings, besides its usual 16.
 
 ## Whom it trusts
+- **Payroll is trusted.** Being in payroll doesn't let anyone approve a shift, but payroll appoints the supervisors and issues every token.
 - **Tokens outlast the clerk who issued them.** Payroll sees each token that it issues, so a clerk who kept one can still sign in as that person. When a clerk leaves, revoke their own token, and replace each that they issued with `POST /accounts/:id/token`. The service doesn't record who issued which, so if in doubt replace them all. Change `ADMIN_TOKEN` too, if they knew it.
 - **Requests aren't limited.** An account can send as many as it likes, and each write with an idempotency key is kept for a day, so a runaway script can fill the database. Revoking its token stops it.
 
