@@ -1,25 +1,15 @@
-// These tests run the real server beside an empty database, on a simulated network and clock. The
-// clock starts on Monday 2027-03-01, just after 09:00 UTC.
+// The scenes. scenes/helpers/ has what they share.
 import json
-import keys { FakeKeys }
 import sql
 import tasks
 import time
 import server/access_test { Customer }
-import server/db { Schema }
 import server/scenarios { Reply, TestClient, anonymous, as_user }
 import server/test_db
 import server/two_worlds
+import ./scenes/helpers/server { admin_token, refusal_of, with_database_before, with_server }
 
 with scenarios
-
-const admin_token: Str = "the admin's token for tests"
-
-// The test database accepts any client, so its password is empty.
-with Keys, KeyChecks =
-  FakeKeys.with_keys([("DATABASE_URL", "".bytes), ("ADMIN_TOKEN", admin_token.bytes)])
-
-fn with_server(scene: fn()) { test_db.run(main, database.Migrations.steps, scene) }
 
 fn with_token(name: Str, token: Str) -> TestClient {
   as_user(name).with_header("authorization", "Bearer {token}")
@@ -215,12 +205,11 @@ test "of several clerks who enter one department at once, just one adds it" {
 }
 
 test "a database that has twin departments opens, keeps their names and takes no more" {
-  before_the_rule = database.Migrations.steps[..16]
   old: Sql = """
     insert into department (name)
     values ('Kitchen '), ('kitchen'), ('Kitchen'), ('   '), (' '), (chr(160) || 'Bar' || chr(9))
     """
-  test_db.run(main, before_the_rule, inserts: [old], () => {
+  with_old_departments(old, () => {
     for name in ["Kitchen", "kitchen", "KITCHEN", "bar"] {
       expect outcome(post_department(name)) == "409 name_taken"
     }
@@ -599,7 +588,7 @@ test "an employee can have 1,000 shifts waiting, and no more" {
     select 1, 1, to_timestamp(1700000040 + n * 60), to_timestamp(1700000100 + n * 60)
     from generate_series(1, 999) n
     """
-  test_db.run(main, database.Migrations.steps, inserts: [waiting], () => {
+  with_server(inserts: [waiting], () => {
     admin = Person { id: 1, client: payroll() }
     expect submit(admin, 1, at("2027-02-01T09:00"), 8h).status() == 201
     expect submit(admin, 1, at("2027-02-02T09:00"), 8h).text_at("code") == "too_many_pending"
@@ -717,17 +706,6 @@ test "an approval and a new calendar can't both get through" {
 
     expect statuses.sorted() == [200, 409] or statuses.sorted() == [204, 409]
   })
-}
-
-// Sends a statement straight to the database, and returns the constraint or rule that refused it.
-fn refusal_of(statement: sql.Statement) -> Text {
-  with db.Pool = db.new_pool(), Db = test_db.of_scene() {
-    db.transaction(tx => tx.execute(statement)) catch e {
-      return if e.cause is :constraint(name) | :duplicate(name) { copy name } else { "{e}" }
-    }
-  }
-
-  "it wasn't refused"
 }
 
 test "the database itself refuses a wrong decision" {
@@ -1493,7 +1471,6 @@ fn first_week_as_seen_by(reader: TestClient) -> Text {
 }
 
 test "a database from before weeks could be closed has none closed, and its shifts can be adjusted" {
-  before_closing = database.Migrations.steps[..17]
   old: Sql = """
     insert into calendar (time_zone, week_starts_on) values ('UTC', 'monday');
     insert into overtime_rules values ('2026-01-05', 480, 2400, 1.5, 1.5, 60, 240);
@@ -1505,7 +1482,7 @@ test "a database from before weeks could be closed has none closed, and its shif
     values (2, 1, '2026-02-02 08:00Z', '2026-02-02 16:00Z');
     update shift set status = 'approved', decided_by = 1
     """
-  test_db.run(main, before_closing, inserts: [old], () => {
+  with_database_before("create table closed_week", [old], () => {
     expect payroll().get("/closed-weeks").json_at("items") == "[]"
     expect pay("2026-02-02").json_at("closed") == "false"
     must_close("2026-02-02")
@@ -1552,7 +1529,7 @@ fn with_weeks_closed_before_names_were_recorded(scene: fn()) {
         'premium', 0))), '[]'
     from (values (date '2026-02-02', 0, 1), ('2026-02-02', 7, -1)) as paid (week, days, sign)
     """
-  test_db.run(main, database.Migrations.steps[..29], inserts: [first, second], scene)
+  with_database_before("create table recorded_name", [first, second], scene)
 }
 
 test "weeks that were closed before names were recorded keep theirs" {
@@ -2114,7 +2091,7 @@ test "of a renaming and a new department with one name at once, just one happens
 
 // Opens a database from before matching names were refused.
 fn with_old_departments(insert: Sql, scene: fn()) {
-  test_db.run(main, database.Migrations.steps[..16], inserts: [insert], scene)
+  with_database_before("create unique index department_named_once", [insert], scene)
 }
 
 test "a name that older departments share is taken until the last of them is renamed" {
