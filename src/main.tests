@@ -1,111 +1,23 @@
 // The scenes. scenes/helpers/ has what they share.
-import json
 import sql
 import tasks
 import time
 import server/access_test { Customer }
-import server/scenarios { Reply, TestClient, anonymous, as_user }
+import server/scenarios { Reply, TestClient, anonymous }
 import server/test_db
 import server/two_worlds
-import ./scenes/helpers/server { admin_token, refusal_of, with_database_before, with_server }
+import ./scenes/helpers/hotels {
+  Hotel, five_days_in_kitchen, open_hotel, paid_with_saturday_pending, saturday_approved_late,
+}
+import ./scenes/helpers/requests {
+  Person, act, add_department, appoint, at, close, department_names, eight_and_forty, fields_at,
+  has_no_statements, hire, labor_cost, must_close, name_on_statement, outcome, overtaken, pay,
+  payroll, post_department, remove_rate, remove_rules, rename, set_calendar, set_rate, set_rules,
+  submit, total_due, with_token,
+}
+import ./scenes/helpers/server { refusal_of, with_database_before, with_server }
 
 with scenarios
-
-fn with_token(name: Str, token: Str) -> TestClient {
-  as_user(name).with_header("authorization", "Bearer {token}")
-}
-
-fn payroll() -> TestClient { with_token("admin", admin_token) }
-
-data Person { id: Int, client: TestClient }
-
-fn hire(name: Str, role: Str = "employee") -> Person {
-  body = json.object().text("name", name).text("role", role).finish()
-  id = payroll().post("/accounts", body).int_at("id")
-  token = payroll().post("/accounts/{id}/token", "").text_at("token")
-  Person { id, client: with_token(name, token) }
-}
-
-fn post_department(name: Str) -> Reply {
-  payroll().post("/departments", json.object().text("name", name).finish())
-}
-
-fn add_department(name: Str) -> Int { post_department(name).int_at("id") }
-
-fn department_names() -> List<Text> {
-  reply = payroll().get("/departments")
-  List.filled_by(reply.int_at("items.size"), i => reply.text_at("items.{i}.name"))
-}
-
-fn appoint(person: Person, department_id: Int) {
-  expect payroll().put("/departments/{department_id}/supervisors/{person.id}", "").status() == 204
-}
-
-fn set_calendar(time_zone: Str = "UTC", week_starts_on: Str = "monday") -> Reply {
-  body = json.object().text("time_zone", time_zone).text("week_starts_on", week_starts_on).finish()
-  payroll().put("/calendar", body)
-}
-
-const eight_and_forty: Str = `{"daily_threshold_minutes":480,"weekly_threshold_minutes":2400}`
-
-fn set_rules(effective_on: Str, body: Str = eight_and_forty) {
-  expect payroll().put("/overtime-rules/{effective_on}", body).status() == 204
-}
-
-fn set_rate(person: Person, effective_on: Str, hourly_rate: Str) -> Reply {
-  payroll().put("/accounts/{person.id}/rates/{effective_on}", "\{\"hourly_rate\":{hourly_rate}}")
-}
-
-fn remove_rules(effective_on: Str) -> Reply { payroll().delete("/overtime-rules/{effective_on}") }
-
-fn remove_rate(person: Person, effective_on: Str) -> Reply {
-  payroll().delete("/accounts/{person.id}/rates/{effective_on}")
-}
-
-// Returns the status, and after it the code if it's 409.
-fn outcome(reply: Reply) -> Text {
-  if reply.status() == 409 { "409 {reply.text_at("code")}" } else { "{reply.status()}" }
-}
-
-fn at(text: Str) -> Moment { time.parse("{text}:00Z") else panic("that's a time") }
-
-fn submit(person: Person, department_id: Int, starts_at: Moment, length: Duration) -> Reply {
-  body = json.object()
-    .int("department_id", department_id)
-    .text("starts_at", "{starts_at}")
-    .text("ends_at", "{starts_at + length}")
-  person.client.post("/shifts", body.finish())
-}
-
-fn act(client: TestClient, action: Str, shift_id: Int) -> Reply {
-  client.post("/shifts/{shift_id}/{action}", "")
-}
-
-// Sam supervises all three departments. Overtime begins after 8 hours in a day or 40 in a week, and
-// weeks start on Monday in UTC.
-data Hotel { ann: Person, sam: Person, kitchen: Int, bar: Int, desk: Int }
-
-// The rules and Ann's rate both begin on `since`.
-fn open_hotel(since: Str = "2027-01-04", rate: Str = "30") -> Hotel {
-  (ann, sam) = (hire("ann"), hire("sam"))
-  ids = ["Kitchen", "Bar", "Desk"].map(name => add_department(name))
-  for id in ids { appoint(sam, id) }
-  expect set_calendar().status() == 204
-  set_rules(since)
-  expect set_rate(ann, since, rate).status() == 204
-  Hotel { ann, sam, kitchen: ids[0], bar: ids[1], desk: ids[2] }
-}
-
-// Submits a shift of Ann's, and returns its id.
-fn Hotel.pending(self, department_id: Int, start: Str, length: Duration) -> Int {
-  submit(@ann, department_id, at(start), length).int_at("id")
-}
-
-fn Hotel.approved(self, department_id: Int, start: Str, length: Duration) -> Int {
-  id = @pending(department_id, start, length)
-  expect act(@sam.client, "approve", id).status() == 200
-  id
-}
 
 // ## Accounts and departments
 
@@ -252,20 +164,6 @@ test "an employee sees only their own account, until their token is revoked" {
     expect payroll().delete("/accounts/{ann.id}/token").status() == 204
     expect ann.client.get("/accounts").status() == 401
   })
-}
-
-// Makes another call between a request's headers and the end of its body. That takes just a second,
-// since the library signs a slower request in again.
-fn overtaken(client: TestClient, method: Str, path: Str, meanwhile: fn() -> Reply) -> Reply {
-  (other, reply) = tasks.all(
-    () => {
-      scenarios.wait(500ms)
-      meanwhile()
-    },
-    () => client.with_slow_body(1s).call(method, path, `{    }`),
-  )
-  expect other.status() < 300
-  reply
 }
 
 test "a clerk whose token is revoked can't get another by holding a request open" {
@@ -757,20 +655,6 @@ test "the database refuses a shift that skips its approval, or changes on the wa
 
 // ## Pay statements
 
-// Returns the regular, daily and weekly minutes of Ann's week, and her gross pay.
-fn Hotel.statement(self, week: Str) -> Text {
-  reply = @ann.client.get("/reports/pay?week={week}")
-  fields = ["regular_minutes", "daily_overtime_minutes", "weekly_overtime_minutes", "gross"]
-  fields.map(field => reply.json_at("statements.0.{field}")).join(" ")
-}
-
-// Ann works three days in the kitchen, two at the bar, and then Saturday at the desk.
-fn Hotel.work_six_days(self) {
-  for i, id in [@kitchen, @kitchen, @kitchen, @bar, @bar, @desk] {
-    _ = @approved(id, "2027-02-0{i + 1}T09:00", 8h)
-  }
-}
-
 test "a statement classifies and prices the week, and charges it to departments" {
   with_server(() => {
     hotel = open_hotel()
@@ -896,11 +780,6 @@ test "the longest shift is paid down to its last minute, in the next week" {
 }
 
 // ## Odd cents
-
-// Returns the JSON of some fields of the object at `path`, with spaces between.
-fn fields_at(reply: Reply, path: Str, fields: [Str]) -> Text {
-  fields.map(field => reply.json_at("{path}.{field}")).join(" ")
-}
 
 test "every report has gross pay to the nearest cent, and the premium that's left after the base" {
   with_server(() => {
@@ -1312,10 +1191,6 @@ test "every report and list takes its own names, and refuses any other part of a
 
 // ## Closing a week
 
-fn close(week: Str, client: TestClient = payroll()) -> Reply {
-  client.post("/closed-weeks", json.object().text("week", week).finish())
-}
-
 test "payroll closes a week by any of its dates, and anyone signed in can list those" {
   with_server(() => {
     (hotel, clerk) = (open_hotel(), hire("clerk", "payroll"))
@@ -1408,27 +1283,6 @@ test "the database itself refuses to reopen a week, or to skip one" {
 
 // ## A closed week's record
 
-// Ann earns 20.00, and works in the kitchen from Monday 2 February 2026 to Friday. Those are shifts
-// 1 to 5.
-fn five_days_in_kitchen() -> Hotel {
-  hotel = open_hotel("2026-01-05", "20")
-  for day in 2..=6 {
-    _ = hotel.approved(hotel.kitchen, "2026-02-0{day}T08:00", 8h)
-  }
-
-  hotel
-}
-
-fn must_close(week: Str) { expect outcome(close(week)) == "201" }
-
-fn pay(week: Str, reader: TestClient = payroll()) -> Reply {
-  reader.get("/reports/pay?week={week}")
-}
-
-fn labor_cost(from: Str, to: Str, reader: TestClient = payroll()) -> Reply {
-  reader.get("/reports/labor-cost?from={from}&to={to}")
-}
-
 test "closing a week changes nothing in its reports but `closed`, and nor does anything later" {
   with_server(() => {
     (hotel, sue, bo) = (five_days_in_kitchen(), hire("sue"), hire("bo"))
@@ -1507,10 +1361,6 @@ test "the database itself refuses to change a closed week's record" {
   })
 }
 
-fn name_on_statement(week: Str, reader: TestClient = payroll()) -> Text {
-  pay(week, reader).text_at("statements.0.name")
-}
-
 // Ann was paid for the first week, and the second has only the adjustment that took it back.
 fn with_weeks_closed_before_names_were_recorded(scene: fn()) {
   first: Sql = """
@@ -1542,28 +1392,6 @@ test "weeks that were closed before names were recorded keep theirs" {
 }
 
 // ## Adjustments
-
-// Ann's five days have been paid, at 800.00. Shift 6 is hers at the bar on the 7th, and is pending.
-fn paid_with_saturday_pending() -> Hotel {
-  hotel = five_days_in_kitchen()
-  expect hotel.pending(hotel.bar, "2026-02-07T08:00", 8h) == 6
-  must_close("2026-02-02")
-  hotel
-}
-
-// Saturday is then approved, and Ann works another five days in the kitchen.
-fn saturday_approved_late() -> Hotel {
-  hotel = paid_with_saturday_pending()
-  expect act(hotel.sam.client, "approve", 6).status() == 200
-  for day in 9..=13 {
-    _ = hotel.approved(hotel.kitchen, "2026-02-{day.zero_pad(2)}T08:00", 8h)
-  }
-
-  hotel
-}
-
-fn total_due(week: Str) -> Text { pay(week).json_at("statements.0.total_due") }
-fn has_no_statements(week: Str) -> Bool { pay(week).json_at("statements") == "[]" }
 
 // Each is its week, its three classes of minutes, its base, premium and gross, and then its
 // charges.
@@ -1869,10 +1697,6 @@ test "a closed week outlasts its shifts, its rate, its rules and a restart" {
 }
 
 // ## Renaming
-
-fn rename(path: Str, name: Str, client: TestClient = payroll()) -> Reply {
-  client.patch(path, json.object().text("name", name).finish())
-}
 
 // Ann Lee is account 2. Accounts 3 and 4 supervise the Kitchen and the Bar, which are departments 1
 // and 2.
