@@ -7,13 +7,14 @@ import server/scenarios { Reply, TestClient, anonymous }
 import server/test_db
 import server/two_worlds
 import ./scenes/helpers/hotels {
-  Hotel, five_days_in_kitchen, open_hotel, paid_with_saturday_pending, saturday_approved_late,
+  Hotel, first_week_reports, five_days_in_kitchen, open_hotel, paid_with_saturday_pending,
+  saturday_approved_late,
 }
 import ./scenes/helpers/requests {
   Person, act, add_department, appoint, at, close, department_names, eight_and_forty, fields_at,
   has_no_statements, hire, labor_cost, must_close, name_on_statement, outcome, overtaken, pay,
   payroll, post_department, remove_rate, remove_rules, rename, set_calendar, set_rate, set_rules,
-  submit, total_due, with_token,
+  shown_to, submit, total_due, with_token,
 }
 import ./scenes/helpers/server { refusal_of, with_database_before, with_server }
 
@@ -696,7 +697,12 @@ test "a shift that isn't approved changes no report of money, whoever reads it" 
     appoint(sue, spa)
     hotel.work_six_days()
     readers = [payroll(), hotel.ann.client, hotel.sam.client, sue.client]
-    before = readers.map(reader => reports_of_money(reader))
+    reports_of_money = [
+      "/reports/pay?week=2027-02-01",
+      "/reports/overtime?week=2027-02-01",
+      "/reports/labor-cost?from=2027-02-01&to=2027-02-07",
+    ]
+    before = shown_to(readers, reports_of_money)
 
     // Each would make a long day, and Sue's department has nothing else.
     for i, id in [hotel.kitchen, spa] {
@@ -709,17 +715,7 @@ test "a shift that isn't approved changes no report of money, whoever reads it" 
       expect act(payroll(), "void", voided).status() == 200
     }
 
-    expect readers.map(reader => reports_of_money(reader)) == before
-  })
-}
-
-fn reports_of_money(reader: TestClient) -> List<Text> {
-  [
-    "pay?week=2027-02-01", "overtime?week=2027-02-01", "labor-cost?from=2027-02-01&to=2027-02-07",
-  ].map(path => {
-    reply = reader.get("/reports/{path}")
-    expect reply.status() == 200
-    reply.body
+    expect shown_to(readers, reports_of_money) == before
   })
 }
 
@@ -1290,38 +1286,21 @@ test "closing a week changes nothing in its reports but `closed`, and nor does a
     _ = hotel.approved(hotel.bar, "2026-02-07T08:00", 601m)
     late = hotel.pending(hotel.desk, "2026-02-08T08:00", 8h)
     readers = [payroll(), hotel.ann.client, hotel.sam.client, sue.client, bo.client]
-    before = readers.map(
-      reader => first_week_as_seen_by(reader).replace(`"closed":false`, `"closed":true`)
-    )
+    before = shown_to(readers, first_week_reports)
+      .map(shown => shown.replace(`"closed":false`, `"closed":true`))
 
     must_close("2026-02-02")
-    expect readers.map(reader => first_week_as_seen_by(reader)) == before
+    expect shown_to(readers, first_week_reports) == before
 
     expect act(hotel.sam.client, "approve", late).status() == 200
     expect act(payroll(), "void", 1).status() == 200
     expect set_rate(hotel.ann, "2026-02-03", "31").status() == 204
     set_rules("2026-02-02", `{"daily_threshold_minutes":60,"weekly_threshold_minutes":null}`)
-    expect readers.map(reader => first_week_as_seen_by(reader)) == before
+    expect shown_to(readers, first_week_reports) == before
 
     must_close("2026-02-09")
-    expect readers.map(reader => first_week_as_seen_by(reader)) == before
+    expect shown_to(readers, first_week_reports) == before
   })
-}
-
-// Accounts 2 and 3 are Ann and Sam.
-fn first_week_as_seen_by(reader: TestClient) -> Text {
-  [
-    "pay?week=2026-02-02",
-    "pay?week=2026-02-02&employee_id=2",
-    "pay?week=2026-02-02&employee_id=3",
-    "labor-cost?from=2026-02-02&to=2026-02-02",
-  ]
-    .map(path => {
-      reply = reader.get("/reports/{path}")
-      expect reply.status() == 200
-      reply.body
-    })
-    .join("\n")
 }
 
 test "a database from before weeks could be closed has none closed, and its shifts can be adjusted" {
@@ -1698,30 +1677,24 @@ test "a closed week outlasts its shifts, its rate, its rules and a restart" {
 
 // ## Renaming
 
-// Ann Lee is account 2. Accounts 3 and 4 supervise the Kitchen and the Bar, which are departments 1
-// and 2.
-data Inn { ann: Person, chef: Person, barman: Person }
-
-// Ann works five days in the Kitchen from Monday 2 February 2026, and Saturday in the Bar.
-fn open_inn() -> Inn {
-  (ann, chef, barman) = (hire("Ann Lee"), hire("chef"), hire("barman"))
-  appoint(chef, add_department("Kitchen"))
-  appoint(barman, add_department("Bar"))
-  expect set_calendar().status() == 204
-  set_rules("2026-01-05")
-  expect set_rate(ann, "2026-01-05", "20").status() == 204
-  for day in 2..=7 {
-    (department_id, supervisor) = if day < 7 { (1, chef) } else { (2, barman) }
-    id = submit(ann, department_id, at("2026-02-0{day}T08:00"), 8h).int_at("id")
-    expect act(supervisor.client, "approve", id).status() == 200
-  }
-
-  Inn { ann, chef, barman }
+// Ann works five days in the kitchen, and Saturday 7 February at the bar, as shift 6.
+fn six_days_in_two_departments() -> Hotel {
+  hotel = five_days_in_kitchen()
+  _ = hotel.approved(hotel.bar, "2026-02-07T08:00", 8h)
+  hotel
 }
 
-// Returns the status and body of each list and report, as each person sees it.
-fn Inn.everything_shown(self) -> List<Text> {
-  paths = [
+// Returns Ann and Sam, and new supervisors of the kitchen and of the bar, who are accounts 4 and 5.
+fn everyone_at(hotel: Hotel) -> List<TestClient> {
+  (sue, bea) = (hire("sue"), hire("bea"))
+  appoint(sue, hotel.kitchen)
+  appoint(bea, hotel.bar)
+  [hotel.ann.client, hotel.sam.client, sue.client, bea.client]
+}
+
+// Each list and report, as payroll and those people see it.
+fn everything_shown(people: [TestClient]) -> List<Text> {
+  shown_to([payroll()] + people, [
     "/accounts",
     "/accounts/2/rates",
     "/departments",
@@ -1730,27 +1703,24 @@ fn Inn.everything_shown(self) -> List<Text> {
     "/reports/labor-cost?from=2026-02-02&to=2026-02-09",
     "/reports/overtime?week=2026-02-02",
     "/reports/warnings?week=2026-02-02",
-  ]
-  [payroll(), @ann.client, @chef.client, @barman.client].flat_map(reader => paths.map(path => {
-    reply = reader.get(path)
-    "{path} {reply.status()} {reply.body}"
-  }))
+  ])
 }
 
 test "a person's new name is in the lists and reports, and nothing else changes" {
   with_server(() => {
-    inn = open_inn()
-    expected = inn.everything_shown().map(shown => shown.replace("Ann Lee", "Ann Park"))
+    hotel = six_days_in_two_departments()
+    people = everyone_at(hotel)
+    expected = everything_shown(people).map(shown => shown.replace(`"ann"`, `"Ann Park"`))
     renamed = rename("/accounts/2", " Ann Park ")
     expect renamed.status() == 200
     expect renamed.body == `{"id":2,"name":"Ann Park","role":"employee"}`
-    expect inn.everything_shown() == expected
+    expect everything_shown(people) == expected
 
     scenarios.kill()
     scenarios.start([])
-    expect inn.everything_shown() == expected
+    expect everything_shown(people) == expected
     expect payroll().get("/accounts").text_at("items.1.name") == "Ann Park"
-    expect fields_at(pay("2026-02-02", inn.ann.client), "statements.0", ["name", "gross"])
+    expect fields_at(pay("2026-02-02", hotel.ann.client), "statements.0", ["name", "gross"])
       == `"Ann Park" 1040.00`
     for report in ["overtime", "warnings"] {
       reply = payroll().get("/reports/{report}?week=2026-02-02")
@@ -1761,12 +1731,10 @@ test "a person's new name is in the lists and reports, and nothing else changes"
 
 test "only payroll renames, and a request that's refused changes nothing" {
   with_server(() => {
-    (inn, list) = (open_inn(), each("/accounts", "/departments"))
-    before = inn.everything_shown()
-    for person in [inn.ann, inn.chef, inn.barman] {
-      for id in [2, 99] {
-        expect rename("{list}/{id}", "Park", person.client).status() == 403
-      }
+    (people, list) = (everyone_at(six_days_in_two_departments()), each("/accounts", "/departments"))
+    before = everything_shown(people)
+    for person in people {
+      for id in [2, 99] { expect rename("{list}/{id}", "Park", person).status() == 403 }
     }
 
     expect rename("{list}/2", "Park", anonymous()).status() == 401
@@ -1787,13 +1755,13 @@ test "only payroll renames, and a request that's refused changes nothing" {
       expect payroll().patch("{list}/2", body).status() == 400
     }
 
-    expect inn.everything_shown() == before
+    expect everything_shown(people) == before
   })
 }
 
 test "a new name may have 100 characters, besides the white space at its ends" {
   with_server(() => {
-    _ = open_inn()
+    _ = six_days_in_two_departments()
     path = each("/accounts/2", "/departments/2")
     for name in ["x".repeat(100), "é".repeat(100), "x"] {
       expect rename(path, " {name} ").text_at("name") == name
@@ -1804,29 +1772,26 @@ test "a new name may have 100 characters, besides the white space at its ends" {
 
 test "people may share a name, and the admin and someone who has left can be renamed" {
   with_server(() => {
-    inn = open_inn()
-    expect payroll().delete("/accounts/3/token").status() == 204
-    for id in [4, 3, 1] { expect rename("/accounts/{id}", "Ann Lee").status() == 200 }
+    (hotel, bea) = (six_days_in_two_departments(), hire("bea"))
+    appoint(bea, hotel.bar)
+    expect payroll().delete("/accounts/{hotel.sam.id}/token").status() == 204
+    for id in [bea.id, hotel.sam.id, 1] { expect rename("/accounts/{id}", "ann").status() == 200 }
 
     accounts = payroll().get("/accounts")
-    expect List.filled_by(4, i => fields_at(accounts, "items.{i}", ["id", "name", "role"])) == [
-      `1 "Ann Lee" "payroll"`,
-      `2 "Ann Lee" "employee"`,
-      `3 "Ann Lee" "employee"`,
-      `4 "Ann Lee" "employee"`,
-    ]
-    expect inn.chef.client.get("/accounts").status() == 401
-    expect pay("2026-02-02", inn.barman.client).json_at("statements") == "[]"
-    expect inn.barman.client.get("/accounts/2/rates").status() == 404
+    expect List.filled_by(4, i => fields_at(accounts, "items.{i}", ["id", "name", "role"]))
+      == [`1 "ann" "payroll"`, `2 "ann" "employee"`, `3 "ann" "employee"`, `4 "ann" "employee"`]
+    expect hotel.sam.client.get("/accounts").status() == 401
+    expect pay("2026-02-02", bea.client).json_at("statements") == "[]"
+    expect bea.client.get("/accounts/2/rates").status() == 404
   })
 }
 
 test "a closed week's statement keeps its name, and the rest show the new one" {
   with_server(() => {
-    inn = open_inn()
+    hotel = six_days_in_two_departments()
     must_close("2026-02-02")
-    readers = [payroll(), inn.ann.client]
-    before = readers.map(reader => first_week_as_seen_by(reader))
+    readers = [payroll(), hotel.ann.client]
+    before = shown_to(readers, first_week_reports)
 
     expect rename("/accounts/2", "Ann Park").status() == 200
     expect has_no_statements("2026-02-09")
@@ -1841,13 +1806,13 @@ test "a closed week's statement keeps its name, and the rest show the new one" {
     must_close("2026-02-09")
     expect rename("/accounts/2", "Ann Kim").status() == 200
     for reader in readers { expect name_on_statement("2026-02-09", reader) == "Ann Park" }
-    expect readers.map(reader => first_week_as_seen_by(reader)) == before
+    expect shown_to(readers, first_week_reports) == before
   })
 }
 
 test "a renaming that arrives with a closing never changes the closed statement" {
   with_server(() => {
-    _ = open_inn()
+    _ = six_days_in_two_departments()
     (renamed, first_seen) = tasks.all(
       () => rename("/accounts/2", "Ann Park"),
       () => {
@@ -1857,21 +1822,21 @@ test "a renaming that arrives with a closing never changes the closed statement"
     )
 
     expect renamed.status() == 200 and pay("2026-02-02").body == first_seen
-    expect name_on_statement("2026-02-02") is "Ann Lee" | "Ann Park"
+    expect name_on_statement("2026-02-02") is "ann" | "Ann Park"
   })
 }
 
 test "a department's new name is in the list and the labor cost, and nothing else changes" {
   with_server(() => {
-    inn = open_inn()
+    people = everyone_at(six_days_in_two_departments())
     if each(false, true) { must_close("2026-02-02") }
-    expected = inn.everything_shown().map(shown => shown.replace(`"Bar"`, `"Terrace Bar"`))
+    expected = everything_shown(people).map(shown => shown.replace(`"Bar"`, `"Terrace Bar"`))
     renamed = rename("/departments/2", "Terrace Bar")
     expect renamed.status() == 200 and renamed.body == `{"id":2,"name":"Terrace Bar"}`
-    expect inn.everything_shown() == expected
+    expect everything_shown(people) == expected
 
     expect payroll().get("/departments").json_at("items.1")
-      == `{"id":2,"name":"Terrace Bar","supervisor_ids":[4]}`
+      == `{"id":2,"name":"Terrace Bar","supervisor_ids":[3,5]}`
     cost = labor_cost("2026-02-02", "2026-02-02")
     expect fields_at(cost, "departments.0", ["name", "overall.total"]) == `"Kitchen" 866.67`
     expect fields_at(cost, "departments.1", ["name", "overall.total"]) == `"Terrace Bar" 173.33`
@@ -1883,29 +1848,33 @@ fn rename_department(id: Int, name: Str) -> Text { outcome(rename("/departments/
 
 test "a department's new name may match its own, but not another's" {
   with_server(() => {
-    _ = open_inn()
+    _ = six_days_in_two_departments()
     expect rename_department(2, " kitchen") == "409 name_taken"
-    expect department_names() == ["Kitchen", "Bar"]
+    expect department_names() == ["Kitchen", "Bar", "Desk"]
     for _ in 0..2 { expect rename_department(2, "BAR") == "200" }
-    expect department_names() == ["Kitchen", "BAR"]
+    expect department_names() == ["Kitchen", "BAR", "Desk"]
     expect outcome(post_department("bar")) == "409 name_taken"
   })
 }
 
 test "of two departments that are given one name at once, just one gets it" {
   with_server(() => {
-    _ = open_inn()
+    _ = six_days_in_two_departments()
     names = ["Grill", each("grill", "Grill")]
     outcomes = tasks.map_index(2, i => rename_department(i + 1, names[i]))
     expect outcomes.sorted() == ["200", "409 name_taken"]
     expect department_names()
-      == if outcomes[0] == "200" { [names[0], "Bar"] } else { ["Kitchen", names[1]] }
+      == if outcomes[0] == "200" {
+        [names[0], "Bar", "Desk"]
+      } else {
+        ["Kitchen", names[1], "Desk"]
+      }
   })
 }
 
 test "of a renaming and a new department with one name at once, just one happens" {
   with_server(() => {
-    _ = open_inn()
+    _ = six_days_in_two_departments()
     outcomes =
       tasks.all(() => rename_department(2, "Grill"), () => outcome(post_department("grill")))
     expect outcomes is ("200", "409 name_taken") | ("409 name_taken", "201")

@@ -57,6 +57,14 @@ pub fn five_days_in_kitchen() -> Hotel {
   hotel
 }
 
+// The reports that closing that week fixes for good. Accounts 2 and 3 are Ann and Sam.
+pub const first_week_reports: List<Str> = [
+  "/reports/pay?week=2026-02-02",
+  "/reports/pay?week=2026-02-02&employee_id=2",
+  "/reports/pay?week=2026-02-02&employee_id=3",
+  "/reports/labor-cost?from=2026-02-02&to=2026-02-02",
+]
+
 // Ann's five days have been paid, at 800.00. Shift 6 is hers at the bar on the 7th, and is pending.
 pub fn paid_with_saturday_pending() -> Hotel {
   hotel = five_days_in_kitchen()

@@ -136,3 +136,13 @@ pub fn outcome(reply: Reply) -> Text {
 pub fn fields_at(reply: Reply, path: Str, fields: [Str]) -> Text {
   fields.map(field => reply.json_at("{path}.{field}")).join(" ")
 }
+
+// Returns the status and body that each reader gets from each path, to compare with another time's.
+// Someone may be refused a list, but every report has to be answered.
+pub fn shown_to(readers: [TestClient], paths: [Str]) -> List<Text> {
+  readers.flat_map(reader => paths.map(path => {
+    reply = reader.get(path)
+    if path.starts_with("/reports/") { expect reply.status() == 200 }
+    "{path} {reply.status()} {reply.body}"
+  }))
+}
