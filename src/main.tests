@@ -781,16 +781,16 @@ test "every report has gross pay to the nearest cent, and the premium that's lef
   with_server(() => {
     hotel = open_hotel("2026-01-05", "15.25")
     _ = hotel.approved(hotel.kitchen, "2026-02-02T08:00", 500m)
-    one_day = payroll().get("/reports/pay?week=2026-02-02")
+    one_day = pay("2026-02-02")
     expect fields_at(one_day, "statements.0", ["base", "premium", "gross"]) == "127.08 2.55 129.63"
 
     _ = hotel.approved(hotel.bar, "2026-02-03T08:00", 240m)
-    pay = payroll().get("/reports/pay?week=2026-02-02")
-    expect fields_at(pay, "statements.0", ["base", "premium", "gross"]) == "188.08 2.55 190.63"
-    expect fields_at(pay, "statements.0.charges.0", ["base", "premium"]) == "127.08 1.72"
-    expect fields_at(pay, "statements.0.charges.1", ["base", "premium"]) == "61.00 0.83"
+    paid = pay("2026-02-02")
+    expect fields_at(paid, "statements.0", ["base", "premium", "gross"]) == "188.08 2.55 190.63"
+    expect fields_at(paid, "statements.0.charges.0", ["base", "premium"]) == "127.08 1.72"
+    expect fields_at(paid, "statements.0.charges.1", ["base", "premium"]) == "61.00 0.83"
 
-    cost = payroll().get("/reports/labor-cost?from=2026-02-02&to=2026-02-02")
+    cost = labor_cost("2026-02-02", "2026-02-02")
     expect fields_at(cost, "overall", ["base", "premium", "total"]) == "188.08 2.55 190.63"
     expect fields_at(cost, "departments.0.overall", ["base", "premium"]) == "127.08 1.72"
     expect fields_at(cost, "departments.1.overall", ["base", "premium"]) == "61.00 0.83"
@@ -808,11 +808,11 @@ test "no report charges a department for another's odd cent" {
     _ = hotel.approved(hotel.bar, "2026-02-03T08:00", 61m)
     _ = hotel.approved(hotel.desk, "2026-02-04T08:00", 61m)
 
-    pay = payroll().get("/reports/pay?week=2026-02-02")
-    cost = payroll().get("/reports/labor-cost?from=2026-02-02&to=2026-02-02")
-    expect pay.json_at("statements.0.gross") == "188.13"
+    paid = pay("2026-02-02")
+    cost = labor_cost("2026-02-02", "2026-02-02")
+    expect paid.json_at("statements.0.gross") == "188.13"
     for i, charged in ["150.00", "19.07", "19.06"] {
-      expect pay.json_at("statements.0.charges.{i}.base") == charged
+      expect paid.json_at("statements.0.charges.{i}.base") == charged
       expect cost.json_at("departments.{i}.overall.total") == charged
     }
   })
@@ -938,7 +938,7 @@ test "an approval and the removal of what would price it can't both get through"
     })
 
     expect ["200, 409 {in_use}", "204, 409 {missing}"].has(outcomes.sorted().join(", "))
-    expect payroll().get("/reports/pay?week=2027-02-01").status() == 200
+    expect pay("2027-02-01").status() == 200
   })
 }
 
@@ -953,7 +953,7 @@ test "labor cost has a row for each department and a column for each week" {
     _ = hotel.approved(hotel.bar, "2027-02-15T09:00", 1h)
     _ = hotel.pending(hotel.bar, "2027-02-08T09:00", 1h)
 
-    report = payroll().get("/reports/labor-cost?from=2027-02-03&to=2027-02-15")
+    report = labor_cost("2027-02-03", "2027-02-15")
     expect report.json_at("weeks") == `["2027-02-01","2027-02-08","2027-02-15"]`
     totals = ["departments.0.", "departments.1.", "departments.2.", ""].map(row => {
       ["by_week.0", "by_week.1", "by_week.2", "overall"]
@@ -978,36 +978,36 @@ test "a supervisor sees only their department's cost, which counts the hours of 
     appoint(sue, hotel.kitchen)
     hotel.work_six_days()
 
-    path = "/reports/labor-cost?from=2027-02-01&to=2027-02-01"
-    report = sue.client.get(path)
+    week = "2027-02-01"
+    report = labor_cost(week, week, sue.client)
     expect report.int_at("departments.size") == 1
     expect report.json_at("overall")
       == `{"minutes":1440,"base":720.00,"premium":60.00,"total":780.00,` + no_adjustment
-    expect hotel.ann.client.get(path).json_at("departments") == "[]"
+    expect labor_cost(week, week, hotel.ann.client).json_at("departments") == "[]"
 
     _ = payroll().delete("/departments/{hotel.kitchen}/supervisors/{sue.id}")
-    expect sue.client.get(path).json_at("overall.total") == "0.00"
+    expect labor_cost(week, week, sue.client).json_at("overall.total") == "0.00"
   })
 }
 
 test "labor cost covers from a day to a leap year" {
   with_server(() => {
-    path = "/reports/labor-cost"
-    expect payroll().get("{path}?from=2027-02-01&to=2027-02-01").text_at("code") == "no_calendar"
+    expect labor_cost("2027-02-01", "2027-02-01").text_at("code") == "no_calendar"
     _ = set_calendar()
-    expect payroll().get("{path}?from=2028-01-01&to=2028-12-31").int_at("weeks.size") == 53
-    for range in ["from=2000-01-01&to=2000-01-01", "from=2999-12-31&to=2999-12-31"] {
-      expect payroll().get("{path}?{range}").int_at("weeks.size") == 1
+    expect labor_cost("2028-01-01", "2028-12-31").int_at("weeks.size") == 53
+    for day in ["2000-01-01", "2999-12-31"] {
+      expect labor_cost(day, day).int_at("weeks.size") == 1
     }
 
-    for range in [
-      "from=2028-01-01&to=2029-01-01",
-      "from=2027-02-02&to=2027-02-01",
-      "from=9999-12-31&to=9999-12-31",
-      "from=2027-02-01",
+    for (from, to) in [
+      ("2028-01-01", "2029-01-01"),
+      ("2027-02-02", "2027-02-01"),
+      ("9999-12-31", "9999-12-31"),
     ] {
-      expect payroll().get("{path}?{range}").status() == 400
+      expect labor_cost(from, to).status() == 400
     }
+
+    expect payroll().get("/reports/labor-cost?from=2027-02-01").status() == 400
   })
 }
 
@@ -1931,7 +1931,7 @@ test "a name is refused just when another department has it, whatever was rename
     for (renamed, padding, spelling) in steps {
       sent = "{padding.text}{spelling.text}{padding.text}"
       answer = if renamed is some(i) {
-        outcome(rename("/departments/{i + 1}", sent))
+        rename_department(i + 1, sent)
       } else {
         outcome(post_department(sent))
       }
@@ -2095,9 +2095,9 @@ fn set_up_department(name: Str) -> Customer {
     _ = supervisor.client.get("{list}?after={after}")
   }
 
-  for week in ["2027-02-01", "2027-02-08"] { _ = employee.client.get("/reports/pay?week={week}") }
+  for week in ["2027-02-01", "2027-02-08"] { _ = pay(week, employee.client) }
   _ = employee.client.get("/accounts/{employee.id}/rates")
-  _ = supervisor.client.get("/reports/labor-cost?from=2027-02-01&to=2027-02-22")
+  _ = labor_cost("2027-02-01", "2027-02-22", supervisor.client)
   for report in ["overtime", "warnings"] {
     _ = supervisor.client.get("/reports/{report}?week=2027-02-01")
   }

@@ -1,7 +1,7 @@
 // The employer that most scenes are about, at several points in its story.
 import ./requests {
-  Person, act, add_department, appoint, at, hire, must_close, set_calendar, set_rate, set_rules,
-  submit,
+  Person, act, add_department, appoint, at, fields_at, hire, must_close, pay, set_calendar,
+  set_rate, set_rules, submit,
 }
 
 // Sam supervises all three departments. Overtime begins after 8 hours in a day or 40 in a week, and
@@ -32,9 +32,8 @@ pub fn Hotel.approved(self, department_id: Int, start: Str, length: Duration) ->
 
 // Returns the regular, daily and weekly minutes of Ann's week, and her gross pay.
 pub fn Hotel.statement(self, week: Str) -> Text {
-  reply = @ann.client.get("/reports/pay?week={week}")
   fields = ["regular_minutes", "daily_overtime_minutes", "weekly_overtime_minutes", "gross"]
-  fields.map(field => reply.json_at("statements.0.{field}")).join(" ")
+  fields_at(pay(week, @ann.client), "statements.0", fields)
 }
 
 // Ann works three days in the kitchen, two at the bar, and then Saturday at the desk.
