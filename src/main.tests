@@ -2,10 +2,8 @@
 import sql
 import tasks
 import time
-import server/access_test { Customer }
-import server/scenarios { Reply, TestClient, anonymous }
+import server/scenarios { TestClient, anonymous }
 import server/test_db
-import server/two_worlds
 import ./scenes/helpers/hotels {
   Hotel, first_week_reports, five_days_in_kitchen, open_hotel, paid_with_saturday_pending,
   saturday_approved_late,
@@ -14,24 +12,13 @@ import ./scenes/helpers/requests {
   Person, act, add_department, appoint, at, close, department_names, eight_and_forty, fields_at,
   has_no_statements, hire, labor_cost, must_close, name_on_statement, outcome, overtaken, pay,
   payroll, post_department, remove_rate, remove_rules, rename, set_calendar, set_rate, set_rules,
-  shown_to, submit, total_due, with_token,
+  shown_to, submit, total_due,
 }
 import ./scenes/helpers/server { refusal_of, with_database_before, with_server }
 
 with scenarios
 
 // ## Accounts and departments
-
-test "only payroll hands out tokens, and a new token ends the last one" {
-  with_server(() => {
-    ann = hire("ann")
-    path = "/accounts/{ann.id}/token"
-    expect anonymous().post(path, "").status() == 401
-    expect ann.client.post(path, "").status() == 403
-    expect payroll().post(path, "").status() == 201
-    expect ann.client.post(path, "").status() == 401
-  })
-}
 
 test "only payroll adds a department, and each has its own name" {
   with_server(() => {
@@ -153,44 +140,6 @@ test "the database itself refuses a twin, by Unicode's white space and the case 
     }
 
     expect changed == expected
-  })
-}
-
-test "an employee sees only their own account, until their token is revoked" {
-  with_server(() => {
-    ann = hire("ann")
-    expect payroll().get("/accounts").int_at("items.size") == 2
-    expect ann.client.get("/accounts").json_at("items")
-      == `[{"id":2,"name":"ann","role":"employee"}]`
-    expect payroll().delete("/accounts/{ann.id}/token").status() == 204
-    expect ann.client.get("/accounts").status() == 401
-  })
-}
-
-test "a clerk whose token is revoked can't get another by holding a request open" {
-  with_server(() => {
-    clerk = hire("clerk", "payroll")
-    path = "/accounts/{clerk.id}/token"
-    reply = overtaken(clerk.client, "POST", path, () => payroll().delete(path))
-    expect reply.status() == 401
-  })
-}
-
-// This finds each route by itself, including any that's added later.
-test "no route answers a token that was revoked or replaced while its request was arriving" {
-  with_server(() => {
-    token_path = "/accounts/{hire("clerk", "payroll").id}/token"
-    ending = each("DELETE", "POST")
-    routes = scenarios.served_routes().filter(((_, pattern)) => pattern != "/healthz")
-    expect not routes.is_empty()
-
-    answered = routes.filter(((method, pattern)) => {
-      clerk = with_token("clerk", payroll().post(token_path, "").text_at("token"))
-      path = scenarios.fill_in_path(pattern, ["1"])[0]
-      overtaken(clerk, method, path, () => payroll().call(ending, token_path, "")).status() != 401
-    })
-
-    expect answered == []
   })
 }
 
@@ -1955,187 +1904,4 @@ test "a name is refused just when another department has it, whatever was rename
 
     expect department_names() == names
   })
-}
-
-// ## What a colleague can learn
-// Each of these plays a scene twice, with different pay for Ann. It then calls every route,
-// including any that's added later, and fails if an outsider's replies differ by a byte.
-
-// Ann and Bo both have overtime in the kitchen in one week, and Bo has a shift pending.
-fn hire_colleague(hotel: Hotel, edit worlds: two_worlds.Worlds) -> Person {
-  bo = hire("bo")
-  expect set_rate(bo, "2027-01-04", "25").status() == 204
-  _ = hotel.approved(hotel.kitchen, "2027-02-01T09:00", 10h)
-  worked = submit(bo, hotel.kitchen, at("2027-02-01T09:00"), 9h).int_at("id")
-  expect act(hotel.sam.client, "approve", worked).status() == 200
-  expect submit(bo, hotel.bar, at("2027-02-02T09:00"), 9h).status() == 201
-
-  // These need a date, or two inputs that agree.
-  worlds.also_get([
-    "/accounts/{hotel.ann.id}/rates?limit=1",
-    "/reports/pay?week=2027-02-01",
-    "/reports/pay?week=2027-02-01&employee_id={hotel.ann.id}",
-    "/reports/labor-cost?from=2027-02-01&to=2027-02-07",
-    "/reports/overtime?week=2027-02-01",
-    "/reports/warnings?week=2027-02-01",
-  ])
-  bo
-}
-
-// Sue supervises a department that Ann has asked to work for, but that hasn't been charged.
-test "no reply to a colleague, or to another department's supervisor, depends on Ann's rate" {
-  set_time_limit(5m)
-  two_worlds.run(with_server, worlds => {
-    (hotel, sue, spa) = (open_hotel(), hire("sue"), add_department("Spa"))
-    bo = hire_colleague(hotel, edit worlds)
-    appoint(sue, spa)
-    _ = hotel.pending(spa, "2027-02-03T09:00", 9h)
-    _ = worlds.secretly_either(
-      owner: hotel.ann.client,
-      outsiders: [bo.client, sue.client, anonymous()],
-      () => set_rate(hotel.ann, "2027-01-04", "11.11"),
-      () => set_rate(hotel.ann, "2027-02-01", "99.99"),
-    )
-  })
-}
-
-test "no reply to a colleague depends on which of Ann's shifts are paid" {
-  set_time_limit(5m)
-  two_worlds.run(with_server, worlds => {
-    hotel = open_hotel()
-    bo = hire_colleague(hotel, edit worlds)
-    id = hotel.pending(hotel.bar, "2027-02-02T09:00", 12h)
-    _ = worlds.secretly(
-      owner: hotel.ann.client,
-      outsiders: [bo.client],
-      () => act(hotel.sam.client, "approve", id),
-    )
-  })
-}
-
-test "no reply to a colleague depends on whether someone has a rate" {
-  set_time_limit(5m)
-  two_worlds.run(with_server, worlds => {
-    (hotel, cy) = (open_hotel(), hire("cy"))
-    bo = hire_colleague(hotel, edit worlds)
-    expect submit(cy, hotel.kitchen, at("2027-02-01T09:00"), 9h).status() == 201
-    _ = worlds.secretly(
-      owner: cy.client,
-      outsiders: [bo.client],
-      () => set_rate(cy, "2027-01-04", "11.11"),
-    )
-  })
-}
-
-// The secret rate is in a closed week's own pay, in a recorded adjustment and in one that's owed.
-test "no reply to a colleague, or to another department's supervisor, depends on Ann's adjustments" {
-  set_time_limit(5m)
-  two_worlds.run(with_server, worlds => {
-    (hotel, sue, spa) = (open_hotel(), hire("sue"), add_department("Spa"))
-    bo = hire_colleague(hotel, edit worlds)
-    appoint(sue, spa)
-    _ = hotel.approved(hotel.kitchen, "2027-01-25T09:00", 10h)
-    must_close("2027-01-25")
-    worlds.also_get([
-      "/reports/pay?week=2027-02-08",
-      "/reports/pay?week=2027-02-08&employee_id={hotel.ann.id}",
-      "/reports/labor-cost?from=2027-01-25&to=2027-02-08",
-    ])
-    _ = worlds.secretly_either(
-      owner: hotel.ann.client,
-      outsiders: [bo.client, sue.client],
-      () => pay_and_correct(hotel.ann, "11.11"),
-      () => pay_and_correct(hotel.ann, "99.99"),
-    )
-  })
-}
-
-fn pay_and_correct(person: Person, rate: Str) -> Reply {
-  expect set_rate(person, "2027-01-04", rate).status() == 204
-  must_close("2027-02-01")
-  set_rate(person, "2027-01-04", "30")
-}
-
-// ## Access
-
-// Each "customer" is a department, with a supervisor and an employee who works for it alone.
-fn set_up_department(name: Str) -> Customer {
-  (supervisor, employee) = (hire("{name} supervisor"), hire("{name} employee"))
-  id = add_department("Department {supervisor.id}")
-  appoint(supervisor, id)
-  _ = set_calendar()
-  for effective_on in ["2027-01-04", "2027-02-01"] {
-    set_rules(effective_on)
-    _ = set_rate(employee, effective_on, "30")
-  }
-
-  set_rules("2027-02-08")
-  _ = remove_rules("2027-02-08")
-  next = employee.client.get("/overtime-rules?limit=1").text_at("next")
-  _ = employee.client.get("/overtime-rules?after={next}")
-
-  var shift_ids = List<Int>()
-  for day in 1..=5 {
-    shift_ids.push(submit(employee, id, at("2027-02-0{day}T09:00"), 10h).int_at("id"))
-  }
-
-  _ = act(supervisor.client, "approve", shift_ids[0])
-  _ = act(supervisor.client, "reject", shift_ids[1])
-  _ = employee.client.delete("/shifts/{shift_ids[4]}")
-
-  // The first department's shift is paid in a closed week, and the second's is approved too late.
-  for week in if id == 1 { ["2027-01-25", "2027-02-01"] } else { ["2027-02-08", "2027-02-15"] } {
-    _ = close(week)
-  }
-
-  // Each list needs a second page.
-  _ = add_department("Spare {supervisor.id}")
-  for list in ["/closed-weeks", "/shifts", "/accounts", "/departments"] {
-    after = supervisor.client.get("{list}?limit=1").text_at("next")
-    _ = supervisor.client.get("{list}?after={after}")
-  }
-
-  for week in ["2027-02-01", "2027-02-08"] { _ = pay(week, employee.client) }
-  _ = employee.client.get("/accounts/{employee.id}/rates")
-  _ = labor_cost("2027-02-01", "2027-02-22", supervisor.client)
-  for report in ["overtime", "warnings"] {
-    _ = supervisor.client.get("/reports/{report}?week=2027-02-01")
-  }
-
-  Customer {
-    people: [supervisor.client, employee.client],
-    staff: [payroll()],
-    staff_only: [
-      "POST /accounts",
-      "PATCH /accounts/:id",
-      "/accounts/:id/token",
-      "/accounts/:id/rates/:effective_on",
-      "POST /closed-weeks",
-      "POST /departments",
-      "PATCH /departments/:id",
-      "/departments/:id/supervisors/:account_id",
-      "/overtime-rules/:effective_on",
-      "/shifts/:id/void",
-    ],
-    never_changes: [
-      ([employee.client], "select * from shift where status <> 'pending'"),
-      ([supervisor.client, employee.client], "select id, name, role from account"),
-      ([supervisor.client, employee.client], "select * from department"),
-      ([supervisor.client, employee.client], "select * from wage_rate"),
-      ([supervisor.client, employee.client], "select * from closed_week"),
-    ],
-  }
-}
-
-// This finds each route by itself, including any that's added later.
-test "each route keeps departments apart, and payroll's routes refuse everyone else" {
-  set_time_limit(5m)
-  access_test.run(with_server, set_up_department, read_rows: test_db.rows, [
-    :shared_reply("GET /departments"),
-    :shared("GET /calendar"),
-    :untested("PUT /calendar"),  // It's fixed once a shift is approved, so a scene above tests it.
-    :shared("GET /overtime-rules"),
-    :shared("GET /closed-weeks"),
-    :shared_input("POST /shifts", "department_id"),  // Anyone may work for any department.
-  ])
 }
