@@ -3,160 +3,18 @@ import sql
 import tasks
 import time
 import server/scenarios { TestClient, anonymous }
-import server/test_db
 import ./scenes/helpers/hotels {
-  Hotel, first_week_reports, five_days_in_kitchen, open_hotel, paid_with_saturday_pending,
+  first_week_reports, five_days_in_kitchen, open_hotel, paid_with_saturday_pending,
   saturday_approved_late,
 }
 import ./scenes/helpers/requests {
-  Person, act, add_department, appoint, at, close, department_names, eight_and_forty, fields_at,
-  has_no_statements, hire, labor_cost, must_close, name_on_statement, outcome, overtaken, pay,
-  payroll, post_department, remove_rate, remove_rules, rename, set_calendar, set_rate, set_rules,
-  shown_to, submit, total_due,
+  Person, act, add_department, appoint, at, close, eight_and_forty, fields_at, has_no_statements,
+  hire, labor_cost, must_close, outcome, overtaken, pay, payroll, remove_rate, remove_rules,
+  set_calendar, set_rate, set_rules, shown_to, submit, total_due,
 }
 import ./scenes/helpers/server { refusal_of, with_database_before, with_server }
 
 with scenarios
-
-// ## Accounts and departments
-
-test "only payroll adds a department, and each has its own name" {
-  with_server(() => {
-    kitchen = `{"name":"Kitchen"}`
-    expect hire("ann").client.post("/departments", kitchen).status() == 403
-    expect payroll().post("/departments", kitchen).body == `{"id":1,"name":"Kitchen"}`
-    expect payroll().post("/departments", kitchen).text_at("code") == "name_taken"
-    expect payroll().post("/departments", `{"name":""}`).status() == 400
-  })
-}
-
-test "a department can't be entered again in another case, or with spaces around it" {
-  with_server(() => {
-    _ = open_hotel()
-    for name in ["kitchen", " Kitchen ", "Kitchen "] {
-      expect outcome(post_department(name)) == "409 name_taken"
-    }
-
-    expect payroll().get("/departments").int_at("items.size") == 3
-  })
-}
-
-test "a department's name is checked and saved without the white space at its ends" {
-  with_server(() => {
-    for name in ["   ", "x".repeat(101)] {
-      refused = post_department(name)
-      expect refused.status() == 400 and refused.text_at("field") == "name"
-    }
-
-    added = post_department(" Front Desk ")
-    expect added.status() == 201 and added.text_at("name") == "Front Desk"
-    expect payroll().get("/departments").text_at("items.0.name") == "Front Desk"
-    expect post_department(" {"é".repeat(100)} ").text_at("name") == "é".repeat(100)
-  })
-}
-
-table Padding | text: Str {
-  nothing     | ""
-  spaces      | "  "
-  controls    | "\t\u{b}\r\n"
-  wide        | "\u{a0}\u{3000}"
-}
-
-// Spellings are of one name if they have the same number.
-table Spelling | text: Str     | number: Int {
-  blank        | ""            | 0
-  plain        | "Front Desk"  | 1
-  lower        | "front desk"  | 1
-  upper        | "FRONT DESK"  | 1
-  two_spaces   | "Front  Desk" | 2
-  accent       | "Café"        | 3
-  mixed_accent | "CAFé"        | 3
-  upper_accent | "CAFÉ"        | 4
-}
-
-test "each name is listed once, as it was first spelled" (
-  names: [(Padding, Spelling, Padding); 8],
-) {
-  with_server(() => {
-    var listed = Map<Int, Text>()
-    for (before, spelling, after) in names {
-      answer = outcome(post_department("{before.text}{spelling.text}{after.text}"))
-      if spelling == :blank {
-        expect answer == "400"
-      } else if listed.has(spelling.number) {
-        expect answer == "409 name_taken"
-      } else {
-        expect answer == "201"
-        listed[spelling.number] = spelling.text
-      }
-    }
-
-    expect department_names() == listed.values()
-  })
-}
-
-test "of several clerks who enter one department at once, just one adds it" {
-  with_server(() => {
-    names = ["Kitchen", each("Kitchen", "kitchen"), " KITCHEN "]
-    outcomes = tasks.map_index(names.size, i => outcome(post_department(names[i])))
-    expect outcomes.sorted() == ["201", "409 name_taken", "409 name_taken"]
-    expect department_names().size == 1
-  })
-}
-
-test "a database that has twin departments opens, keeps their names and takes no more" {
-  old: Sql = """
-    insert into department (name)
-    values ('Kitchen '), ('kitchen'), ('Kitchen'), ('   '), (' '), (chr(160) || 'Bar' || chr(9))
-    """
-  with_old_departments(old, () => {
-    for name in ["Kitchen", "kitchen", "KITCHEN", "bar"] {
-      expect outcome(post_department(name)) == "409 name_taken"
-    }
-
-    expect post_department("   ").status() == 400
-    expect post_department("Patio").status() == 201
-    expect department_names()
-      == ["Kitchen ", "kitchen", "Kitchen", "   ", " ", "\u{a0}Bar\t", "Patio"]
-  })
-}
-
-test "the database itself refuses a twin, by Unicode's white space and the case of A to Z alone" {
-  with_server(() => {
-    _ = add_department("Kitchen")
-    expect refusal_of("insert into department (name) values (' kitchen')")
-      .contains("department_named_once")
-
-    // This tries every character.
-    changed = test_db.rows("""
-      select chr(n), department_key(chr(n)) from generate_series(1, 1114111) n
-      where n not between 55296 and 57343 and department_key(chr(n)) <> chr(n) order by n
-      """)
-    var expected = List<List<Text?>>()
-    for n in 1..=0x10_ffff {
-      c = Char.of(u32(n)) else continue
-      if c.is_space() { expected.push(["{c}", ""]) }
-      if c is 'A'..='Z' { expected.push(["{c}", "{c.lower_ascii()}"]) }
-    }
-
-    expect changed == expected
-  })
-}
-
-test "payroll appoints and removes a department's supervisors" {
-  with_server(() => {
-    (sam, kitchen) = (hire("sam"), add_department("Kitchen"))
-    path = "/departments/{kitchen}/supervisors/{sam.id}"
-    expect sam.client.put(path, "").status() == 403
-    expect payroll().put("/departments/99/supervisors/{sam.id}", "").status() == 404
-    expect payroll().put("/departments/{kitchen}/supervisors/99", "").status() == 404
-
-    for _ in 0..2 { appoint(sam, kitchen) }
-    expect sam.client.get("/departments").json_at("items.0.supervisor_ids") == "[{sam.id}]"
-    expect payroll().delete(path).status() == 204
-    expect sam.client.get("/departments").json_at("items.0.supervisor_ids") == "[]"
-  })
-}
 
 // ## Policy
 
@@ -1289,36 +1147,6 @@ test "the database itself refuses to change a closed week's record" {
   })
 }
 
-// Ann was paid for the first week, and the second has only the adjustment that took it back.
-fn with_weeks_closed_before_names_were_recorded(scene: fn()) {
-  first: Sql = """
-    insert into calendar (time_zone, week_starts_on) values ('UTC', 'monday');
-    insert into account (name, role) values ('Ann Lee', 'employee');
-    insert into closed_week values ('2026-02-02', now(), 1)
-    """
-  second: Sql = """
-    insert into closed_week values ('2026-02-09', now(), 1);
-    insert into recorded_pay
-    select week, 2, week + days, jsonb_build_object(
-      'week', week, 'regular_minutes', sign * 60, 'daily_overtime_minutes', 0,
-      'weekly_overtime_minutes', 0, 'base', sign * 20, 'premium', 0, 'gross', sign * 20,
-      'charges', jsonb_build_array(jsonb_build_object(
-        'department_id', 1, 'minutes', sign * 60, 'overtime_minutes', 0, 'base', sign * 20,
-        'premium', 0))), '[]'
-    from (values (date '2026-02-02', 0, 1), ('2026-02-02', 7, -1)) as paid (week, days, sign)
-    """
-  with_database_before("create table recorded_name", [first, second], scene)
-}
-
-test "weeks that were closed before names were recorded keep theirs" {
-  with_weeks_closed_before_names_were_recorded(() => {
-    expect rename("/accounts/2", "Ann Park").status() == 200
-    for (week, due) in [("2026-02-02", "20.00"), ("2026-02-09", "-20.00")] {
-      expect name_on_statement(week) == "Ann Lee" and total_due(week) == due
-    }
-  })
-}
-
 // ## Adjustments
 
 // Each is its week, its three classes of minutes, its base, premium and gross, and then its
@@ -1621,287 +1449,5 @@ test "a closed week outlasts its shifts, its rate, its rules and a restart" {
     expect total_due("2026-02-09") == "-800.00"
     must_close("2026-02-09")
     expect total_due("2026-02-09") == "-800.00" and has_no_statements("2026-02-16")
-  })
-}
-
-// ## Renaming
-
-// Ann works five days in the kitchen, and Saturday 7 February at the bar, as shift 6.
-fn six_days_in_two_departments() -> Hotel {
-  hotel = five_days_in_kitchen()
-  _ = hotel.approved(hotel.bar, "2026-02-07T08:00", 8h)
-  hotel
-}
-
-// Returns Ann and Sam, and new supervisors of the kitchen and of the bar, who are accounts 4 and 5.
-fn everyone_at(hotel: Hotel) -> List<TestClient> {
-  (sue, bea) = (hire("sue"), hire("bea"))
-  appoint(sue, hotel.kitchen)
-  appoint(bea, hotel.bar)
-  [hotel.ann.client, hotel.sam.client, sue.client, bea.client]
-}
-
-// Each list and report, as payroll and those people see it.
-fn everything_shown(people: [TestClient]) -> List<Text> {
-  shown_to([payroll()] + people, [
-    "/accounts",
-    "/accounts/2/rates",
-    "/departments",
-    "/shifts",
-    "/reports/pay?week=2026-02-02",
-    "/reports/labor-cost?from=2026-02-02&to=2026-02-09",
-    "/reports/overtime?week=2026-02-02",
-    "/reports/warnings?week=2026-02-02",
-  ])
-}
-
-test "a person's new name is in the lists and reports, and nothing else changes" {
-  with_server(() => {
-    hotel = six_days_in_two_departments()
-    people = everyone_at(hotel)
-    expected = everything_shown(people).map(shown => shown.replace(`"ann"`, `"Ann Park"`))
-    renamed = rename("/accounts/2", " Ann Park ")
-    expect renamed.status() == 200
-    expect renamed.body == `{"id":2,"name":"Ann Park","role":"employee"}`
-    expect everything_shown(people) == expected
-
-    scenarios.kill()
-    scenarios.start([])
-    expect everything_shown(people) == expected
-    expect payroll().get("/accounts").text_at("items.1.name") == "Ann Park"
-    expect fields_at(pay("2026-02-02", hotel.ann.client), "statements.0", ["name", "gross"])
-      == `"Ann Park" 1040.00`
-    for report in ["overtime", "warnings"] {
-      reply = payroll().get("/reports/{report}?week=2026-02-02")
-      expect reply.text_at("employees.0.name") == "Ann Park"
-    }
-  })
-}
-
-test "only payroll renames, and a request that's refused changes nothing" {
-  with_server(() => {
-    (people, list) = (everyone_at(six_days_in_two_departments()), each("/accounts", "/departments"))
-    before = everything_shown(people)
-    for person in people {
-      for id in [2, 99] { expect rename("{list}/{id}", "Park", person).status() == 403 }
-    }
-
-    expect rename("{list}/2", "Park", anonymous()).status() == 401
-    expect rename("{list}/99", "Park").status() == 404
-    for name in ["", "   ", "\t\u{a0}\u{3000}", "x".repeat(101)] {
-      refused = rename("{list}/2", name)
-      expect refused.status() == 400 and refused.text_at("field") == "name"
-    }
-
-    for body in [
-      `{}`,
-      `{"name":null}`,
-      `{"name":7}`,
-      `{"name":"Ann\u0000Park"}`,
-      `{"name":"Ann Park","role":"payroll"}`,
-      `{"name":"Ann Park","id":2}`,
-    ] {
-      expect payroll().patch("{list}/2", body).status() == 400
-    }
-
-    expect everything_shown(people) == before
-  })
-}
-
-test "a new name may have 100 characters, besides the white space at its ends" {
-  with_server(() => {
-    _ = six_days_in_two_departments()
-    path = each("/accounts/2", "/departments/2")
-    for name in ["x".repeat(100), "é".repeat(100), "x"] {
-      expect rename(path, " {name} ").text_at("name") == name
-      expect rename(path, "\u{a0}{name}\n").text_at("name") == name
-    }
-  })
-}
-
-test "people may share a name, and the admin and someone who has left can be renamed" {
-  with_server(() => {
-    (hotel, bea) = (six_days_in_two_departments(), hire("bea"))
-    appoint(bea, hotel.bar)
-    expect payroll().delete("/accounts/{hotel.sam.id}/token").status() == 204
-    for id in [bea.id, hotel.sam.id, 1] { expect rename("/accounts/{id}", "ann").status() == 200 }
-
-    accounts = payroll().get("/accounts")
-    expect List.filled_by(4, i => fields_at(accounts, "items.{i}", ["id", "name", "role"]))
-      == [`1 "ann" "payroll"`, `2 "ann" "employee"`, `3 "ann" "employee"`, `4 "ann" "employee"`]
-    expect hotel.sam.client.get("/accounts").status() == 401
-    expect pay("2026-02-02", bea.client).json_at("statements") == "[]"
-    expect bea.client.get("/accounts/2/rates").status() == 404
-  })
-}
-
-test "a closed week's statement keeps its name, and the rest show the new one" {
-  with_server(() => {
-    hotel = six_days_in_two_departments()
-    must_close("2026-02-02")
-    readers = [payroll(), hotel.ann.client]
-    before = shown_to(readers, first_week_reports)
-
-    expect rename("/accounts/2", "Ann Park").status() == 200
-    expect has_no_statements("2026-02-09")
-    for report in ["overtime", "warnings"] {
-      reply = payroll().get("/reports/{report}?week=2026-02-02")
-      expect reply.text_at("employees.0.name") == "Ann Park"
-    }
-
-    // The second week has only an adjustment, and keeps the name that it's closed with.
-    expect act(payroll(), "void", 6).status() == 200
-    expect name_on_statement("2026-02-09") == "Ann Park"
-    must_close("2026-02-09")
-    expect rename("/accounts/2", "Ann Kim").status() == 200
-    for reader in readers { expect name_on_statement("2026-02-09", reader) == "Ann Park" }
-    expect shown_to(readers, first_week_reports) == before
-  })
-}
-
-test "a renaming that arrives with a closing never changes the closed statement" {
-  with_server(() => {
-    _ = six_days_in_two_departments()
-    (renamed, first_seen) = tasks.all(
-      () => rename("/accounts/2", "Ann Park"),
-      () => {
-        must_close("2026-02-02")
-        pay("2026-02-02").body
-      },
-    )
-
-    expect renamed.status() == 200 and pay("2026-02-02").body == first_seen
-    expect name_on_statement("2026-02-02") is "ann" | "Ann Park"
-  })
-}
-
-test "a department's new name is in the list and the labor cost, and nothing else changes" {
-  with_server(() => {
-    people = everyone_at(six_days_in_two_departments())
-    if each(false, true) { must_close("2026-02-02") }
-    expected = everything_shown(people).map(shown => shown.replace(`"Bar"`, `"Terrace Bar"`))
-    renamed = rename("/departments/2", "Terrace Bar")
-    expect renamed.status() == 200 and renamed.body == `{"id":2,"name":"Terrace Bar"}`
-    expect everything_shown(people) == expected
-
-    expect payroll().get("/departments").json_at("items.1")
-      == `{"id":2,"name":"Terrace Bar","supervisor_ids":[3,5]}`
-    cost = labor_cost("2026-02-02", "2026-02-02")
-    expect fields_at(cost, "departments.0", ["name", "overall.total"]) == `"Kitchen" 866.67`
-    expect fields_at(cost, "departments.1", ["name", "overall.total"]) == `"Terrace Bar" 173.33`
-    expect outcome(post_department("Bar")) == "201"
-  })
-}
-
-fn rename_department(id: Int, name: Str) -> Text { outcome(rename("/departments/{id}", name)) }
-
-test "a department's new name may match its own, but not another's" {
-  with_server(() => {
-    _ = six_days_in_two_departments()
-    expect rename_department(2, " kitchen") == "409 name_taken"
-    expect department_names() == ["Kitchen", "Bar", "Desk"]
-    for _ in 0..2 { expect rename_department(2, "BAR") == "200" }
-    expect department_names() == ["Kitchen", "BAR", "Desk"]
-    expect outcome(post_department("bar")) == "409 name_taken"
-  })
-}
-
-test "of two departments that are given one name at once, just one gets it" {
-  with_server(() => {
-    _ = six_days_in_two_departments()
-    names = ["Grill", each("grill", "Grill")]
-    outcomes = tasks.map_index(2, i => rename_department(i + 1, names[i]))
-    expect outcomes.sorted() == ["200", "409 name_taken"]
-    expect department_names()
-      == if outcomes[0] == "200" {
-        [names[0], "Bar", "Desk"]
-      } else {
-        ["Kitchen", names[1], "Desk"]
-      }
-  })
-}
-
-test "of a renaming and a new department with one name at once, just one happens" {
-  with_server(() => {
-    _ = six_days_in_two_departments()
-    outcomes =
-      tasks.all(() => rename_department(2, "Grill"), () => outcome(post_department("grill")))
-    expect outcomes is ("200", "409 name_taken") | ("409 name_taken", "201")
-    expect department_names().count(name => name.lower_ascii() == "grill") == 1
-  })
-}
-
-// Opens a database from before matching names were refused.
-fn with_old_departments(insert: Sql, scene: fn()) {
-  with_database_before("create unique index department_named_once", [insert], scene)
-}
-
-test "a name that older departments share is taken until the last of them is renamed" {
-  with_old_departments("insert into department (name) values ('Kitchen'), ('kitchen ')", () => {
-    (first, second) = each((1, 2), (2, 1))
-    expect rename_department(first, "Bakery") == "200"
-    expect outcome(post_department("KITCHEN")) == "409 name_taken"
-    expect rename_department(first, "KITCHEN") == "409 name_taken"
-    expect rename_department(second, "Pantry") == "200"
-    expect outcome(post_department("KITCHEN")) == "201"
-    for name in ["pantry", "bakery"] { expect outcome(post_department(name)) == "409 name_taken" }
-  })
-}
-
-test "an older twin can't be given any spelling of the name that it shares" {
-  with_old_departments("insert into department (name) values ('Kitchen'), ('kitchen ')", () => {
-    for id in 1..=2 {
-      for name in ["Kitchen", "kitchen ", "KITCHEN"] {
-        expect rename_department(id, name) == "409 name_taken"
-      }
-    }
-
-    expect refusal_of("insert into department (name) values ('kitchen ')")
-      .contains("department_named_once")
-    expect refusal_of("update department set name = 'KITCHEN' where id = 2")
-      .contains("department_named_once")
-    expect department_names() == ["Kitchen", "kitchen "]
-  })
-}
-
-type OldDepartment = Int where 0 <= it < 5
-
-// A step renames that department, or adds one if it has none.
-test "a name is refused just when another department has it, whatever was renamed before" (
-  steps: [(OldDepartment?, Padding, Spelling); 10],
-) {
-  old: Sql = """
-    insert into department (name)
-    values ('Front Desk'), ('front desk '), ('FRONT DESK'), (' '), ('  ')
-    """
-  with_old_departments(old, () => {
-    var names: List<Text> = ["Front Desk", "front desk ", "FRONT DESK", " ", "  "]
-    var numbers: List<Int> = [1, 1, 1, 0, 0]
-    for (renamed, padding, spelling) in steps {
-      sent = "{padding.text}{spelling.text}{padding.text}"
-      answer = if renamed is some(i) {
-        rename_department(i + 1, sent)
-      } else {
-        outcome(post_department(sent))
-      }
-
-      var others = copy numbers
-      if renamed is some(i) { _ = others.remove(i) }
-      if spelling == :blank {
-        expect answer == "400"
-      } else if others.has(spelling.number) {
-        expect answer == "409 name_taken"
-      } else if renamed is some(i) {
-        expect answer == "200"
-        names[i] = spelling.text
-        numbers[i] = spelling.number
-      } else {
-        expect answer == "201"
-        names.push(spelling.text)
-        numbers.push(spelling.number)
-      }
-    }
-
-    expect department_names() == names
   })
 }

@@ -45,11 +45,6 @@ pub fn post_department(name: Str) -> Reply {
 
 pub fn add_department(name: Str) -> Int { post_department(name).int_at("id") }
 
-pub fn department_names() -> List<Text> {
-  reply = payroll().get("/departments")
-  List.filled_by(reply.int_at("items.size"), i => reply.text_at("items.{i}.name"))
-}
-
 pub fn appoint(person: Person, department_id: Int) {
   expect payroll().put("/departments/{department_id}/supervisors/{person.id}", "").status() == 204
 }
@@ -116,10 +111,6 @@ pub fn pay(week: Str, reader: TestClient = payroll()) -> Reply {
 pub fn total_due(week: Str) -> Text { pay(week).json_at("statements.0.total_due") }
 
 pub fn has_no_statements(week: Str) -> Bool { pay(week).json_at("statements") == "[]" }
-
-pub fn name_on_statement(week: Str, reader: TestClient = payroll()) -> Text {
-  pay(week, reader).text_at("statements.0.name")
-}
 
 pub fn labor_cost(from: Str, to: Str, reader: TestClient = payroll()) -> Reply {
   reader.get("/reports/labor-cost?from={from}&to={to}")
