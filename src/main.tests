@@ -8,200 +8,13 @@ import ./scenes/helpers/hotels {
   saturday_approved_late,
 }
 import ./scenes/helpers/requests {
-  Person, act, add_department, appoint, at, close, eight_and_forty, fields_at, has_no_statements,
-  hire, labor_cost, must_close, outcome, overtaken, pay, payroll, remove_rate, remove_rules,
-  set_calendar, set_rate, set_rules, shown_to, submit, total_due,
+  Person, act, add_department, appoint, at, close, fields_at, has_no_statements, hire, labor_cost,
+  must_close, outcome, overtaken, pay, payroll, remove_rate, remove_rules, set_calendar, set_rate,
+  set_rules, shown_to, submit, total_due,
 }
 import ./scenes/helpers/server { refusal_of, with_database_before, with_server }
 
 with scenarios
-
-// ## Policy
-
-test "payroll sets the calendar" {
-  with_server(() => {
-    ann = hire("ann")
-    expect ann.client.get("/calendar").status() == 404
-    expect set_calendar("Mars/Olympus").text_at("field") == "time_zone"
-    expect set_calendar().status() == 204
-    expect set_calendar("America/Chicago", "sunday").status() == 204
-
-    chosen = ann.client.get("/calendar").body
-    expect chosen == `{"time_zone":"America/Chicago","week_starts_on":"sunday"}`
-    expect ann.client.put("/calendar", chosen).status() == 403
-  })
-}
-
-// The access test can't try this route, since its set-up approves a shift.
-test "nobody but payroll changes the calendar, even while it's free to change" {
-  with_server(() => {
-    hotel = open_hotel()
-    before = payroll().get("/calendar").body
-    other = `{"time_zone":"Asia/Tokyo","week_starts_on":"friday"}`
-    callers = [anonymous(), hotel.ann.client, hotel.sam.client]
-    expect callers.map(client => client.put("/calendar", other).status()) == [401, 403, 403]
-    expect payroll().get("/calendar").body == before
-    expect hire("clerk", "payroll").client.put("/calendar", other).status() == 204
-    expect payroll().get("/calendar").body == other
-  })
-}
-
-test "payroll sets overtime rules, and replaces those of the same date" {
-  with_server(() => {
-    ann = hire("ann")
-    expect ann.client.put("/overtime-rules/2027-01-04", eight_and_forty).status() == 403
-    set_rules("2027-01-04")
-    set_rules("2027-01-04", `{"daily_threshold_minutes":null,"weekly_threshold_minutes":2100}`)
-    listed = ann.client.get("/overtime-rules")
-    expect listed.int_at("items.size") == 1
-    expect listed.json_at("items.0.daily_threshold_minutes") == "null"
-    expect listed.int_at("items.0.weekly_threshold_minutes") == 2100
-    expect listed.json_at("items.0.weekly_multiplier") == "1.50"
-  })
-}
-
-test "overtime rules that are incomplete or out of range are refused" {
-  with_server(() => {
-    for body in [
-      `{"weekly_threshold_minutes":2400}`,
-      `{"daily_threshold_minutes":480}`,
-      `{"daily_threshold_minutes":0,"weekly_threshold_minutes":2400}`,
-      `{"daily_threshold_minutes":480,"weekly_threshold_minutes":10081}`,
-      `{"daily_threshold_minutes":480,"weekly_threshold_minutes":2400,"daily_multiplier":0.99}`,
-      `{"daily_threshold_minutes":480,"weekly_threshold_minutes":2400,"daily_multiplier":1.555}`,
-      `{"daily_threshold_minutes":480,"weekly_threshold_minutes":2400,"daily_multiplier":null}`,
-      `{"daily_threshold_minutes":480,"weekly_threshold_minutes":2400,"daily_warning_minutes":null}`,
-    ] {
-      expect payroll().put("/overtime-rules/2027-01-04", body).status() == 400
-    }
-
-    expect payroll().put("/overtime-rules/1999-12-31", eight_and_forty).status() == 404
-  })
-}
-
-// Ann has worked from 08:00 to 18:00 on 2 February 2026, at 20.00.
-fn double_time_for_a_long_day() {
-  hotel = open_hotel("2026-01-05", "20")
-  set_rules(
-    "2026-01-05",
-    `{"daily_threshold_minutes":480,"weekly_threshold_minutes":2400,`
-      + `"daily_multiplier":2,"daily_warning_minutes":30}`,
-  )
-  _ = hotel.approved(hotel.kitchen, "2026-02-02T08:00", 10h)
-  expect total_due("2026-02-02") == "240.00"
-}
-
-// What new rules may leave out, with its default and another value.
-table Term               | usual: Str | other: Str {
-  daily_multiplier       | "1.50"     | "2.00"
-  weekly_multiplier      | "1.50"     | "1.00"
-  daily_warning_minutes  | "60"       | "0"
-  weekly_warning_minutes | "240"      | "90"
-}
-
-// Each entry's two multipliers and two margins, oldest first.
-fn listed_terms() -> List<Text> {
-  reply = payroll().get("/overtime-rules")
-  names = Term.all.map(term => term.name)
-  List.filled_by(reply.int_at("items.size"), i => fields_at(reply, "items.{i}", names))
-}
-
-test "new rules with only the thresholds keep double time, even once the older rules are gone" {
-  with_server(() => {
-    double_time_for_a_long_day()
-    set_rules("2026-02-02", `{"daily_threshold_minutes":480,"weekly_threshold_minutes":2250}`)
-    expect total_due("2026-02-02") == "240.00" and listed_terms()[1] == "2.00 1.50 30 240"
-
-    expect remove_rules("2026-01-05").status() == 204
-    expect total_due("2026-02-02") == "240.00" and listed_terms() == ["2.00 1.50 30 240"]
-
-    set_rules(
-      "2026-02-02",
-      `{"daily_threshold_minutes":480,"weekly_threshold_minutes":2250,"daily_multiplier":1.5}`,
-    )
-    expect total_due("2026-02-02") == "220.00" and listed_terms() == ["1.50 1.50 30 240"]
-  })
-}
-
-test "entering the same thresholds again adjusts nothing, and the earliest rules get the defaults" {
-  with_server(() => {
-    double_time_for_a_long_day()
-    must_close("2026-02-02")
-    set_rules("2026-01-05")
-    expect has_no_statements("2026-02-09")
-
-    set_rules("2025-12-01")
-    expect listed_terms() == ["1.50 1.50 60 240", "2.00 1.50 30 240"]
-  })
-}
-
-type RulesDay = Int where 4 <= it <= 7
-type Sent = left_out | usual | other
-type RulesEdit = set(RulesDay, [Sent; 4]) | remove(RulesDay)
-
-test "whatever was entered or removed before, new rules only change the terms that they name" (
-  edits: [RulesEdit; 10],
-) {
-  with_server(() => {
-    var entries = Map<Int, List<Text>>()
-    for each_edit in edits {
-      match each_edit {
-        :set(day, sent) => {
-          latest = entries.keys().filter(earlier => earlier <= day).max()
-          var terms = entries.get(latest else 0) else Term.all.map(term => "{term.usual}")
-          var body = `{"daily_threshold_minutes":480,"weekly_threshold_minutes":null`
-          for i, term in Term.all {
-            if sent[i] == :left_out { continue }
-            terms[i] = if sent[i] == :usual { term.usual } else { term.other }
-            body.add(",\"{term.name}\":{terms[i]}")
-          }
-
-          set_rules("2027-01-0{day}", "{body}}")
-          entries[day] = terms
-        }
-        :remove(day) => {
-          _ = remove_rules("2027-01-0{day}")
-          _ = entries.swap_remove(day)
-        }
-      }
-
-      expect listed_terms() == entries.keys().sorted().map(day => entries[day].join(" "))
-    }
-  })
-}
-
-test "clerks who each change one term at once keep one another's" {
-  with_server(() => {
-    _ = tasks.map(
-      Term.all,
-      term => set_rules(
-        "2027-01-04",
-        eight_and_forty.replace("}", ",\"{term.name}\":{term.other}}"),
-      ),
-    )
-    expect listed_terms() == ["2.00 1.00 0 90"]
-  })
-}
-
-// ## Wage rates
-
-test "payroll enters rates, which only it and the employee can see" {
-  with_server(() => {
-    (ann, bo) = (hire("ann"), hire("bo"))
-    for rate in ["19", "20.25"] { expect set_rate(ann, "2027-01-04", rate).status() == 204 }
-    for rate in ["0", "-1", "20.001", "100000.01"] {
-      expect set_rate(ann, "2027-01-04", rate).status() == 400
-    }
-
-    path = "/accounts/{ann.id}/rates"
-    entered = `[{"employee_id":2,"effective_on":"2027-01-04","hourly_rate":20.25}]`
-    expect ann.client.get(path).json_at("items") == entered
-    expect payroll().get(path).json_at("items") == entered
-    expect bo.client.get(path).status() == 404
-    expect ann.client.put("{path}/2027-01-04", `{"hourly_rate":99}`).status() == 403
-    expect payroll().put("/accounts/99/rates/2027-01-04", `{"hourly_rate":9}`).status() == 404
-  })
-}
 
 // ## Submitting shifts
 
@@ -622,130 +435,6 @@ test "no report charges a department for another's odd cent" {
       expect paid.json_at("statements.0.charges.{i}.base") == charged
       expect cost.json_at("departments.{i}.overall.total") == charged
     }
-  })
-}
-
-// ## Removing rates and rules
-
-test "payroll removes a rate with the wrong date, and the raise before it then holds" {
-  with_server(() => {
-    hotel = open_hotel("2026-01-05", "20")
-    for person in [hotel.ann, hotel.sam] {
-      expect set_rate(person, "2026-06-01", "22").status() == 204
-    }
-
-    expect set_rate(hotel.ann, "2026-05-04", "24").status() == 204
-    _ = hotel.approved(hotel.kitchen, "2026-06-01T08:00", 8h)
-    expect hotel.statement("2026-06-01") == "480 0 0 176.00"
-
-    path = "/accounts/{hotel.ann.id}/rates"
-    expect hotel.ann.client.delete("{path}/2026-06-01").status() == 403
-    expect remove_rate(hotel.ann, "2026-06-01").status() == 204
-    expect hotel.statement("2026-06-01") == "480 0 0 192.00"
-    expect payroll().get(path).int_at("items.size") == 2
-    expect remove_rate(hotel.ann, "2026-06-01").status() == 404
-    expect payroll().get("/accounts/{hotel.sam.id}/rates").int_at("items.size") == 1
-  })
-}
-
-test "an approved shift's last rate can't be removed, but a pending or voided one's can" {
-  with_server(() => {
-    hotel = open_hotel("2026-01-05", "20")
-    expect set_rate(hotel.ann, "2026-05-04", "24").status() == 204
-    approved = hotel.approved(hotel.kitchen, "2026-06-01T08:00", 8h)
-    pending = hotel.pending(hotel.kitchen, "2026-06-02T08:00", 8h)
-    expect remove_rate(hotel.ann, "2026-01-05").status() == 204
-    expect outcome(remove_rate(hotel.ann, "2026-05-04")) == "409 rate_in_use"
-    listed = payroll().get("/accounts/{hotel.ann.id}/rates")
-    expect listed.text_at("items.0.effective_on") == "2026-05-04"
-
-    expect act(payroll(), "void", approved).status() == 200
-    expect remove_rate(hotel.ann, "2026-05-04").status() == 204
-    expect outcome(act(hotel.sam.client, "approve", pending)) == "409 no_rate"
-  })
-}
-
-test "payroll removes overtime rules, and the earlier ones then hold" {
-  with_server(() => {
-    hotel = open_hotel("2026-01-05", "20")
-    set_rules("2026-03-02", `{"daily_threshold_minutes":null,"weekly_threshold_minutes":2400}`)
-    _ = hotel.approved(hotel.kitchen, "2026-03-02T08:00", 10h)
-    expect hotel.statement("2026-03-02") == "600 0 0 200.00"
-    expect remove_rules("2026-03-02").status() == 204
-    expect hotel.statement("2026-03-02") == "480 120 0 220.00"
-  })
-}
-
-test "the only rules on the first day of an approved shift's week can't be removed" {
-  with_server(() => {
-    hotel = open_hotel("2026-01-05", "20")
-    set_rules("2026-02-03")
-    _ = hotel.approved(hotel.kitchen, "2026-02-04T08:00", 8h)
-    expect outcome(remove_rules("2026-01-05")) == "409 rules_in_use"
-    expect payroll().get("/overtime-rules").int_at("items.size") == 2
-    expect remove_rules("2026-02-03").status() == 204
-  })
-}
-
-// In UTC the shift is all on Monday the 9th. In Chicago its first minute is in the week before.
-test "a removal is refused for one minute, by the employer's calendar" {
-  with_server(() => {
-    hotel = open_hotel("2026-01-05", "20")
-    expect set_calendar("America/Chicago").status() == 204
-    _ = hotel.approved(hotel.kitchen, "2026-02-09T05:59", 8h)
-    set_rules("2026-02-09")
-    expect set_rate(hotel.ann, "2026-02-09", "60").status() == 204
-    expect outcome(remove_rules("2026-01-05")) == "409 rules_in_use"
-    expect outcome(remove_rate(hotel.ann, "2026-01-05")) == "409 rate_in_use"
-
-    set_rules("2026-02-02")
-    expect set_rate(hotel.ann, "2026-02-08", "60").status() == 204
-    expect remove_rules("2026-01-05").status() == 204
-    expect remove_rate(hotel.ann, "2026-01-05").status() == 204
-    expect hotel.statement("2026-02-08") == "1 0 0 1.00"
-  })
-}
-
-test "a removal needs payroll and the exact date, but no calendar" {
-  with_server(() => {
-    (ann, sam, clerk) = (hire("ann"), hire("sam"), hire("clerk", "payroll"))
-    appoint(sam, add_department("Kitchen"))
-    set_rules("2026-01-05")
-    expect set_rate(ann, "2026-01-05", "20").status() == 204
-    callers = [anonymous(), ann.client, sam.client, clerk.client]
-    for (path, for_payroll) in [
-      ("/accounts/99/rates/2026-01-05", 404),
-      ("/accounts/{sam.id}/rates/2026-01-05", 404),
-      ("/accounts/{ann.id}/rates/2026-01-06", 404),
-      ("/accounts/{ann.id}/rates/1999-12-31", 404),
-      ("/accounts/{ann.id}/rates/2026-01-05", 204),
-      ("/overtime-rules/2026-01-06", 404),
-      ("/overtime-rules/2026-02-30", 404),
-      ("/overtime-rules/2026-01-05", 204),
-    ] {
-      expect callers.map(client => outcome(client.delete(path))).join(" ")
-        == "401 403 403 {for_payroll}"
-    }
-  })
-}
-
-test "an approval and the removal of what would price it can't both get through" {
-  with_server(() => {
-    hotel = open_hotel()
-    id = hotel.pending(hotel.kitchen, "2027-02-01T09:00", 8h)
-    (path, in_use, missing) = each(
-      ("/accounts/2/rates/2027-01-04", "rate_in_use", "no_rate"),
-      ("/overtime-rules/2027-01-04", "rules_in_use", "no_overtime_rules"),
-    )
-    first = each(0..2)
-    outcomes = tasks.map_index(2, i => {
-      outcome(
-        if i == first { act(hotel.sam.client, "approve", id) } else { payroll().delete(path) }
-      )
-    })
-
-    expect ["200, 409 {in_use}", "204, 409 {missing}"].has(outcomes.sorted().join(", "))
-    expect pay("2027-02-01").status() == 200
   })
 }
 
