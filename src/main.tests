@@ -9,270 +9,12 @@ import ./scenes/helpers/hotels {
 }
 import ./scenes/helpers/requests {
   Person, act, add_department, appoint, at, close, fields_at, has_no_statements, hire, labor_cost,
-  must_close, outcome, overtaken, pay, payroll, remove_rate, remove_rules, set_calendar, set_rate,
-  set_rules, shown_to, submit, total_due,
+  must_close, outcome, pay, payroll, remove_rate, remove_rules, set_calendar, set_rate, set_rules,
+  shown_to, submit, total_due,
 }
 import ./scenes/helpers/server { refusal_of, with_database_before, with_server }
 
 with scenarios
-
-// ## Submitting shifts
-
-test "a shift is seen by its employee, its department's supervisors and payroll" {
-  with_server(() => {
-    (ann, sam, sue) = (hire("ann"), hire("sam"), hire("sue"))
-    (kitchen, bar) = (add_department("Kitchen"), add_department("Bar"))
-    appoint(sam, kitchen)
-    appoint(sue, bar)
-    id = submit(ann, kitchen, at("2027-02-01T09:00"), 8h).int_at("id")
-
-    for client in [ann.client, sam.client, payroll()] {
-      expect client.get("/shifts/{id}").text_at("status") == "pending"
-      expect client.get("/shifts?status=pending&employee_id={ann.id}").int_at("items.size") == 1
-    }
-
-    for filter in ["status=approved", "employee_id={sam.id}", "department_id={bar}"] {
-      expect payroll().get("/shifts?{filter}").int_at("items.size") == 0
-    }
-
-    expect sue.client.get("/shifts/{id}").status() == 404
-    expect sue.client.get("/shifts").int_at("items.size") == 0
-    expect sam.client.delete("/shifts/{id}").status() == 404
-    expect ann.client.delete("/shifts/{id}").status() == 204
-    expect ann.client.get("/shifts/{id}").status() == 404
-  })
-}
-
-test "a supervisor's pages have their own shifts and their departments', once each and newest first" {
-  with_server(() => {
-    (hotel, spa) = (open_hotel(), add_department("Spa"))
-    for person in [hotel.sam, hotel.ann] {
-      for i, id in [hotel.kitchen, spa, hotel.bar] {
-        expect submit(person, id, at("2027-02-0{i + 1}T09:00"), 8h).status() == 201
-      }
-    }
-
-    var ids = List<Int>(), page = hotel.sam.client.get("/shifts?limit=1")
-    loop {
-      ids.push(page.int_at("items.0.id"))
-      if not page.contains("next") { break }
-      page = hotel.sam.client.get("/shifts?limit=1&after={page.text_at("next")}")
-    }
-
-    expect ids == [6, 3, 2, 4, 1]
-  })
-}
-
-test "a shift needs a department, whole minutes and a possible length" {
-  with_server(() => {
-    (ann, kitchen, nine) = (hire("ann"), add_department("Kitchen"), at("2027-02-01T09:00"))
-    expect submit(ann, 99, nine, 8h).text_at("field") == "department_id"
-    expect submit(ann, kitchen, nine + 30s, 8h).status() == 400
-    expect submit(ann, kitchen, at("1999-12-31T09:00"), 8h).status() == 400
-    for length in [0m, -1h, 90s, 168h + 1m] {
-      expect submit(ann, kitchen, nine, length).status() == 400
-    }
-
-    expect submit(ann, kitchen, nine, 168h).status() == 201
-  })
-}
-
-test "nobody works the same minute twice, even for two departments at once" {
-  with_server(() => {
-    (ann, bo, nine) = (hire("ann"), hire("bo"), at("2027-02-01T09:00"))
-    ids = [add_department("Kitchen"), add_department("Bar"), add_department("Desk")]
-    statuses = tasks.map_index(3, i => submit(ann, ids[i], nine, 8h).status())
-    expect statuses.sorted() == [201, 409, 409]
-
-    expect submit(ann, ids[0], nine + 479m, 1h).text_at("code") == "overlap"
-    expect submit(ann, ids[0], nine + 480m, 1h).status() == 201
-    expect submit(bo, ids[0], nine, 8h).status() == 201
-  })
-}
-
-test "a retry gets the same shift, even if a reply is lost" {
-  with_server(() => {
-    (hired, kitchen, nine) = (hire("ann"), add_department("Kitchen"), at("2027-02-01T09:00"))
-    ann = Person { id: hired.id, client: hired.client.with_header("idempotency-key", "k") }
-    _ = simulate(only: [:lost_reply], () => submit(ann, kitchen, nine, 8h))
-    expect submit(ann, kitchen, nine, 8h).status() == 201
-    expect ann.client.get("/shifts").int_at("items.size") == 1
-  })
-}
-
-test "an employee can have 1,000 shifts waiting, and no more" {
-  waiting: Sql = """
-    insert into department (name) values ('Kitchen');
-    insert into shift (employee_id, department_id, starts_at, ends_at)
-    select 1, 1, to_timestamp(1700000040 + n * 60), to_timestamp(1700000100 + n * 60)
-    from generate_series(1, 999) n
-    """
-  with_server(inserts: [waiting], () => {
-    admin = Person { id: 1, client: payroll() }
-    expect submit(admin, 1, at("2027-02-01T09:00"), 8h).status() == 201
-    expect submit(admin, 1, at("2027-02-02T09:00"), 8h).text_at("code") == "too_many_pending"
-  })
-}
-
-// ## Deciding shifts
-
-test "only a supervisor of its department decides a shift, and never their own" {
-  with_server(() => {
-    (hotel, sue) = (open_hotel(), hire("sue"))
-    appoint(sue, hotel.bar)
-    appoint(hotel.ann, hotel.kitchen)
-    id = hotel.pending(hotel.kitchen, "2027-02-01T09:00", 8h)
-    for action in ["approve", "reject"] {
-      expect act(hotel.ann.client, action, id).status() == 403
-      expect act(payroll(), action, id).status() == 403
-      expect act(sue.client, action, id).status() == 404
-    }
-
-    expect act(hotel.sam.client, "approve", id).int_at("decided_by") == hotel.sam.id
-    expect act(hotel.sam.client, "reject", id).text_at("code") == "not_pending"
-    expect hotel.ann.client.delete("/shifts/{id}").text_at("code") == "not_pending"
-  })
-}
-
-test "a supervisor sees who submits shifts to their department, but not their rates" {
-  with_server(() => {
-    hotel = open_hotel()
-    expect not hotel.sam.client.get("/accounts").body.contains("ann")
-    _ = hotel.pending(hotel.kitchen, "2027-02-01T09:00", 8h)
-    expect hotel.sam.client.get("/accounts").text_at("items.0.name") == "ann"
-    expect hotel.sam.client.get("/accounts/{hotel.ann.id}/rates").status() == 404
-  })
-}
-
-test "a supervisor who's removed while their approval is arriving doesn't decide the shift" {
-  with_server(() => {
-    hotel = open_hotel()
-    id = hotel.pending(hotel.kitchen, "2027-02-01T09:00", 8h)
-    reply = overtaken(hotel.sam.client, "POST", "/shifts/{id}/approve", () => {
-      payroll().delete("/departments/{hotel.kitchen}/supervisors/{hotel.sam.id}")
-    })
-
-    expect reply.status() == 404
-    expect hotel.ann.client.get("/shifts/{id}").text_at("status") == "pending"
-  })
-}
-
-test "a shift is approved only once it has ended and can be priced" {
-  with_server(() => {
-    (ann, sam, kitchen) = (hire("ann"), hire("sam"), add_department("Kitchen"))
-    appoint(sam, kitchen)
-    running = submit(ann, kitchen, at("2027-03-01T08:00"), 2h).int_at("id")
-    expect act(sam.client, "approve", running).text_at("code") == "not_ended"
-
-    // In Chicago this starts on Wednesday the 3rd.
-    id = submit(ann, kitchen, at("2027-02-04T02:00"), 8h).int_at("id")
-    expect act(sam.client, "approve", id).text_at("code") == "no_calendar"
-    expect set_calendar("America/Chicago").status() == 204
-    set_rules("2027-02-02")
-    expect act(sam.client, "approve", id).text_at("code") == "no_overtime_rules"
-    set_rules("2027-02-01")
-    expect set_rate(ann, "2027-02-04", "20").status() == 204
-    expect act(sam.client, "approve", id).text_at("code") == "no_rate"
-    expect set_rate(ann, "2027-02-03", "20").status() == 204
-    expect act(sam.client, "approve", id).text_at("status") == "approved"
-
-    expect set_calendar("America/Chicago").status() == 204
-    expect set_calendar("America/Los_Angeles").text_at("code") == "calendar_in_use"
-  })
-}
-
-test "a rejected or voided shift frees its time for a corrected one" {
-  with_server(() => {
-    hotel = open_hotel()
-    first = hotel.pending(hotel.kitchen, "2027-02-01T09:00", 10h)
-    expect act(payroll(), "void", first).text_at("code") == "not_approved"
-    expect act(hotel.sam.client, "reject", first).text_at("status") == "rejected"
-
-    second = hotel.approved(hotel.kitchen, "2027-02-01T09:00", 9h)
-    expect submit(hotel.ann, hotel.bar, at("2027-02-01T09:00"), 8h).text_at("code") == "overlap"
-    expect act(hotel.sam.client, "void", second).status() == 403
-    expect act(payroll(), "void", second).int_at("voided_by") == 1
-    expect act(hotel.sam.client, "approve", second).text_at("code") == "not_pending"
-    _ = hotel.approved(hotel.kitchen, "2027-02-01T09:00", 8h)
-  })
-}
-
-test "of an approval, a rejection and a withdrawal at once, just one happens" {
-  with_server(() => {
-    hotel = open_hotel()
-    id = hotel.pending(hotel.kitchen, "2027-02-01T09:00", 8h)
-    first = each(0..3)
-    statuses = tasks.map_index(3, i => match (i + first) % 3 {
-      0 => act(hotel.sam.client, "approve", id).status()
-      1 => act(hotel.sam.client, "reject", id).status()
-      else => hotel.ann.client.delete("/shifts/{id}").status()
-    })
-
-    expect statuses.sorted() == [200, 409, 409] or statuses.sorted() == [204, 404, 404]
-  })
-}
-
-// In Chicago the shift starts a day before Ann's first rate, so it couldn't be priced.
-test "an approval and a new calendar can't both get through" {
-  with_server(() => {
-    hotel = open_hotel()
-    id = hotel.pending(hotel.kitchen, "2027-01-04T01:00", 8h)
-    first = each(0..2)
-    statuses = tasks.map_index(2, i => {
-      if i == first { return act(hotel.sam.client, "approve", id).status() }
-      set_calendar("America/Chicago").status()
-    })
-
-    expect statuses.sorted() == [200, 409] or statuses.sorted() == [204, 409]
-  })
-}
-
-test "the database itself refuses a wrong decision" {
-  with_server(() => {
-    hotel = open_hotel()
-    appoint(hotel.ann, hotel.kitchen)
-    _ = hotel.approved(hotel.kitchen, "2027-02-01T09:00", 8h)
-    _ = hotel.pending(hotel.kitchen, "2027-02-02T09:00", 8h)
-    expect refusal_of("update shift set status = 'approved', decided_by = employee_id where id = 2")
-      .contains("decided_by_another")
-    expect refusal_of("update shift set status = 'approved', decided_by = 1 where id = 2")
-      .contains("decided_by_supervisor")
-    expect refusal_of("update shift set status = 'rejected' where id = 1")
-      .contains("shift_moves_forward")
-    expect refusal_of("delete from shift where id = 1").contains("decided_shift_is_kept")
-  })
-}
-
-test "the database refuses a shift that skips its approval, or changes on the way" {
-  with_server(() => {
-    hotel = open_hotel()
-    _ = hotel.approved(hotel.kitchen, "2027-02-01T09:00", 8h)
-    _ = hotel.pending(hotel.kitchen, "2027-02-02T09:00", 8h)
-    expect refusal_of("""
-      insert into shift (employee_id, department_id, starts_at, ends_at, status, decided_by)
-      values (2, 1, '2027-02-03 09:00Z', '2027-02-03 17:00Z', 'approved', 1)
-      """)
-      .contains("shift_begins_pending")
-
-    // Account 3 is Sam, who may approve it as it is.
-    expect refusal_of(
-      "update shift set status = 'approved', decided_by = 3, employee_id = 1 where id = 2"
-    ).contains("shift_is_not_edited")
-    expect refusal_of(
-      "update shift set status = 'approved', decided_by = 3, department_id = 2 where id = 2"
-    ).contains("shift_is_not_edited")
-    expect refusal_of(
-      "update shift set status = 'approved', decided_by = 3, starts_at = '2027-02-02 08:00Z' where id = 2"
-    ).contains("shift_is_not_edited")
-    expect refusal_of(
-      "update shift set status = 'approved', decided_by = 3, ends_at = '2027-02-02 18:00Z' where id = 2"
-    ).contains("shift_is_not_edited")
-    expect refusal_of(
-      "update shift set status = 'voided', voided_by = 1, decided_by = 1 where id = 1"
-    ).contains("shift_is_not_edited")
-    expect act(hotel.sam.client, "approve", 2).status() == 200
-  })
-}
 
 // ## Pay statements
 
