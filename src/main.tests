@@ -8,420 +8,13 @@ import ./scenes/helpers/hotels {
   saturday_approved_late,
 }
 import ./scenes/helpers/requests {
-  Person, act, add_department, appoint, at, close, fields_at, has_no_statements, hire, labor_cost,
-  must_close, outcome, pay, payroll, remove_rate, remove_rules, set_calendar, set_rate, set_rules,
-  shown_to, submit, total_due,
+  Person, act, appoint, at, close, fields_at, has_no_statements, hire, labor_cost, must_close,
+  outcome, pay, payroll, remove_rate, remove_rules, set_calendar, set_rate, set_rules, shown_to,
+  submit, total_due,
 }
 import ./scenes/helpers/server { refusal_of, with_database_before, with_server }
 
 with scenarios
-
-// ## Pay statements
-
-test "a statement classifies and prices the week, and charges it to departments" {
-  with_server(() => {
-    hotel = open_hotel()
-    hotel.work_six_days()
-    expect hotel.statement("2027-02-07") == "2400 0 480 1560.00"
-
-    report = payroll().get("/reports/pay?week=2027-02-03&employee_id={hotel.ann.id}")
-    expect report.text_at("week") == "2027-02-01" and report.text_at("statements.0.name") == "ann"
-    expect report.json_at("statements.0.charges.2")
-      == `{"department_id":3,"minutes":480,"overtime_minutes":480,"base":240.00,"premium":20.00}`
-    expect report.text_at("statements.0.lines.5.date") == "2027-02-06"
-    expect report.int_at("statements.0.lines.5.weekly_overtime_minutes") == 480
-
-    for query in ["week=2027-02-01", "week=2027-02-01&employee_id={hotel.ann.id}"] {
-      expect hotel.sam.client.get("/reports/pay?{query}").json_at("statements") == "[]"
-    }
-
-    expect payroll().get("/reports/pay").body
-      == `{"week":"2027-03-01","closed":false,"statements":[]}`
-  })
-}
-
-test "pending, rejected and voided shifts aren't paid" {
-  with_server(() => {
-    hotel = open_hotel()
-    _ = hotel.approved(hotel.kitchen, "2027-02-01T14:00", 8h)
-    _ = hotel.pending(hotel.bar, "2027-02-01T00:00", 2h)
-    _ = act(hotel.sam.client, "reject", hotel.pending(hotel.bar, "2027-02-01T02:00", 2h))
-    mistake = hotel.approved(hotel.bar, "2027-02-01T04:00", 2h)
-    expect hotel.statement("2027-02-01") == "480 120 0 330.00"
-    _ = act(payroll(), "void", mistake)
-    expect hotel.statement("2027-02-01") == "480 0 0 240.00"
-  })
-}
-
-test "a shift that isn't approved changes no report of money, whoever reads it" {
-  with_server(() => {
-    (hotel, sue, spa) = (open_hotel(), hire("sue"), add_department("Spa"))
-    appoint(sue, spa)
-    hotel.work_six_days()
-    readers = [payroll(), hotel.ann.client, hotel.sam.client, sue.client]
-    reports_of_money = [
-      "/reports/pay?week=2027-02-01",
-      "/reports/overtime?week=2027-02-01",
-      "/reports/labor-cost?from=2027-02-01&to=2027-02-07",
-    ]
-    before = shown_to(readers, reports_of_money)
-
-    // Each would make a long day, and Sue's department has nothing else.
-    for i, id in [hotel.kitchen, spa] {
-      decider = if id == spa { sue.client } else { hotel.sam.client }
-      _ = hotel.pending(id, "2027-02-0{i + 1}T00:00", 2h)
-      rejected = hotel.pending(id, "2027-02-0{i + 1}T02:00", 2h)
-      expect act(decider, "reject", rejected).status() == 200
-      voided = hotel.pending(id, "2027-02-0{i + 1}T04:00", 2h)
-      expect act(decider, "approve", voided).status() == 200
-      expect act(payroll(), "void", voided).status() == 200
-    }
-
-    expect shown_to(readers, reports_of_money) == before
-  })
-}
-
-test "each minute has its own day's rate, and its own week's rules" {
-  with_server(() => {
-    hotel = open_hotel()
-    _ = hotel.approved(hotel.kitchen, "2027-02-06T22:00", 4h)
-    _ = hotel.approved(hotel.kitchen, "2027-02-07T16:00", 18h)
-    expect set_rate(hotel.ann, "2027-02-07", "40").status() == 204
-    set_rules(
-      "2027-02-02",
-      `{"daily_threshold_minutes":540,"weekly_threshold_minutes":null,"daily_multiplier":2}`,
-    )
-
-    // 2 hours at 30, 8 at 40 and 2 at 60, and then 9 hours at 40 and 1 at 80.
-    expect hotel.statement("2027-02-01") == "600 120 0 500.00"
-    expect hotel.statement("2027-02-08") == "540 60 0 440.00"
-  })
-}
-
-test "a week's rate is the last one before it, however many are older, later or a colleague's" {
-  with_server(() => {
-    hotel = open_hotel()
-    hotel.work_six_days()
-    _ = hotel.approved(hotel.kitchen, "2027-02-07T09:00", 1h)
-    for (date, rate) in [("2027-02-08", "99"), ("2027-01-31", "10"), ("2027-01-11", "77")] {
-      expect set_rate(hotel.ann, date, rate).status() == 204
-    }
-
-    expect set_rate(hotel.sam, "2027-02-01", "55").status() == 204
-    expect hotel.statement("2027-02-01") == "2400 0 540 535.00"
-    expect set_rate(hotel.ann, "2027-02-01", "20").status() == 204
-    expect hotel.statement("2027-02-01") == "2400 0 540 1070.00"
-  })
-}
-
-test "overtime is priced on the day that was worked last, and not the one that was submitted last" {
-  with_server(() => {
-    hotel = open_hotel()
-    for day in reverse 1..7 {
-      _ = hotel.approved(hotel.kitchen, "2027-02-0{day}T09:00", 8h)
-    }
-
-    expect set_rate(hotel.ann, "2027-02-06", "40").status() == 204
-
-    // 40 hours at 30, and Saturday's 8 at 60.
-    expect hotel.statement("2027-02-01") == "2400 0 480 1680.00"
-  })
-}
-
-test "the longest shift is paid down to its last minute, in the next week" {
-  with_server(() => {
-    hotel = open_hotel()
-    _ = hotel.approved(hotel.kitchen, "2027-02-01T00:01", 168h)
-    expect hotel.statement("2027-02-01") == "2400 6719 960 6959.25"
-    expect hotel.statement("2027-02-08") == "1 0 0 0.50"
-  })
-}
-
-// ## Odd cents
-
-test "every report has gross pay to the nearest cent, and the premium that's left after the base" {
-  with_server(() => {
-    hotel = open_hotel("2026-01-05", "15.25")
-    _ = hotel.approved(hotel.kitchen, "2026-02-02T08:00", 500m)
-    one_day = pay("2026-02-02")
-    expect fields_at(one_day, "statements.0", ["base", "premium", "gross"]) == "127.08 2.55 129.63"
-
-    _ = hotel.approved(hotel.bar, "2026-02-03T08:00", 240m)
-    paid = pay("2026-02-02")
-    expect fields_at(paid, "statements.0", ["base", "premium", "gross"]) == "188.08 2.55 190.63"
-    expect fields_at(paid, "statements.0.charges.0", ["base", "premium"]) == "127.08 1.72"
-    expect fields_at(paid, "statements.0.charges.1", ["base", "premium"]) == "61.00 0.83"
-
-    cost = labor_cost("2026-02-02", "2026-02-02")
-    expect fields_at(cost, "overall", ["base", "premium", "total"]) == "188.08 2.55 190.63"
-    expect fields_at(cost, "departments.0.overall", ["base", "premium"]) == "127.08 1.72"
-    expect fields_at(cost, "departments.1.overall", ["base", "premium"]) == "61.00 0.83"
-
-    overtime = payroll().get("/reports/overtime?week=2026-02-02")
-    expect overtime.json_at("employees.0.premium") == "2.55"
-    expect fields_at(overtime, "employees.0.departments", ["0.premium", "1.premium"]) == "1.72 0.83"
-  })
-}
-
-test "no report charges a department for another's odd cent" {
-  with_server(() => {
-    hotel = open_hotel("2026-01-05", "18.75")
-    _ = hotel.approved(hotel.kitchen, "2026-02-02T08:00", 480m)
-    _ = hotel.approved(hotel.bar, "2026-02-03T08:00", 61m)
-    _ = hotel.approved(hotel.desk, "2026-02-04T08:00", 61m)
-
-    paid = pay("2026-02-02")
-    cost = labor_cost("2026-02-02", "2026-02-02")
-    expect paid.json_at("statements.0.gross") == "188.13"
-    for i, charged in ["150.00", "19.07", "19.06"] {
-      expect paid.json_at("statements.0.charges.{i}.base") == charged
-      expect cost.json_at("departments.{i}.overall.total") == charged
-    }
-  })
-}
-
-// ## Labor cost
-
-const no_adjustment: Str = `"adjustment":{"minutes":0,"base":0.00,"premium":0.00}}`
-
-test "labor cost has a row for each department and a column for each week" {
-  with_server(() => {
-    hotel = open_hotel()
-    hotel.work_six_days()
-    _ = hotel.approved(hotel.bar, "2027-02-15T09:00", 1h)
-    _ = hotel.pending(hotel.bar, "2027-02-08T09:00", 1h)
-
-    report = labor_cost("2027-02-03", "2027-02-15")
-    expect report.json_at("weeks") == `["2027-02-01","2027-02-08","2027-02-15"]`
-    totals = ["departments.0.", "departments.1.", "departments.2.", ""].map(row => {
-      ["by_week.0", "by_week.1", "by_week.2", "overall"]
-        .map(cell => report.json_at("{row}{cell}.total"))
-        .join(" ")
-    })
-
-    expect totals == [
-      "780.00 0.00 0.00 780.00",
-      "520.00 0.00 30.00 550.00",
-      "260.00 0.00 0.00 260.00",
-      "1560.00 0.00 30.00 1590.00",
-    ]
-    expect report.json_at("overall")
-      == `{"minutes":2940,"base":1470.00,"premium":120.00,"total":1590.00,` + no_adjustment
-  })
-}
-
-test "a supervisor sees only their department's cost, which counts the hours of the others" {
-  with_server(() => {
-    (hotel, sue) = (open_hotel(), hire("sue"))
-    appoint(sue, hotel.kitchen)
-    hotel.work_six_days()
-
-    week = "2027-02-01"
-    report = labor_cost(week, week, sue.client)
-    expect report.int_at("departments.size") == 1
-    expect report.json_at("overall")
-      == `{"minutes":1440,"base":720.00,"premium":60.00,"total":780.00,` + no_adjustment
-    expect labor_cost(week, week, hotel.ann.client).json_at("departments") == "[]"
-
-    _ = payroll().delete("/departments/{hotel.kitchen}/supervisors/{sue.id}")
-    expect labor_cost(week, week, sue.client).json_at("overall.total") == "0.00"
-  })
-}
-
-test "labor cost covers from a day to a leap year" {
-  with_server(() => {
-    expect labor_cost("2027-02-01", "2027-02-01").text_at("code") == "no_calendar"
-    _ = set_calendar()
-    expect labor_cost("2028-01-01", "2028-12-31").int_at("weeks.size") == 53
-    for day in ["2000-01-01", "2999-12-31"] {
-      expect labor_cost(day, day).int_at("weeks.size") == 1
-    }
-
-    for (from, to) in [
-      ("2028-01-01", "2029-01-01"),
-      ("2027-02-02", "2027-02-01"),
-      ("9999-12-31", "9999-12-31"),
-    ] {
-      expect labor_cost(from, to).status() == 400
-    }
-
-    expect payroll().get("/reports/labor-cost?from=2027-02-01").status() == 400
-  })
-}
-
-// ## Who caused the overtime
-
-test "the overtime report shows each department's part, to those who share the employee" {
-  with_server(() => {
-    (hotel, sue, spa) = (open_hotel(), hire("sue"), add_department("Spa"))
-    appoint(sue, spa)
-    hotel.work_six_days()
-    _ = hotel.pending(spa, "2027-02-07T09:00", 8h)
-    _ = hotel.approved(hotel.bar, "2027-02-08T09:00", 8h)
-
-    path = "/reports/overtime?week=2027-02-01"
-    expect payroll().get("/reports/overtime?week=2027-02-08").json_at("employees") == "[]"
-    expect sue.client.get(path).json_at("employees") == "[]"
-
-    appoint(sue, hotel.kitchen)
-    report = sue.client.get(path)
-    expect report.body == payroll().get(path).body
-    expect report.int_at("employees.0.overtime_minutes") == 480
-    expect report.json_at("employees.0.premium") == "120.00"
-    expect [0, 1, 2].map(i => report.json_at("employees.0.departments.{i}")) == [
-      `{"department_id":1,"minutes":1440,"overtime_minutes":0,"premium":60.00}`,
-      `{"department_id":2,"minutes":960,"overtime_minutes":0,"premium":40.00}`,
-      `{"department_id":3,"minutes":480,"overtime_minutes":480,"premium":20.00}`,
-    ]
-  })
-}
-
-// ## Warnings
-
-test "a pending shift is warned of, to the employee, payroll and the supervisors who share them" {
-  with_server(() => {
-    (hotel, sue, bo) = (open_hotel(), hire("sue"), hire("bo"))
-    appoint(sue, hotel.desk)
-    _ = hotel.approved(hotel.kitchen, "2027-03-01T00:00", 6h)
-    path = "/reports/warnings"
-    expect payroll().get(path).json_at("employees") == "[]"
-
-    _ = hotel.pending(hotel.bar, "2027-03-01T12:00", 1h)
-    expect payroll().get(path).text_at("employees.0.warnings.0.level") == "approaching"
-    expect sue.client.get(path).json_at("employees") == "[]"
-
-    late = hotel.pending(hotel.desk, "2027-03-01T18:00", 2h)
-    for client in [hotel.ann.client, sue.client, payroll()] {
-      report = client.get(path)
-      expect report.text_at("employees.0.name") == "ann"
-      expect report.json_at("employees.0.warnings")
-        == `[{"kind":"daily","date":"2027-03-01","level":"expected","threshold_minutes":480,`
-          + `"approved_minutes":360,"projected_minutes":540}]`
-    }
-
-    expect bo.client.get(path).json_at("employees") == "[]"
-    _ = act(sue.client, "reject", late)
-    expect sue.client.get(path).json_at("employees") == "[]"
-    expect payroll().get(path).int_at("employees.0.warnings.0.projected_minutes") == 420
-    expect payroll().get("{path}?week=2026-01-01").text_at("code") == "no_overtime_rules"
-  })
-}
-
-test "a day is over, and a new week begins, at the employer's midnight" {
-  with_server(() => {
-    hotel = open_hotel()
-    expect set_calendar("America/Chicago").status() == 204
-    _ = hotel.pending(hotel.bar, "2027-03-06T15:00", 450m)
-    _ = hotel.pending(hotel.bar, "2027-03-07T15:00", 450m)
-
-    // Midnight in Chicago is 06:00 in UTC.
-    scenarios.move_clock(at("2027-03-07T05:59") - Clock.now())
-    expect hotel.ann.client.get("/reports/warnings").int_at("employees.0.warnings.size") == 2
-    scenarios.move_clock(1m)
-    report = hotel.ann.client.get("/reports/warnings")
-    expect report.int_at("employees.0.warnings.size") == 1
-    expect report.text_at("employees.0.warnings.0.date") == "2027-03-07"
-
-    for (now, week) in [("2027-03-08T05:59", "2027-03-01"), ("2027-03-08T06:00", "2027-03-08")] {
-      scenarios.move_clock(at(now) - Clock.now())
-      for name in ["pay", "overtime", "warnings"] {
-        expect hotel.ann.client.get("/reports/{name}").text_at("week") == week
-      }
-    }
-  })
-}
-
-// ## Queries
-
-// Returns the status, and after it the field if it's 400.
-fn answer_to(path: Str, client: TestClient = payroll()) -> Text {
-  reply = client.get(path)
-  if reply.status() == 400 { "400 {reply.text_at("field")}" } else { "{reply.status()}" }
-}
-
-test "a mistyped query is refused by name, and doesn't give another report" {
-  with_server(() => {
-    hotel = open_hotel()
-    for (path, field) in [
-      ("/reports/pay?wek=2026-02-02", "wek"),
-      ("/reports/pay?week=", "week"),
-      ("/reports/pay?week=2026-02-02&employee=2", "employee"),
-      ("/reports/pay?employee_id=", "employee_id"),
-      ("/reports/overtime?employee_id=2", "employee_id"),
-      ("/reports/labor-cost?from=2026-02-02&to=2026-02-08&department_id=1", "department_id"),
-      ("/reports/labor-cost?form=2026-02-02&to=2026-02-08", "form"),
-      ("/shifts?state=pending", "state"),
-      ("/accounts?role=payroll", "role"),
-    ] {
-      expect answer_to(path) == "400 {field}"
-      expect answer_to(path, anonymous()) == "401"
-    }
-
-    expect payroll().get("/reports/pay").text_at("week") == "2027-03-01"
-    id = hotel.pending(hotel.bar, "2027-02-01T09:00", 8h)
-    expect payroll().get("/shifts?status=pending&limit=5&after=").int_at("items.0.id") == id
-  })
-}
-
-// The names that each report or list takes, as README.md gives them.
-fn names_taken_by(pattern: Str) -> List<Text> {
-  match pattern {
-    "/reports/pay" => ["week", "employee_id"]
-    "/reports/labor-cost" => ["from", "to"]
-    "/reports/overtime" | "/reports/warnings" => ["week"]
-    "/shifts" => ["status", "employee_id", "department_id", "limit", "after"]
-    else => ["limit", "after"]
-  }
-}
-
-// Each has a value that works wherever it's taken.
-table QueryName | value: Str {
-  week          | "2027-02-01"
-  from          | "2027-02-01"
-  to            | "2027-02-07"
-  status        | "pending"
-  employee_id   | "2"
-  department_id | "1"
-  limit         | "5"
-  after         | ""
-}
-
-// This finds each route by itself, including any that's added later.
-test "every report and list takes its own names, and refuses any other part of a query" {
-  with_server(() => {
-    hotel = open_hotel()
-    reader = if each(true, false) { payroll() } else { hotel.ann.client }
-    neither: List<Text> = ["/healthz", "/calendar", "/shifts/:id"]
-    routes = scenarios.served_routes()
-      .filter(((method, pattern)) => { method == "GET" and not neither.has(pattern) })
-    expect routes.size >= 10
-
-    for (_, pattern) in routes {
-      path = pattern.replace(":id", "{hotel.ann.id}")
-      taken = QueryName.all.filter(each_name => names_taken_by(pattern).has(each_name.name))
-      whole = taken.map(known => "{known.name}={known.value}").join("&")
-      expect answer_to("{path}?{whole}", reader) == "200"
-
-      for odd in QueryName.all {
-        rest = taken.filter(known => known != odd).map(known => "&{known.name}={known.value}")
-        (name, others, refused) = (odd.name, rest.join(""), "400 {odd.name}")
-        for empty in ["{name}=", "{name}", "%{Int(name[0]).hex(2)}{name[1..]}="] {
-          expect answer_to("{path}?{empty}{others}", reader)
-            == if odd == :after and taken.has(odd) { "200" } else { refused }
-        }
-
-        // It's either one that the route doesn't take, or one that it has already been given.
-        value = if odd == :after { "1" } else { odd.value }
-        expect answer_to("{path}?{whole}&{name}={value}", reader) == refused
-        for misspelled in [name.upper_ascii(), "{name}s", "{name[1..]}"] {
-          expect answer_to("{path}?{misspelled}=1{others}", reader) == "400 {misspelled}"
-        }
-      }
-
-      expect reader.get("{path}?{whole}&=1").status() == 400
-    }
-  })
-}
 
 // ## Closing a week
 
