@@ -2,7 +2,8 @@
 import tasks
 import server/scenarios { TestClient }
 import ./helpers/hotels {
-  five_days_in_kitchen, open_hotel, paid_with_saturday_pending, saturday_approved_late,
+  five_days_in_kitchen, open_hotel, open_hotel_with_ben, paid_with_saturday_pending,
+  saturday_approved_late,
 }
 import ./helpers/requests {
   Person, act, appoint, at, close, fields_at, has_no_statements, hire, labor_cost, must_close,
@@ -138,6 +139,56 @@ test "an approval that arrives together with two closings is paid once" {
     [carrier] = ["2026-02-09", "2026-02-16"].filter(week => not has_no_statements(week))
       else panic("one week carries it")
     expect total_due(carrier) == "240.00"
+  })
+}
+
+test "asking for one employee gives just their statement, with its adjustments, open or closed" {
+  with_server(() => {
+    (hotel, ben) = open_hotel_with_ben()
+    must_close("2026-02-02")
+    _ = hotel.approved(hotel.kitchen, "2026-02-02T08:00", 8h)
+    his = submit(ben, hotel.kitchen, at("2026-02-02T08:00"), 10h).int_at("id")
+    expect act(hotel.sam.client, "approve", his).status() == 200
+    _ = hotel.approved(hotel.kitchen, "2026-02-09T08:00", 4h)
+    if each(false, true) { must_close("2026-02-09") }
+
+    for (reader, employee_id, expected) in [
+      (payroll(), 2, "2 240.00"),
+      (hotel.ann.client, 2, "2 240.00"),
+      (payroll(), 3, "3 220.00"),
+      (ben.client, 3, "3 220.00"),
+      (hotel.ann.client, 3, ""),
+      (hotel.sam.client, 3, ""),
+      (payroll(), 99, ""),
+    ] {
+      reply = reader.get("/reports/pay?week=2026-02-09&employee_id={employee_id}")
+      statements = List.filled_by(reply.int_at("statements.size"), i => {
+        fields_at(reply, "statements.{i}", ["employee_id", "total_due"])
+      })
+
+      expect statements.join(", ") == expected
+    }
+  })
+}
+
+test "a void clears a closed week's overtime report and warnings, but not its statement" {
+  with_server(() => {
+    (hotel, _) = open_hotel_with_ben()
+    id = hotel.approved(hotel.kitchen, "2026-02-02T08:00", 10h)
+    must_close("2026-02-02")
+    warned = payroll().get("/reports/warnings?week=2026-02-02")
+    expect fields_at(warned, "employees.0", ["employee_id", "warnings.0.level"]) == `2 "reached"`
+    overtime = payroll().get("/reports/overtime?week=2026-02-02")
+    expect fields_at(overtime, "employees.0", ["employee_id", "premium"]) == "2 20.00"
+
+    expect act(payroll(), "void", id).status() == 200
+    for report in ["warnings", "overtime"] {
+      for week in ["2026-02-02", "2026-02-09"] {
+        expect payroll().get("/reports/{report}?week={week}").json_at("employees") == "[]"
+      }
+    }
+
+    expect total_due("2026-02-02") == "220.00" and total_due("2026-02-09") == "-220.00"
   })
 }
 
@@ -288,5 +339,29 @@ test "when someone's only shift moves to another department, both supervisors se
     })
 
     expect seen == ["-480 -160.00", "480 160.00", "0 0.00"]
+  })
+}
+
+test "a department's costs and adjustments go with it to its new supervisor" {
+  with_server(() => {
+    (hotel, ben) = open_hotel_with_ben()
+    _ = hotel.approved(hotel.kitchen, "2026-02-02T08:00", 8h)
+    must_close("2026-02-02")
+    _ = hotel.approved(hotel.bar, "2026-02-03T08:00", 10h)
+    appoint(ben, hotel.kitchen)
+    for id in [hotel.kitchen, hotel.desk] {
+      expect payroll().delete("/departments/{id}/supervisors/{hotel.sam.id}").status() == 204
+    }
+
+    totals = ["0.total", "1.total", "2.total", "3.total"]
+    for (reader, department, expected) in [
+      (ben.client, "Kitchen", "0.00 160.00 8.89 0.00"),
+      (hotel.sam.client, "Bar", "0.00 0.00 211.11 0.00"),
+    ] {
+      report = labor_cost("2026-01-26", "2026-02-16", reader)
+      expect report.int_at("departments.size") == 1 and report.int_at("weeks.size") == 4
+      expect report.text_at("departments.0.name") == department
+      expect fields_at(report, "by_week", totals) == expected
+    }
   })
 }

@@ -4,8 +4,8 @@ import tasks
 import time
 import server/scenarios { anonymous }
 import ./helpers/hotels {
-  first_week_reports, five_days_in_kitchen, open_hotel, paid_with_saturday_pending,
-  saturday_approved_late,
+  first_week_reports, five_days_in_kitchen, open_hotel, open_hotel_with_ben,
+  paid_with_saturday_pending, saturday_approved_late,
 }
 import ./helpers/requests {
   act, appoint, at, close, fields_at, has_no_statements, hire, must_close, outcome, pay, payroll,
@@ -102,6 +102,18 @@ test "the database itself refuses to reopen a week, or to skip one" {
       .contains("closed_week_is_not_edited")
     expect refusal_of("insert into closed_week values ('2026-02-16', now(), 1)")
       .contains("weeks_close_in_order")
+  })
+}
+
+test "a closing's key gives the same reply again, and is no use for another week or person" {
+  with_server(() => {
+    (hotel, _) = open_hotel_with_ben()
+    clerk = payroll().with_header("idempotency-key", "k")
+    (first, again) = (close("2026-02-02", clerk), close("2026-02-02", clerk))
+    expect first.status() == 201 and again.status() == 201 and again.body == first.body
+    expect outcome(close("2026-02-09", clerk)) == "409 key_reused"
+    expect close("2026-02-02", hotel.ann.client.with_header("idempotency-key", "k")).status() == 403
+    expect payroll().get("/closed-weeks").json_at("items") == "[{first.body}]"
   })
 }
 

@@ -1,6 +1,6 @@
 // That no report or list ignores part of its query.
 import server/scenarios { TestClient, anonymous }
-import ./helpers/hotels { open_hotel }
+import ./helpers/hotels { open_hotel, open_hotel_with_ben }
 import ./helpers/requests { payroll }
 import ./helpers/server { with_server }
 
@@ -33,6 +33,19 @@ test "a mistyped query is refused by name, and doesn't give another report" {
     expect payroll().get("/reports/pay").text_at("week") == "2027-03-01"
     id = hotel.pending(hotel.bar, "2027-02-01T09:00", 8h)
     expect payroll().get("/shifts?status=pending&limit=5&after=").int_at("items.0.id") == id
+  })
+}
+
+test "the first slip in a query is the one that's named, and other routes ignore a query" {
+  with_server(() => {
+    (hotel, _) = open_hotel_with_ben()
+    _ = hotel.approved(hotel.kitchen, "2026-02-02T08:00", 8h)
+    expect answer_to("/reports/pay?week=&wek=1") == "400 week"
+    expect answer_to("/reports/pay?wek=1&week=") == "400 wek"
+    expect answer_to("/calendar?x=1") == "200" and answer_to("/shifts/1?x=1") == "200"
+
+    added = payroll().post("/departments?name=Spa", `{"name":"Patio"}`)
+    expect added.status() == 201 and added.text_at("name") == "Patio"
   })
 }
 

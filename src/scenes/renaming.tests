@@ -104,6 +104,15 @@ test "a new name may have 100 characters, besides the white space at its ends" {
   })
 }
 
+test "a new account keeps the spaces at the ends of its name, until it's renamed" {
+  with_server(() => {
+    added = payroll().post("/accounts", `{"name":" Cy ","role":"employee"}`)
+    expect added.status() == 201 and payroll().get("/accounts").text_at("items.1.name") == " Cy "
+    expect rename("/accounts/{added.int_at("id")}", " Cy ").text_at("name") == "Cy"
+    expect payroll().get("/accounts").text_at("items.1.name") == "Cy"
+  })
+}
+
 test "people may share a name, and the admin and someone who has left can be renamed" {
   with_server(() => {
     (hotel, bea) = (six_days_in_two_departments(), hire("bea"))

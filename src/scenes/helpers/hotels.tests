@@ -10,7 +10,10 @@ pub data Hotel { ann: Person, sam: Person, kitchen: Int, bar: Int, desk: Int }
 
 // The rules and Ann's rate both begin on `since`.
 pub fn open_hotel(since: Str = "2027-01-04", rate: Str = "30") -> Hotel {
-  (ann, sam) = (hire("ann"), hire("sam"))
+  set_up(hire("ann"), hire("sam"), since, rate)
+}
+
+fn set_up(take ann: Person, take sam: Person, since: Str, rate: Str) -> Hotel {
   ids = ["Kitchen", "Bar", "Desk"].map(name => add_department(name))
   for id in ids { appoint(sam, id) }
   expect set_calendar().status() == 204
@@ -44,6 +47,13 @@ pub fn Hotel.work_six_days(self) {
 }
 
 // ## February 2026, whose weeks have ended and so can be closed
+
+// Ann, Ben and Sam are accounts 2, 3 and 4. Ann and Ben both earn 20.00.
+pub fn open_hotel_with_ben() -> (Hotel, Person) {
+  (ann, ben, sam) = (hire("ann"), hire("ben"), hire("sam"))
+  expect set_rate(ben, "2026-01-05", "20").status() == 204
+  (set_up(ann, sam, "2026-01-05", "20"), ben)
+}
 
 // Ann earns 20.00, and works in the kitchen from Monday 2 February 2026 to Friday. Those are shifts
 // 1 to 5.
