@@ -65,7 +65,8 @@ def effort_after(name, enter):
 
 
 with running() as server:
-    supervisor = employer.set_up(server)[0]
+    employer.set_up(server)
+    supervisor = employer.add_supervisors(server)[0]
     work(FIRST, 12)
     close(server, next(open_weeks))
 

@@ -129,7 +129,8 @@ cases = list(itertools.product(
 ))
 
 with running() as server, ThreadPoolExecutor(6) as pool:
-    supervisor = employer.set_up(server)[0]
+    employer.set_up(server)
+    supervisor = employer.add_supervisors(server)[0]
     staff = [server.call("POST", f"/accounts/{employee}/token")["token"] for employee in range(2, 6)]
     work(FIRST, len(cases) + 2)
     close(server, FIRST)

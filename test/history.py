@@ -4,38 +4,35 @@
 It counts the shifts and records that Postgres reads, which unlike a time doesn't depend on the machine.
 """
 import sys
-from datetime import date, timedelta
+from datetime import date
 
 sys.dont_write_bytecode = True
+import employer
 from effort import rows_read
+from employer import RULES, SINCE, WEEK, close
 from service import PAYROLL, running, sql
 
 EMPLOYEES, DAYS, DEPARTMENTS = 60, 1700, 500
 ALLOWED = EMPLOYEES * DAYS // 10  # For all the readers of one path together.
-WEEK = timedelta(weeks=1)
-RULES = {"daily_threshold_minutes": 480, "weekly_threshold_minutes": 2400}
+FIRST = date(2020, 1, 6)
 
-# Each employee works every day, for two of the first four departments. The fifth was only used on
-# the first day, and the rest never were. Only that day has shifts that aren't approved. They're
-# loaded already decided, which the table's rules would refuse, so those are off until the end.
-# The admin's only shift comes after all the others.
-HISTORY = f"""
-    alter table shift disable trigger user;
-    insert into department (name) select 'Department ' || n from generate_series(1, {DEPARTMENTS}) n;
-    insert into account (name, role) select 'Employee ' || n, 'employee' from generate_series(1, {EMPLOYEES}) n;
-    insert into wage_rate select id, date '2020-01-01', 20 from account;
-    insert into shift (employee_id, department_id, starts_at, ends_at, status, decided_by)
-    select id, case day when 0 then 5 else 1 + (id + day % 2) % 4 end, start, start + interval '9 hours', 'approved', 1
-    from generate_series(0, {DAYS - 1}) day, account,
-      lateral (select timestamptz '2020-01-06 09:00Z' + day * interval '24 hours' as start) as times
-    where name like 'Employee %' order by day, id;
-    insert into shift (employee_id, department_id, starts_at, ends_at, status, decided_by)
-    select 1, 1, max(ends_at), max(ends_at) + interval '1 hour', 'approved', 2 from shift;
-    update shift set status = 'pending', decided_by = null where id = 1;
-    update shift set status = 'rejected' where id = 2;
-    update shift set status = 'voided', voided_by = 1 where id = 3;
-    alter table shift enable trigger user
-"""
+
+def load_history(server):
+    """Each employee works every day, for two of the first four departments.
+
+    The fifth was only used on the first day, and the rest never were. Only that day has shifts that
+    aren't approved. The admin's only shift comes after all the others.
+    """
+    employer.set_up(server, EMPLOYEES, DEPARTMENTS)
+    server.call("PUT", f"/accounts/1/rates/{SINCE}", {"hourly_rate": 20})
+    department = "case day when 0 then 5 else 1 + (id + day % 2) % 4 end"
+    employer.load(employer.daily_shifts(FIRST, DAYS, 7, department, EMPLOYEES))
+    employer.load("select 1, 1, max(ends_at), max(ends_at) + interval '1 hour' from shift", approved_by=2)
+    employer.without_rules("""
+        update shift set status = 'pending', decided_by = null where id = 1;
+        update shift set status = 'rejected' where id = 2;
+        update shift set status = 'voided', voided_by = 1 where id = 3
+    """)
 
 
 def rows_read_for(statuses, path, method="GET", body=None):
@@ -47,17 +44,12 @@ def rows_read_for(statuses, path, method="GET", body=None):
 
 
 with running() as server:
-    server.call("PUT", "/calendar", {"time_zone": "UTC", "week_starts_on": "monday"})
-    server.call("PUT", "/overtime-rules/2020-01-01", RULES)
-    sql(HISTORY)
+    load_history(server)
     employee = 50
     readers = {"payroll": PAYROLL, "employee": server.call("POST", f"/accounts/{employee}/token")["token"]}
     supervised = {"newcomer": [], "supervisor": [1], "idle supervisor": [5], "manager": range(1, DEPARTMENTS + 1)}
-    for name, departments in supervised.items():
-        account, readers[name] = server.hire(name)
-        for department in departments:
-            server.call("PUT", f"/departments/{department}/supervisors/{account}")
-sql("vacuum analyze account, department, shift, supervisor, wage_rate")
+    readers |= {name: employer.add_supervisor(server, departments) for name, departments in supervised.items()}
+employer.analyze()
 
 rates = f"/accounts/{employee}/rates"
 paths = [
@@ -70,7 +62,7 @@ paths = [
     *(f"/reports/{report}?week=2024-06-03" for report in ("pay", "overtime", "warnings")),
     "/reports/labor-cost?from=2024-06-03&to=2024-06-03",
 ]
-refused_removals = [f"{path}/2020-01-01" for path in (rates, "/accounts/1/rates", "/overtime-rules")]
+refused_removals = [f"{path}/{SINCE}" for path in (rates, "/accounts/1/rates", "/overtime-rules")]
 
 # Postgres plans a statement for its values at first, and may later use one plan for everybody's.
 reads = {}
@@ -86,11 +78,11 @@ for plan in "custom", "generic":
 sql(f"{alter_role} reset plan_cache_mode")
 
 # Four years are then closed. An old shift is voided before each closing, so each week has an adjustment.
-week = date(2020, 1, 6)
+week = FIRST
 with running() as server:
     for n in range(208):
         server.call("POST", f"/shifts/{100 + n * EMPLOYEES}/void")
-        server.call("POST", "/closed-weeks", {"week": str(week)})
+        close(server, week)
         week += WEEK
 sql(
     "vacuum analyze shift, shift_change, closed_week, rate_at_closing, rules_at_closing",
@@ -102,9 +94,9 @@ for n, plan in enumerate(["custom", "generic"]):
     # Two old weeks really change. The rest of these come to nothing, though they reach back for years.
     with running() as server:
         server.call("POST", f"/shifts/{50_000 + n}/void")
-        for day, rate in (f"2021-0{n + 3}-01", 21), (f"2021-0{n + 3}-02", 20), ("2020-01-01", 20):
+        for day, rate in (f"2021-0{n + 3}-01", 21), (f"2021-0{n + 3}-02", 20), (SINCE, 20):
             server.call("PUT", f"{rates}/{day}", {"hourly_rate": rate})
-        server.call("PUT", "/overtime-rules/2020-01-01", {**RULES, "daily_warning_minutes": n})
+        server.call("PUT", f"/overtime-rules/{SINCE}", {**RULES, "daily_warning_minutes": n})
         server.call("PUT", "/overtime-rules/2020-01-02", {**RULES, "daily_multiplier": 2})
         server.call("DELETE", "/overtime-rules/2020-01-02")
 

@@ -4,35 +4,37 @@
 It then closes some of the weeks, adjusts them all, and renames a person and a department.
 """
 import os
-import subprocess
 import sys
 import time
 
 sys.dont_write_bytecode = True
-from service import PAYROLL, running
+import employer
+from employer import DEPARTMENTS, RULES, SINCE
+from service import PAYROLL, running, sql
 
 EMPLOYEES = int(os.environ.get("EMPLOYEES", 500))
-DAYS = 53 * 7
+SUPERVISOR_ID = EMPLOYEES + 2
 
-# Everyone works nine hours on six days of the week, and moves to another department each day.
-# The shifts are loaded already approved, which the table's rules would refuse, so those are off until the end.
-YEAR = f"""
-    alter table shift disable trigger user;
-    insert into department (name) select 'Department ' || n from generate_series(1, 50) n;
-    insert into account (name, role) select 'Employee ' || n, 'employee' from generate_series(1, {EMPLOYEES}) n;
-    insert into wage_rate select id, date '2020-01-01' + n * 365, 20 from account, generate_series(0, 5) n;
-    insert into shift (employee_id, department_id, starts_at, ends_at, status, decided_by)
-    select id, 1 + (id + day) % 50, start, start + interval '9 hours', 'approved', 1
-    from generate_series(0, {DAYS - 1}) day, account,
-      lateral (select timestamptz '2024-01-01 09:00Z' + day * interval '24 hours' as start) as times
-    where id > 2 and day % 7 < 6 order by day, id;
-    insert into shift (employee_id, department_id, starts_at, ends_at, status, decided_by)
-    select 2, 1 + n % 50, start, start + interval '1 minute', 'approved', 1
-    from generate_series(0, 10079) n,
-      lateral (select timestamptz '2025-06-02 00:00Z' + n * interval '1 minute' as start) as times;
-    alter table shift enable trigger user;
-    analyze account, department, shift, wage_rate
-"""
+
+def load_year(server):
+    """Everyone works on six days of the week, and moves to another department each day.
+
+    Their rate is entered again each year. Returns the token of the first department's supervisor,
+    who has a shift for every minute of a later week.
+    """
+    employer.set_up(server, EMPLOYEES)
+    supervisor = employer.add_supervisor(server, [1])
+    sql(f"""
+        insert into wage_rate select id, date '{SINCE}' + n * 365, 20 from account, generate_series(0, 5) n
+        on conflict do nothing
+    """)
+    employer.load(employer.daily_shifts("2024-01-01", 53 * 7, 6, f"1 + (id + day) % {DEPARTMENTS}", EMPLOYEES))
+    employer.load(f"""
+        select {SUPERVISOR_ID}, 1 + n % {DEPARTMENTS}, start, start + interval '1 minute' from generate_series(0, 10079) n,
+          lateral (select timestamptz '2025-06-02 00:00Z' + n * interval '1 minute' as start) as times
+    """)
+    employer.analyze()
+    return supervisor
 
 
 def timed(server, path, token=PAYROLL, body=None, method="POST"):
@@ -43,11 +45,7 @@ def timed(server, path, token=PAYROLL, body=None, method="POST"):
 
 
 with running() as server:
-    server.call("PUT", "/calendar", {"time_zone": "UTC", "week_starts_on": "monday"})
-    server.call("PUT", "/overtime-rules/2020-01-01", {"daily_threshold_minutes": 480, "weekly_threshold_minutes": 2400})
-    supervisor_id, supervisor = server.hire("supervisor")
-    subprocess.run(["psql", "-q", "-v", "ON_ERROR_STOP=1", "-c", YEAR, os.environ["DATABASE_URL"]], check=True)
-    server.call("PUT", f"/departments/1/supervisors/{supervisor_id}")
+    supervisor = load_year(server)
 
     weekly_gross = 40 * 20 + 14 * 30
     year = "/reports/labor-cost?from=2024-01-01&to=2024-12-31"
@@ -59,7 +57,7 @@ with running() as server:
     assert [statement["gross"] for statement in statements] == [weekly_gross] * EMPLOYEES
     for report in "overtime", "warnings":
         assert len(timed(server, f"/reports/{report}?week=2024-06-03")["employees"]) == EMPLOYEES
-        assert len(timed(server, f"/reports/{report}?week=2024-06-03", supervisor)["employees"]) == EMPLOYEES * 6 // 50
+        assert len(timed(server, f"/reports/{report}?week=2024-06-03", supervisor)["employees"]) == EMPLOYEES * 6 // DEPARTMENTS
         assert len(timed(server, f"/reports/{report}?week=2025-06-02")["employees"]) == 1
 
     [crowded] = timed(server, "/reports/pay?week=2025-06-02", supervisor)["statements"]
@@ -75,7 +73,7 @@ with running() as server:
     assert timed(server, "/reports/pay?week=2024-06-03")["statements"] == statements
     assert timed(server, year) == cost
 
-    server.call("PUT", "/overtime-rules/2024-06-03", {"daily_threshold_minutes": 480, "weekly_threshold_minutes": 2340})
+    server.call("PUT", "/overtime-rules/2024-06-03", {**RULES, "weekly_threshold_minutes": 2340})
     carrying, due = "/reports/pay?week=2024-07-01", weekly_gross + 5 * 10
     carried = timed(server, carrying)["statements"]
     assert [(len(each["adjustments"]), each["total_due"]) for each in carried] == [(4, due)] * EMPLOYEES
@@ -87,9 +85,9 @@ with running() as server:
     assert timed(server, carrying)["statements"] == carried
     assert timed(server, year) == cost
 
-    # Account 3 is the first employee. Their closed statements keep the name, and the labor cost doesn't.
+    # Account 2 is the first employee. Their closed statements keep the name, and the labor cost doesn't.
     longest = "\N{BAGEL}" * 100
-    for path in "/accounts/3", "/departments/1":
+    for path in "/accounts/2", "/departments/1":
         assert timed(server, path, body={"name": f" {longest} "}, method="PATCH")["name"] == longest
     assert timed(server, carrying)["statements"] == carried
     assert timed(server, "/reports/pay?week=2024-07-08")["statements"][0]["name"] == longest

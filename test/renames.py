@@ -13,6 +13,7 @@ from concurrent.futures import ThreadPoolExecutor
 from datetime import date, timedelta
 
 sys.dont_write_bytecode = True
+import employer
 from service import running
 
 rng = random.Random(1)
@@ -73,8 +74,7 @@ def race_departments(server, other, pool):
 
 
 def race_closings(server, other, pool):
-    server.call("PUT", "/calendar", {"time_zone": "UTC", "week_starts_on": "monday"})
-    server.call("PUT", "/overtime-rules/2025-01-06", {"daily_threshold_minutes": 480, "weekly_threshold_minutes": 2400})
+    employer.set_policy(server)
     server.call("PUT", "/departments/1/supervisors/1")
     ann, token = server.hire("Ann 0")
     server.call("PUT", f"/accounts/{ann}/rates/2025-01-06", {"hourly_rate": 20})

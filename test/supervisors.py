@@ -42,8 +42,9 @@ def set_multiplier(multiplier):
 
 
 with running() as server:
-    supervisors = employer.set_up(server)
-    newcomer = employer.add_department(server, "New")
+    employer.set_up(server, departments=DEPARTMENTS + 1)
+    supervisors = employer.add_supervisors(server)
+    newcomer = employer.add_supervisor(server, [DEPARTMENTS + 1])
     work(FIRST, WEEKS + 1)
     for n in range(WEEKS):
         close(server, FIRST + n * WEEK)
