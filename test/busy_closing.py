@@ -7,8 +7,6 @@ nobody's pay then have to go through without waiting. One that does may wait, bu
 import contextlib
 import itertools
 import json
-import os
-import subprocess
 import sys
 import time
 import uuid
@@ -20,7 +18,7 @@ from decimal import Decimal
 sys.dont_write_bytecode = True
 import employer
 from employer import EMPLOYEES, RULES, WEEK, close, cost, work
-from service import running, sql
+from service import holding, running, sql
 
 FIRST = date(2025, 1, 6)
 hours_in_2028 = (datetime(2028, 1, 1, tzinfo=timezone.utc) + timedelta(hours=n) for n in itertools.count())
@@ -51,10 +49,7 @@ def new_key(has_keys):
 def closing(week, stops_at, has_keys):
     """Closes the week, which can't get at the table `stops_at` until the block has ended."""
     sql("select setval('tries', 1, false)")
-    command = ["psql", "-qAt", os.environ["DATABASE_URL"]]
-    with subprocess.Popen(command, stdin=subprocess.PIPE, stdout=subprocess.PIPE, text=True) as holder:
-        print(f"begin; lock table {stops_at}; select 'held';", file=holder.stdin, flush=True)
-        assert holder.stdout.readline() == "held\n"
+    with holding(f"lock table {stops_at}"):
         closed = pool.submit(server.send, "POST", "/closed-weeks", {"week": str(week)}, key=new_key(has_keys))
         wait_until(lambda: sql(WAITING) == "1")
         yield

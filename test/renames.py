@@ -5,16 +5,14 @@ The replies about departments, and the names that are then listed, have to be wh
 some order of them. A closed week's statement has to stay as it was first seen.
 """
 import itertools
-import os
 import random
-import subprocess
 import sys
 from concurrent.futures import ThreadPoolExecutor
 from datetime import date, timedelta
 
 sys.dont_write_bytecode = True
 import employer
-from service import running
+from service import holding, running, sql
 
 rng = random.Random(1)
 
@@ -45,8 +43,7 @@ def listed(server):
 
 def add_twins(name):
     """Leaves three departments as the migration would have, had an older database had them."""
-    insert = f"insert into department (name, is_old_twin) values ('{name}', false), ('{name} ', true), (' {name}', true)"
-    subprocess.run(["psql", "-q", "-v", "ON_ERROR_STOP=1", "-c", insert, os.environ["DATABASE_URL"]], check=True)
+    sql(f"insert into department (name, is_old_twin) values ('{name}', false), ('{name} ', true), (' {name}', true)")
 
 
 def race_departments(server, other, pool):
@@ -103,18 +100,16 @@ def race_closings(server, other, pool):
     assert (cost["name"], cost["overall"]["total"]) == ("Bakery 40", 40 * 160), cost
 
 
-def rename_under_a_long_transaction(server):
-    """A closing refers to its departments at its very end. A renaming mustn't make it start again."""
-    command = ["psql", "-qAt", "-v", "ON_ERROR_STOP=1", os.environ["DATABASE_URL"]]
-    with subprocess.Popen(command, stdin=subprocess.PIPE, stdout=subprocess.PIPE, text=True) as psql:
-        print("begin isolation level serializable; select 'begun';", file=psql.stdin, flush=True)
-        assert psql.stdout.readline() == "begun\n"
+def rename_while_costs_are_recorded(server):
+    """A closing's costs refer to their departments, which locks those rows' keys. The name mustn't be one.
+
+    busy_closing.py renames a department at each earlier point of a real closing.
+    """
+    with holding("insert into recorded_cost values ('2025-01-06', 2, '{}')"):
         server.call("PATCH", "/departments/2", {"name": "Cellar"})
-        psql.communicate("insert into recorded_cost values ('2025-01-06', 2, '{}'); rollback;")
-    assert psql.returncode == 0
 
 
 with running(0) as server, running(1) as other, ThreadPoolExecutor(3) as pool:
     race_departments(server, other, pool)
     race_closings(server, other, pool)
-    rename_under_a_long_transaction(server)
+    rename_while_costs_are_recorded(server)

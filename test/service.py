@@ -1,4 +1,4 @@
-"""Starts and calls the built server, for the scripts beside this file."""
+"""Starts and calls the built server, and reaches its database, for the scripts beside this file."""
 import contextlib
 import http.client
 import json
@@ -49,6 +49,19 @@ def running(copy=0, **overrides):
         process.wait()
 
 
+def psql(*arguments):
+    return ["psql", "-qAt", "-v", "ON_ERROR_STOP=1", *arguments, os.environ["DATABASE_URL"]]
+
+
 def sql(*statements):
-    command = ["psql", "-qAt", "-v", "ON_ERROR_STOP=1", *(f"--command={each}" for each in statements)]
-    return subprocess.check_output([*command, os.environ["DATABASE_URL"]], text=True).strip()
+    return subprocess.check_output(psql(*(f"--command={each}" for each in statements)), text=True).strip()
+
+
+@contextlib.contextmanager
+def holding(statement):
+    """Runs the statement in a transaction, which keeps its locks until the block ends and is then rolled back."""
+    with subprocess.Popen(psql(), stdin=subprocess.PIPE, stdout=subprocess.PIPE, text=True) as holder:
+        print(f"begin; {statement}; select 'held';", file=holder.stdin, flush=True)
+        assert holder.stdout.readline() == "held\n", statement
+        yield
+    assert holder.returncode == 0, statement
