@@ -40,9 +40,8 @@ def after(state, changes):
 
 @functools.cache
 def priced(week, shifts, rates, rules):
-    model.RULES = {week: rules}
-    minutes = list(model.classified([shift._asdict() for shift in shifts], week))
-    return model.expected_statement(Person(0, "", "", rates=dict(rates)), minutes, week) if minutes else NO_TIME
+    minutes = list(model.classified([shift._asdict() for shift in shifts], week, rules))
+    return model.expected_statement(Person(0, "", "", rates=dict(rates)), minutes, rules) if minutes else NO_TIME
 
 
 def worked_out(state, person, week):

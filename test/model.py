@@ -53,9 +53,9 @@ def in_force(dated, day):
     return dated[max(start for start in dated if start <= day)]
 
 
-def classified(shifts, week):
+def classified(shifts, week, rules):
     """Yields the shift, date and class of each minute that one employee has in the week."""
-    daily, weekly, *_ = in_force(RULES, week)
+    daily, weekly, *_ = rules
     worked, regular = Counter(), 0
     for shift in sorted(shifts, key=lambda shift: shift["start"]):
         for n in range(shift["minutes"]):
@@ -77,9 +77,10 @@ class Timesheet:
 
     def __init__(self, person, week):
         self.person, self.week = person, week
-        self.approved = list(classified([each for each in person.shifts if each["actions"] == ["approve"]], week))
-        self.projected = list(classified([each for each in person.shifts if each["actions"] in (["approve"], [])], week))
-        self.statement = expected_statement(person, self.approved, week) if self.approved else None
+        rules = in_force(RULES, week)
+        self.approved = list(classified([each for each in person.shifts if each["actions"] == ["approve"]], week, rules))
+        self.projected = list(classified([each for each in person.shifts if each["actions"] in (["approve"], [])], week, rules))
+        self.statement = expected_statement(person, self.approved, rules) if self.approved else None
         self.charges = self.statement["charges"] if self.approved else []
 
 
@@ -100,8 +101,8 @@ def shared(amount, parts):
     return {department: Fraction(n, 100) for department, n in cents.items()}
 
 
-def expected_statement(person, minutes, week):
-    _, _, daily, weekly, _, _ = in_force(RULES, week)
+def expected_statement(person, minutes, rules):
+    _, _, daily, weekly, _, _ = rules
     extra = {"regular": 0, "daily_overtime": Fraction(daily) - 1, "weekly_overtime": Fraction(weekly) - 1}
     counted = Counter((shift["id"], shift["department"], day, kind) for shift, day, kind in minutes)
     lines, used, overtime, costs, pay = {}, Counter(), Counter(), Counter(), 0
