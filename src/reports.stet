@@ -231,8 +231,7 @@ fn warnings_report(
 
   var employees = List<Warned>()
   for employee_id, spans in projected {
-    approved = spans.filter(span => span.is_approved)
-    found = warnings.for_week(week, approved, spans, rules, today)
+    found = warnings.for_week(week, spans, rules, today)
     if not found.is_empty() {
       employees.push(Warned { employee_id, name: names.of(employee_id), warnings: found })
     }

@@ -35,14 +35,8 @@ spec fn warns_of_overtime(warnings: [Warning], kind: Kind, date: Date?) -> Bool 
   }
 }
 
-// Takes one employee's approved shifts, and then those together with their pending ones.
-pub fn for_week(
-  week: Week,
-  approved: [Span],
-  projected: [Span],
-  rules: Rules,
-  today: Date,
-) -> List<Warning> {
+// Takes all of one employee's approved and pending shifts.
+pub fn for_week(week: Week, projected: [Span], rules: Rules, today: Date) -> List<Warning> {
   // If approving every pending shift would leave overtime in the week or on a day, it's warned of.
   claim if has_weekly_overtime(timesheets.classify_week(week, projected, rules.thresholds())) {
     warns_of_overtime(result, :weekly, none)
@@ -54,6 +48,7 @@ pub fn for_week(
     }
   }
 
+  approved = projected.filter(span => span.is_approved)
   so_far = timesheets.classify_week(week, approved, rules.thresholds())
   planned = timesheets.classify_week(week, projected, rules.thresholds())
 

@@ -33,7 +33,7 @@ fn warned(
     }
   })
 
-  for_week(week, spans[..approved], spans, rules, date(today)).map(each => {
+  for_week(week, spans, rules, date(today)).map(each => {
     "{each.kind} {each.level} {each.approved_minutes} {each.projected_minutes}"
   })
 }
