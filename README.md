@@ -117,7 +117,7 @@ Those last two are for one employee and one week. The labor cost report adds man
 - Its charges add up to its gross. They're in the order of their departments, and none is all zeros.
 - It's only treated as empty if it has no minutes, no money and no charges.
 
-**Proved of the reports** (statements.stet, reports.stet, pivot.stet, warnings.stet):
+**Proved of the reports** (statements.stet, overtime.stet, pivot.stet, warnings.stet):
 - The statement of someone who worked in an open week shows the minutes and pay that were worked out above, and so does their entry in the overtime report. The totals of each are the sums of its parts.
 - A statement's `total_due` is its gross plus the adjustments that it lists, and is exactly what the departments are charged for those. Adjustments change none of its other figures.
 - The labor cost report puts each charge under its own department. An adjustment's charge changes only that department's `adjustment` and `total`.

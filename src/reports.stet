@@ -11,13 +11,13 @@ import ./accounts
 import ./adjustments
 import ./changes
 import ./ledger { Entry }
+import ./overtime { Overtime }
 import ./pivot
 import ./policy
-import ./pricing { Money }
 import ./queries { Only }
 import ./records
 import ./statements { OwnWeek, Statement }
-import ./timesheets { PaidWeek }
+import ./timesheets
 import ./warnings { Warning }
 import ./weeks { Week, WorkDate }
 
@@ -151,16 +151,6 @@ fn overseen_departments(user: User, edit tx: Tx) -> List<Department> {
 data WeekQuery is http.Query { week: WorkDate? }
 data OvertimeReport is Json { week: Date, employees: List<Overtime> }
 
-data Overtime {
-  employee_id: Int,
-  name: Text,
-  overtime_minutes: Int,
-  premium: Money,
-  departments: List<Share>,
-}
-
-data Share { department_id: Int, minutes: Int, overtime_minutes: Int, premium: Money }
-
 // Lists those with overtime whose pay is partly charged to a department that the user oversees.
 fn overtime_report(
   user: User,
@@ -175,35 +165,9 @@ fn overtime_report(
   paid.retain(each => each.pay.charges.any(charge => overseen.has(charge.department_id)))
 
   names = accounts.names_of(user, edit tx, paid.map(each => each.employee_id))
-  OvertimeReport { week: week.first_day, employees: paid.map(each => overtime(each, names)) }
-}
-
-fn overtime(paid: PaidWeek, names: accounts.Names) -> Overtime {
-  // It shows the employee's overtime and premium, and each department's own part of them.
-  claim result.employee_id == paid.employee_id and result.premium == paid.pay.premium
-  claim result.overtime_minutes == pricing.overtime_in(paid.lines)
-  claim result.departments.size == paid.pay.charges.size
-  claim every i, charge in paid.pay.charges {
-    share = result.departments[i]
-    (share.department_id, share.minutes, share.overtime_minutes, share.premium)
-      == (charge.department_id, charge.minutes, charge.overtime_minutes, charge.premium)
-  }
-
-  // The parts add up.
-  claim result.departments.sum(share => share.premium.units) == result.premium.units
-  claim result.departments.sum(share => share.overtime_minutes) == result.overtime_minutes
-
-  Overtime {
-    employee_id: paid.employee_id,
-    name: names.of(paid.employee_id),
-    overtime_minutes: paid.pay.charges.sum(charge => charge.overtime_minutes),
-    premium: paid.pay.premium,
-    departments: paid.pay.charges.map(charge => Share {
-      department_id: charge.department_id,
-      minutes: charge.minutes,
-      overtime_minutes: charge.overtime_minutes,
-      premium: charge.premium,
-    }),
+  OvertimeReport {
+    week: week.first_day,
+    employees: paid.map(each => Overtime.of(each, names.of(each.employee_id))),
   }
 }
 
