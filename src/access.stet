@@ -276,11 +276,6 @@ pub fn is_in_week(week: Week) -> sql.Where<Shifts> {
     """
 }
 
-// A pay statement is for its employee and payroll alone.
-pub fn shifts_for_statements(user: User) -> sql.Rows<Shifts> {
-  if user.staff is not none { Shifts.rows().read_only() } else { own_shifts(user).read_only() }
-}
-
 // Returns the user's own shifts, and all the shifts of anyone who works for one of their
 // departments in that week. That includes other departments' shifts, so these are for totals and
 // not to show.

@@ -43,6 +43,18 @@ pub fn Closed.weeks_with(self, first: Date, last: Date?) -> List<Date> {
 // The first closed week is number 0.
 fn Closed.number_of(self, date: Date) -> Int { time.days_between(@first, date).floor_div(7) }
 
+// Where a week's pay and labor cost come from.
+pub type Standing =
+  | closed            // They're read from its record.
+  | carrying(Closed)  // It's the first open week, so it has those weeks' adjustments too.
+  | open              // They're worked out from its own shifts alone.
+
+pub fn Standing.of(week: Week, any_closed: Closed?) -> Standing {
+  closed = any_closed else return :open
+  if closed.has(week) { return :closed }
+  if closed.is_followed_by(week) { :carrying(closed) } else { :open }
+}
+
 // ## Pay
 
 data PayRow is Row {

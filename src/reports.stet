@@ -6,7 +6,7 @@ import time { Date }
 import server/db { Tx }
 import server/http
 import server/verbs { Verbs }
-import ./access { Department, User }
+import ./access { Department, Payees, User }
 import ./accounts
 import ./adjustments
 import ./changes
@@ -15,7 +15,7 @@ import ./overtime { Overtime }
 import ./pivot
 import ./policy
 import ./queries { Only }
-import ./records
+import ./records { Standing }
 import ./statements { OwnWeek, Statement }
 import ./timesheets
 import ./warnings { Warning }
@@ -48,36 +48,39 @@ data PayReport is Json { week: Date, closed: Bool, statements: List<Statement> }
 
 fn pay_report(user: User, edit tx: Tx, _: Only<PayQuery>, query: PayQuery) -> PayReport {
   week = chosen_week(edit tx, query.week)
-  var shifts = access.shifts_for_statements(user), payees = access.payees_for_statements(user)
-  if query.employee_id is some(id) {
-    shifts = shifts.where("employee_id = {id}")
-    payees = payees.among([id])
-  }
+  var payees = access.payees_for_statements(user)
+  if query.employee_id is some(id) { payees = payees.among([id]) }
 
-  any_closed = records.closed(edit tx)
-  if any_closed is some(closed) and closed.has(week) {
-    recorded = records.own_weeks(edit tx, week, payees)
-    carried = records.adjustments_in(edit tx, week, payees)
-    return PayReport {
-      week: week.first_day,
-      closed: true,
-      statements: statements_of(week, recorded, carried, records.names(edit tx, week, payees)),
+  standing = Standing.of(week, records.closed(edit tx))
+  statements = match standing {
+    :closed => recorded_statements(edit tx, week, payees)
+    :carrying(closed) => {
+      owed = adjustments.by_employee(edit tx, policy.calendar(edit tx), closed, payees)
+      open_statements(user, edit tx, week, payees, owed)
     }
+    :open => open_statements(user, edit tx, week, payees, Map())
   }
 
-  own_weeks = timesheets.paid_weeks(edit tx, week, shifts).map(paid => OwnWeek.of(week, paid))
-  owed = if any_closed is some(closed) and closed.is_followed_by(week) {
-    adjustments.by_employee(edit tx, policy.calendar(edit tx), closed, payees)
-  } else {
-    Map<Int, List<Entry>>()
-  }
+  PayReport { week: week.first_day, closed: standing is :closed, statements }
+}
 
-  names = accounts.names_of(user, edit tx, own_weeks.map(own => own.employee_id) + owed.keys())
-  PayReport {
-    week: week.first_day,
-    closed: false,
-    statements: statements_of(week, own_weeks, owed, names),
-  }
+fn recorded_statements(edit tx: Tx, week: Week, payees: Payees) -> List<Statement> {
+  own_weeks = records.own_weeks(edit tx, week, payees)
+  carried = records.adjustments_in(edit tx, week, payees)
+  statements_of(week, own_weeks, carried, records.names(edit tx, week, payees))
+}
+
+fn open_statements(
+  user: User,
+  edit tx: Tx,
+  week: Week,
+  payees: Payees,
+  take carried: Map<Int, List<Entry>>,
+) -> List<Statement> {
+  own_weeks =
+    timesheets.paid_weeks(edit tx, week, payees.shifts()).map(paid => OwnWeek.of(week, paid))
+  names = accounts.names_of(user, edit tx, own_weeks.map(own => own.employee_id) + carried.keys())
+  statements_of(week, own_weeks, carried, names)
 }
 
 // Everyone with approved time or an adjustment gets one, in the order of their ids.
@@ -119,7 +122,8 @@ fn labor_cost_report(user: User, edit tx: Tx, _: Only<CostQuery>, query: CostQue
   // Only one week's shifts are in memory at a time.
   var columns = List<pivot.Column>()
   for week in calendar.weeks_through(query.from, query.to) {
-    if any_closed is some(closed) and closed.has(week) {
+    standing = Standing.of(week, any_closed)
+    if standing is :closed {
       columns.push(records.costs(user, edit tx, week))
       continue
     }
@@ -129,7 +133,7 @@ fn labor_cost_report(user: User, edit tx: Tx, _: Only<CostQuery>, query: CostQue
       column.add(paid.pay)
     }
 
-    if any_closed is some(closed) and closed.is_followed_by(week) {
+    if standing is :carrying(closed) {
       payees = access.payees_for_costs(user, edit tx)
       for changed in changes.since_closing(edit tx, calendar, closed, payees) {
         for _, adjustment in adjustments.for_week(edit tx, changed) { column.adjust(adjustment) }
