@@ -12,9 +12,9 @@ import server/repeats
 import server/row
 import server/verbs { Verbs }
 import ./access { Bearer, Payroll, User }
-import ./adjustments
-import ./changes { Changed }
-import ./pivot
+import ./adjustments { Owed }
+import ./changes
+import ./labor_cost
 import ./policy
 import ./queries { Only, Paging }
 import ./records { Closed }
@@ -69,31 +69,26 @@ fn close(payroll: Payroll, edit tx: Tx, closing: Closing) -> Created<ClosedWeek>
     values ({week.first_day}, {now}, {access.payroll_id(payroll)}) returning *
     """))
 
-  changed = if already_closed is some(closed) {
-    changes.since_closing(edit tx, calendar, closed, access.payees_for_payroll(payroll))
+  owed = if already_closed is some(closed) {
+    Owed.find(edit tx, calendar, closed, access.payees_for_payroll(payroll))
   } else {
-    []
+    Owed.nothing()
   }
 
   now_closed = Closed { first: already_closed?.first else week.first_day, last: week.first_day }
   changes.forget(payroll, edit tx, calendar, now_closed)
-  record(payroll, edit tx, week, changed)
+  record(payroll, edit tx, week, owed)
   Created(closed_week)
 }
 
-// Saves what the week's pay report and its labor cost show. Only one changed week's adjustments are
-// in memory at a time.
-fn record(payroll: Payroll, edit tx: Tx, week: Week, changed_weeks: [Changed]) {
+// Saves what the week's pay report and its labor cost show.
+fn record(payroll: Payroll, edit tx: Tx, week: Week, owed: Owed) {
   paid = timesheets.paid_weeks(edit tx, week, access.shifts_for_payroll(payroll).read_only())
   records.save_own_weeks(payroll, edit tx, paid.map(each => OwnWeek.of(week, each)))
 
-  var column = pivot.Column(week.first_day)
-  for each in paid { column.add(each.pay) }
-  for changed in changed_weeks {
-    owed = adjustments.for_week(edit tx, changed)
-    records.save_adjustments(payroll, edit tx, week, owed)
-    for _, adjustment in owed { column.adjust(adjustment) }
-  }
+  column = labor_cost.column(edit tx, week, paid, owed, keep: (same_tx, adjustments) => {
+    records.save_adjustments(payroll, edit same_tx, week, adjustments)
+  })
 
   records.save_costs(payroll, edit tx, column)
 }

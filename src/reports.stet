@@ -8,11 +8,11 @@ import server/http
 import server/verbs { Verbs }
 import ./access { Department, Payees, User }
 import ./accounts
-import ./adjustments
-import ./changes
+import ./adjustments { Owed }
+import ./labor_cost
 import ./ledger { Entry }
 import ./overtime { Overtime }
-import ./pivot
+import ./pivot { Column }
 import ./policy
 import ./queries { Only }
 import ./records { Standing }
@@ -55,10 +55,10 @@ fn pay_report(user: User, edit tx: Tx, _: Only<PayQuery>, query: PayQuery) -> Pa
   statements = match standing {
     :closed => recorded_statements(edit tx, week, payees)
     :carrying(closed) => {
-      owed = adjustments.by_employee(edit tx, policy.calendar(edit tx), closed, payees)
+      owed = Owed.find(edit tx, policy.calendar(edit tx), closed, payees)
       open_statements(user, edit tx, week, payees, owed)
     }
-    :open => open_statements(user, edit tx, week, payees, Map())
+    :open => open_statements(user, edit tx, week, payees, Owed.nothing())
   }
 
   PayReport { week: week.first_day, closed: standing is :closed, statements }
@@ -75,8 +75,9 @@ fn open_statements(
   edit tx: Tx,
   week: Week,
   payees: Payees,
-  take carried: Map<Int, List<Entry>>,
+  owed: Owed,
 ) -> List<Statement> {
+  carried = owed.by_employee(edit tx)
   own_weeks =
     timesheets.paid_weeks(edit tx, week, payees.shifts()).map(paid => OwnWeek.of(week, paid))
   names = accounts.names_of(user, edit tx, own_weeks.map(own => own.employee_id) + carried.keys())
@@ -120,30 +121,25 @@ fn labor_cost_report(user: User, edit tx: Tx, _: Only<CostQuery>, query: CostQue
   any_closed = records.closed(edit tx)
 
   // Only one week's shifts are in memory at a time.
-  var columns = List<pivot.Column>()
+  var columns = List<Column>()
   for week in calendar.weeks_through(query.from, query.to) {
-    standing = Standing.of(week, any_closed)
-    if standing is :closed {
-      columns.push(records.costs(user, edit tx, week))
-      continue
-    }
-
-    var column = pivot.Column(week.first_day)
-    for paid in timesheets.paid_weeks(edit tx, week, access.shifts_of_staff(user, week)) {
-      column.add(paid.pay)
-    }
-
-    if standing is :carrying(closed) {
-      payees = access.payees_for_costs(user, edit tx)
-      for changed in changes.since_closing(edit tx, calendar, closed, payees) {
-        for _, adjustment in adjustments.for_week(edit tx, changed) { column.adjust(adjustment) }
+    columns.push(match Standing.of(week, any_closed) {
+      :closed => records.costs(user, edit tx, week)
+      :carrying(closed) => {
+        payees = access.payees_for_costs(user, edit tx)
+        owed = Owed.find(edit tx, calendar, closed, payees)
+        open_column(user, edit tx, week, owed)
       }
-    }
-
-    columns.push(column)
+      :open => open_column(user, edit tx, week, Owed.nothing())
+    })
   }
 
   pivot.lay_out(overseen_departments(user, edit tx), columns)
+}
+
+fn open_column(user: User, edit tx: Tx, week: Week, owed: Owed) -> Column {
+  paid = timesheets.paid_weeks(edit tx, week, access.shifts_of_staff(user, week))
+  labor_cost.column(edit tx, week, paid, owed, keep: (_, _) => {})
 }
 
 fn overseen_departments(user: User, edit tx: Tx) -> List<Department> {
