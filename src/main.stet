@@ -61,8 +61,8 @@ fn main() {
   var opened = db.open_from_settings(db.all_serializable())
   opened.migrate<database.Migrations>()
 
-  // A closing is the exception, and takes locks instead. Closings take turns, so it needs few
-  // connections.
+  // A closing is the exception, and takes the locks in closing.stet instead. Closings take turns,
+  // so they need few connections.
   var for_closings = db.open_from_settings(db.all_read_committed())
   for_closings.set_max_connections(4)
 

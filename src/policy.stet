@@ -22,7 +22,7 @@ pub fn add_routes(edit router: access.Router) {
 // ## The calendar
 // It has no default, since a wrong time zone would quietly move minutes to other days.
 
-data CalendarChoice is Json, Row { time_zone: Text, week_starts_on: Weekday }
+pub data CalendarChoice is Json, Row { time_zone: Text, week_starts_on: Weekday }
 
 fn saved_choice(edit tx: Tx) -> CalendarChoice? {
   tx.one<CalendarChoice>("select * from {access.calendar()}")
@@ -51,6 +51,7 @@ fn set_calendar(payroll: Payroll, edit tx: Tx, choice: CalendarChoice) {
     fail error.conflict("the calendar can't change once a week is closed", code: "calendar_in_use")
   }
 
+  // If a closing is under way, this waits for it and begins again (see `closing.lock_calendar`).
   tx.execute("""
     insert into {access.calendar_for_payroll(payroll)} (time_zone, week_starts_on)
     values ({choice.time_zone}, {choice.week_starts_on})
@@ -61,17 +62,7 @@ fn set_calendar(payroll: Payroll, edit tx: Tx, choice: CalendarChoice) {
 
 pub fn calendar(edit tx: Tx) -> Calendar { calendar_of(saved_choice(edit tx)) }
 
-// For a closing. Another closing then waits for it, and so does a new calendar. That only begins
-// again, and so sees the closed week, if the row was written and not just locked.
-pub fn hold_calendar(payroll: Payroll, edit tx: Tx) -> Calendar {
-  calendar_of(
-    tx.execute_one<CalendarChoice>(
-      "update {access.calendar_for_payroll(payroll)} set time_zone = time_zone returning *"
-    )
-  )
-}
-
-fn calendar_of(saved: CalendarChoice?) -> Calendar {
+pub fn calendar_of(saved: CalendarChoice?) -> Calendar {
   choice = saved else fail error.conflict("payroll hasn't set the calendar", code: "no_calendar")
   Calendar.of(choice.time_zone, choice.week_starts_on) else panic("a saved time zone was checked")
 }

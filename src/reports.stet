@@ -21,9 +21,11 @@ import ./timesheets
 import ./warnings { Warning }
 import ./weeks { Week, WorkDate }
 
+// A report can cover every employee, so it gets more time than other requests.
+pub const time_limits = http.Options { cpu: 5s, time_limit: 2m }
+
 pub fn add_routes(edit router: access.Router) {
-  // A report can cover every employee, so it gets more time than other requests.
-  router.with(http.Options { cpu: 5s, time_limit: 2m }, group => {
+  router.with(time_limits, group => {
     // Backdated rules can give every statement an adjustment for each of many weeks.
     group.with(http.Options { memory: 2 << 30 }, large => {
       large.query("GET /reports/pay", pay_report)
