@@ -1,5 +1,9 @@
-// Who is calling, and which rows they may reach. A statement takes each table from one of these
-// functions, and the library adds the owner's condition, so a handler can't forget it.
+// Which rows a caller may reach. A statement takes each table from one of these functions, and the
+// library adds the owner's condition, so a handler can't forget it.
+//
+// The files in access/ are parts of this module. So the tables and a caller's role stay private to
+// it, and package.stet's limits cover them all.
+part access/callers, access/payees, access/tables
 
 import error
 import json { Json }
@@ -13,153 +17,6 @@ import server/row_ids { Id }
 import server/tables
 import server/verbs
 import ./weeks { Week }
-
-// ## Callers
-
-// Whom a request signed in as. The admin's token is a setting, and so has no stored hash.
-pub type Bearer { account_id: Int, token_hash: [u8; 32]? }
-
-pub type Router = http.Router<Bearer>
-
-// The library's "staff" are those who may reach everyone's rows, which here is payroll.
-pub check Payroll { staff: Staff<Bearer> }
-
-pub Payroll is verbs.Caller<Bearer> {
-  checks = ["current token"]
-  fn admit(take by: Staff<Bearer>, _given: (), edit tx: Tx) -> Payroll {
-    by.id.must_have_token(edit tx)
-    Payroll { staff: by }
-  }
-}
-
-// Anyone who's signed in, whether or not they're in payroll.
-pub check User { caller: SignedIn<Bearer>, staff: Staff<Bearer>?, supervised_ids: List<Int> }
-
-pub User is verbs.Caller<Bearer> {
-  checks = ["current token"]
-  fn admit(take by: MaybeStaff<Bearer>, _given: (), edit tx: Tx) -> User {
-    by.caller.id.must_have_token(edit tx)
-    supervised_ids = tx.all<Int>(
-      "select department_id from {supervisors()} where account_id = {by.caller.id.account_id}"
-    )
-    User { caller: take by.caller, staff: take by.staff, supervised_ids }
-  }
-}
-
-// A token can be revoked or replaced after `sign_in`, while its request is still arriving. So it's
-// looked up again in the handler's own transaction.
-fn Bearer.must_have_token(self, edit tx: Tx) {
-  hash = @token_hash else return
-  _ = tx.one<Int>(
-    "select id from {all_accounts()} where id = {@account_id} and token_hash = {hash}"
-  ) else fail error.new(401, code: "token_ended")
-}
-
-pub fn account_id(user: User) -> Int { user.caller.id.account_id }
-pub fn payroll_id(payroll: Payroll) -> Int { payroll.staff.id.account_id }
-
-// In order of rank, since the library knows a role by its number. Supervising isn't a role, since
-// it's granted for one department at a time.
-pub type Role = employee | payroll
-pub Role is Json
-pub Role is Row
-
-// The first migration adds this account, which is in payroll.
-const admin_id = 1
-
-data TokenOwner is Row { id: Int, role: Role }
-
-// The admin's token is a setting. Every other is stored, as its hash.
-pub fn sign_in(request: http.SignInRequest, admin_token: keys.Key) -> auth.SignIn<Bearer> {
-  proof = auth.verify_key("ADMIN_TOKEN", request.bearer(), admin_token) catch e {
-    return auth.key_unavailable(e)
-  }
-
-  if proof is not none {
-    admin = Bearer { account_id: admin_id, token_hash: none }
-    return auth.by_proof_lookup_with_id(proof, _ => :found(admin, Int(Role.payroll)), id_text)
-  }
-
-  auth.by_hash_with_id(request.bearer(), hash => {
-    owner = Accounts.whole().find_by_token<TokenOwner>("token_hash", hash) else return :unknown
-    :found(Bearer { account_id: owner.id, token_hash: hash }, Int(owner.role))
-  }, id_text)
-}
-
-// The library knows whose rows and idempotency keys are whose by this.
-fn id_text(bearer: Bearer) -> Text { "{bearer.account_id}" }
-
-// ## Tables
-
-pub type Accounts {}
-
-Accounts is tables.OfMember {
-  name = "account"
-  member_column = "id"
-}
-
-// This allows an `Id<Accounts>`, which a change needs if it replies with a row's text.
-pub Accounts is row_ids.Table {
-  Key = Int
-  fn column() -> row_ids.Column { Accounts.whole().ids_in("id") }
-}
-
-pub type Departments {}
-pub data Department is Json, Row { id: Id<Departments>, name: Text }
-
-Departments is tables.Unowned {
-  name = "department"
-  Public = Department
-}
-
-pub Departments is row_ids.Table {
-  Key = Int
-  fn column() -> row_ids.Column { Departments.whole().ids_in("id") }
-}
-
-pub type Supervisors {}
-Supervisors is tables.Shared { name = "supervisor" }
-
-pub type Calendars {}
-Calendars is tables.Shared { name = "calendar" }
-
-pub type OvertimeRules {}
-OvertimeRules is tables.Shared { name = "overtime_rules" }
-
-pub type Rates {}
-
-Rates is tables.OfMember {
-  name = "wage_rate"
-  member_column = "employee_id"
-}
-
-pub type Shifts {}
-
-Shifts is tables.Shared {
-  name = "shift"
-  fixed = ["employee_id", "department_id", "starts_at", "ends_at"]
-}
-
-pub type ClosedWeeks {}
-ClosedWeeks is tables.Shared { name = "closed_week" }
-
-pub type RecordedPay {}
-RecordedPay is tables.Shared { name = "recorded_pay" }
-
-pub type RecordedNames {}
-RecordedNames is tables.Shared { name = "recorded_name" }
-
-pub type RecordedCosts {}
-RecordedCosts is tables.Shared { name = "recorded_cost" }
-
-pub type ShiftChanges {}
-ShiftChanges is tables.Shared { name = "shift_change" }
-
-pub type RatesAtClosing {}
-RatesAtClosing is tables.Shared { name = "rate_at_closing" }
-
-pub type RulesAtClosing {}
-RulesAtClosing is tables.Shared { name = "rules_at_closing" }
 
 // ## Accounts and departments
 
@@ -324,67 +181,4 @@ pub fn rules_at_closing() -> sql.Rows<RulesAtClosing> { RulesAtClosing.rows().re
 
 pub fn rules_at_closing_for_payroll(_: Payroll) -> sql.Writable<RulesAtClosing, sql.Everyone> {
   RulesAtClosing.rows()
-}
-
-// ## Whose pay a report covers
-
-// With no list of ids, it's everyone. Another module can only narrow it.
-pub type Payees { ids: List<Int>? }
-
-// A pay statement is for its employee and payroll alone.
-pub fn payees_for_statements(user: User) -> Payees {
-  Payees { ids: if user.staff is not none { none } else { some([account_id(user)]) } }
-}
-
-pub fn payees_for_payroll(_: Payroll) -> Payees { Payees { ids: none } }
-
-// A department may have an adjustment for anyone who has had a shift approved for it, even one
-// that's been voided. Their pay includes other departments', so it's for totals and not to show.
-pub fn payees_for_costs(user: User, edit tx: Tx) -> Payees {
-  if user.staff is not none { return Payees { ids: none } }
-
-  // It asks `shift_worked` for each next employee, where `distinct` would read all of their shifts.
-  ids = tx.all<Int>("""
-    with recursive staff (department_id, employee_id) as (
-      select id, 0::bigint from unnest({user.supervised_ids}::bigint[]) as supervised (id)
-      union all
-      select staff.department_id, next.employee_id from staff, lateral (
-        select shift.employee_id from {Shifts.rows()}
-        where shift.decided_by is not null and shift.status <> 'rejected'
-          and shift.department_id = staff.department_id and shift.employee_id > staff.employee_id
-        order by shift.employee_id limit 1) next)
-    select distinct employee_id from staff where employee_id > 0
-    """)
-  Payees { ids }
-}
-
-pub fn Payees.among(self, employee_ids: [Int]) -> Payees {
-  ids = @ids else return Payees { ids: copy employee_ids }
-  wanted = Set.of(employee_ids)
-  Payees { ids: ids.filter(id => wanted.has(id)) }
-}
-
-fn Payees.rows_in<T: sql.Named>(self, take all: sql.Rows<T>) -> sql.Rows<T> {
-  if @ids is some(ids) { all.where("employee_id = any({ids})") } else { all }
-}
-
-pub fn Payees.recorded_pay(self) -> sql.Rows<RecordedPay> {
-  @rows_in(RecordedPay.rows().read_only())
-}
-
-pub fn Payees.recorded_names(self) -> sql.Rows<RecordedNames> {
-  @rows_in(RecordedNames.rows().read_only())
-}
-
-pub fn Payees.shifts(self) -> sql.Rows<Shifts> { @rows_in(Shifts.rows().read_only()) }
-
-pub fn Payees.shift_changes(self) -> sql.Rows<ShiftChanges> {
-  @rows_in(ShiftChanges.rows().read_only())
-}
-
-// package.stet says who may use these two.
-pub fn Payees.rates(self) -> sql.Rows<Rates> { @rows_in(rates_for_pricing()) }
-
-pub fn Payees.rates_at_closing(self) -> sql.Rows<RatesAtClosing> {
-  @rows_in(RatesAtClosing.rows().read_only())
 }
