@@ -18,7 +18,7 @@ limits src/main.stet
   nobody may use http.SignedIn.admit, http.Staff.admit, http.MaybeStaff.admit
 
   // A report can't get a rate and do its own sums, so it has to ask timesheets what was paid.
-  only src/access, src/rates may use src/access.rates_for_pricing
+  only src/rates may use src/access.rates_for_pricing
   only src/access, src/rates may use src/access.rates_for_payroll, src/access.rates_of
   only src/timesheets may use src/rates.in_week
   only src/changes may use src/access.Payees.rates, src/access.Payees.rates_at_closing

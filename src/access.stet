@@ -12,7 +12,8 @@ import sql { Row }
 import time { Date }
 import server/auth
 import server/db { Tx }
-import server/http { MaybeStaff, SignedIn, Staff }
+import server/http { SignedIn }
+import server/owned
 import server/row_ids { Id }
 import server/tables
 import server/verbs
@@ -21,14 +22,14 @@ import ./weeks { Week }
 // ## Accounts and departments
 
 pub fn accounts_for_payroll(payroll: Payroll) -> sql.Writable<Accounts, sql.Everyone> {
-  Accounts.whole().for_staff(payroll.staff)
+  payroll.all_of(Accounts.whole())
 }
 
 fn all_accounts() -> sql.Rows<Accounts> { Accounts.whole().shared().read_only() }
 
 // Payroll sees every account. Others see their own, and that of anyone whose shift they can see.
 pub fn visible_accounts(user: User) -> sql.Rows<Accounts> {
-  if user.staff is not none { return all_accounts() }
+  if user.is_payroll() { return all_accounts() }
 
   // It asks an index for one shift in each department. Given `in` or `any`, Postgres may read
   // every shift that the department or the account ever had.
@@ -44,12 +45,12 @@ pub fn departments() -> sql.Rows<Department> { Departments.readable() }
 
 // Those whose costs the user may see: all for payroll, and otherwise those that they supervise.
 pub fn overseen_departments(user: User) -> sql.Rows<Department> {
-  if user.staff is not none { return departments() }
+  if user.is_payroll() { return departments() }
   departments().where("id = any({user.supervised_ids})")
 }
 
 pub fn departments_for_payroll(payroll: Payroll) -> sql.Writable<Departments, sql.Everyone> {
-  Departments.whole().for_staff(payroll.staff)
+  payroll.all_of(Departments.whole())
 }
 
 pub fn supervisors() -> sql.Rows<Supervisors> { Supervisors.rows().read_only() }
@@ -76,25 +77,27 @@ pub fn overtime_rules_for_payroll(_: Payroll) -> sql.Writable<OvertimeRules, sql
 // ## Wage rates
 
 pub fn rates_for_payroll(payroll: Payroll) -> sql.Writable<Rates, sql.Everyone> {
-  Rates.whole().for_staff(payroll.staff)
+  payroll.all_of(Rates.whole())
 }
 
 // Returns none unless the user is in payroll, or is that employee.
 pub fn rates_of(user: User, employee_id: Int) -> sql.Rows<Rates>? {
-  if user.staff is some(staff) {
-    return Rates.whole().for_staff(staff).read_only().where("employee_id = {employee_id}")
+  if user.payroll is some(payroll) {
+    return rates_for_payroll(payroll).read_only().where("employee_id = {employee_id}")
   }
 
   if employee_id == account_id(user) { Rates.readable(user.caller.owner()) } else { none }
 }
 
+fn all_rates() -> sql.Rows<Rates> { Rates.whole().shared().read_only() }
+
 // Everyone's, with no caller. package.stet says who may use it.
-pub fn rates_for_pricing() -> sql.Rows<Rates> { Rates.whole().shared().read_only() }
+pub fn rates_for_pricing() -> sql.Rows<Rates> { all_rates() }
 
 // A supervisor may learn that there's a rate, without seeing it.
 pub fn has_rate(edit tx: Tx, employee_id: Int, date: Date) -> Bool {
   tx.one<Int>("""
-    select employee_id from {rates_for_pricing()}
+    select employee_id from {all_rates()}
     where employee_id = {employee_id} and effective_on <= {date} limit 1
     """)
     is not none
@@ -108,7 +111,7 @@ pub fn own_shifts(user: User) -> sql.Writable<Shifts, sql.Everyone> {
 
 // Payroll sees every shift. Others see their own, and those of the departments that they supervise.
 pub fn visible_shifts(user: User) -> sql.Rows<Shifts> {
-  if user.staff is not none { return Shifts.rows().read_only() }
+  if user.is_payroll() { return Shifts.rows().read_only() }
   Shifts.rows().where_any(["employee_id = {account_id(user)}", is_supervised_by(user)]).read_only()
 }
 
@@ -137,7 +140,7 @@ pub fn is_in_week(week: Week) -> sql.Where<Shifts> {
 // departments in that week. That includes other departments' shifts, so these are for totals and
 // not to show.
 pub fn shifts_of_staff(user: User, week: Week) -> sql.Rows<Shifts> {
-  if user.staff is not none { return Shifts.rows().read_only() }
+  if user.is_payroll() { return Shifts.rows().read_only() }
   if user.supervised_ids.is_empty() { return own_shifts(user).read_only() }
   supervised = Shifts.rows().where(is_supervised_by(user)).where(is_in_week(week))
   Shifts.rows().read_only().where("""
@@ -166,7 +169,7 @@ pub fn recorded_costs_for_payroll(_: Payroll) -> sql.Writable<RecordedCosts, sql
 
 pub fn overseen_costs(user: User) -> sql.Rows<RecordedCosts> {
   all = RecordedCosts.rows().read_only()
-  if user.staff is not none { all } else { all.where("department_id = any({user.supervised_ids})") }
+  if user.is_payroll() { all } else { all.where("department_id = any({user.supervised_ids})") }
 }
 
 pub fn shift_changes_for_payroll(_: Payroll) -> sql.Writable<ShiftChanges, sql.Everyone> {

@@ -6,28 +6,30 @@ pub type Bearer { account_id: Int, token_hash: [u8; 32]? }
 
 pub type Router = http.Router<Bearer>
 
-// The library's "staff" are those who may reach everyone's rows, which here is payroll.
-pub check Payroll { staff: Staff<Bearer> }
+// Someone in payroll, who may reach everyone's rows. The library's name for such a caller is
+// `http.Staff`. In our own names, "staff" only ever means a supervisor's employees.
+pub check Payroll { caller: http.Staff<Bearer> }
 
 pub Payroll is verbs.Caller<Bearer> {
   checks = ["current token"]
-  fn admit(take by: Staff<Bearer>, _given: (), edit tx: Tx) -> Payroll {
+  fn admit(take by: http.Staff<Bearer>, _given: (), edit tx: Tx) -> Payroll {
     by.id.must_have_token(edit tx)
-    Payroll { staff: by }
+    Payroll { caller: by }
   }
 }
 
 // Anyone who's signed in, whether or not they're in payroll.
-pub check User { caller: SignedIn<Bearer>, staff: Staff<Bearer>?, supervised_ids: List<Int> }
+pub check User { caller: SignedIn<Bearer>, payroll: Payroll?, supervised_ids: List<Int> }
 
 pub User is verbs.Caller<Bearer> {
   checks = ["current token"]
-  fn admit(take by: MaybeStaff<Bearer>, _given: (), edit tx: Tx) -> User {
+  fn admit(take by: http.MaybeStaff<Bearer>, _given: (), edit tx: Tx) -> User {
     by.caller.id.must_have_token(edit tx)
     supervised_ids = tx.all<Int>(
       "select department_id from {supervisors()} where account_id = {by.caller.id.account_id}"
     )
-    User { caller: take by.caller, staff: take by.staff, supervised_ids }
+    payroll = if take by.staff is some(caller) { some(Payroll { caller }) } else { none }
+    User { caller: take by.caller, payroll, supervised_ids }
   }
 }
 
@@ -41,7 +43,17 @@ fn Bearer.must_have_token(self, edit tx: Tx) {
 }
 
 pub fn account_id(user: User) -> Int { user.caller.id.account_id }
-pub fn payroll_id(payroll: Payroll) -> Int { payroll.staff.id.account_id }
+pub fn payroll_id(payroll: Payroll) -> Int { payroll.caller.id.account_id }
+
+fn User.is_payroll(self) -> Bool { @payroll is not none }
+
+// Returns every row of a table, whoever owns it.
+fn Payroll.all_of<T: sql.Named, K>(
+  self,
+  whole: owned.Whole<T, K>,
+) -> sql.Writable<T, sql.Everyone> {
+  whole.for_staff(@caller)
+}
 
 // In order of rank, since the library knows a role by its number. Supervising isn't a role, since
 // it's granted for one department at a time.

@@ -6,7 +6,7 @@ pub type Payees { ids: List<Int>? }
 
 // A pay statement is for its employee and payroll alone.
 pub fn payees_for_statements(user: User) -> Payees {
-  Payees { ids: if user.staff is not none { none } else { some([account_id(user)]) } }
+  Payees { ids: if user.is_payroll() { none } else { some([account_id(user)]) } }
 }
 
 pub fn payees_for_payroll(_: Payroll) -> Payees { Payees { ids: none } }
@@ -14,7 +14,7 @@ pub fn payees_for_payroll(_: Payroll) -> Payees { Payees { ids: none } }
 // A department may have an adjustment for anyone who has had a shift approved for it, even one
 // that's been voided. Their pay includes other departments', so it's for totals and not to show.
 pub fn payees_for_costs(user: User, edit tx: Tx) -> Payees {
-  if user.staff is not none { return Payees { ids: none } }
+  if user.is_payroll() { return Payees { ids: none } }
 
   // It asks `shift_worked` for each next employee, where `distinct` would read all of their shifts.
   ids = tx.all<Int>("""
@@ -56,7 +56,7 @@ pub fn Payees.shift_changes(self) -> sql.Rows<ShiftChanges> {
 }
 
 // package.stet says who may use these two.
-pub fn Payees.rates(self) -> sql.Rows<Rates> { @rows_in(rates_for_pricing()) }
+pub fn Payees.rates(self) -> sql.Rows<Rates> { @rows_in(all_rates()) }
 
 pub fn Payees.rates_at_closing(self) -> sql.Rows<RatesAtClosing> {
   @rows_in(RatesAtClosing.rows().read_only())
