@@ -38,7 +38,10 @@ pub fn Payees.among(self, employee_ids: [Int]) -> Payees {
 }
 
 fn Payees.rows_in<T: sql.Named>(self, take all: sql.Rows<T>) -> sql.Rows<T> {
-  if @ids is some(ids) { all.where("employee_id = any({ids})") } else { all }
+  ids = @ids else return all
+
+  // Given a list of one, Postgres would plan the statement again for each request.
+  if ids is [id] { all.where("employee_id = {id}") } else { all.where("employee_id = any({ids})") }
 }
 
 pub fn Payees.recorded_pay(self) -> sql.Rows<RecordedPay> {
