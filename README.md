@@ -1,20 +1,24 @@
 # Overtime by Department
 
-A timesheet service on Postgres. Staff submit shifts, supervisors approve them, and payroll enters wage rates and overtime thresholds. The service sorts each approved minute into regular time, daily overtime or weekly overtime, prices it, and shares the premium among departments by the hours that each used. So the last department of the week doesn't get the whole overtime bill. Once a week is paid, payroll closes it, and any later correction is carried into the next open week.
+This is an HTTP service for an employer whose staff work for several departments. It keeps their timesheets in Postgres, works out their pay, and shows which departments caused the overtime.
 
-NOTES.md has the rules that must always hold, and the finer ones.
+Staff submit shifts, supervisors approve them, and payroll enters wage rates and overtime thresholds. The service sorts each approved minute into regular time, daily overtime or weekly overtime, prices it, and shares the premium among departments by the hours that each used. So the last department of the week doesn't get the whole overtime bill. Once a week is paid, payroll closes it, and any later correction is carried into the next open week.
+
+NOTES.md has the rules that must always hold, and the finer ones that this page leaves out.
 
 ## Running it
-It needs a UTF8 database on Postgres 14 or later, and creates its own tables. Build it with `stet build`, and then:
+It needs a UTF8 database on Postgres 14 or later, and creates its own tables. From the project's folder, this builds it, starts it and waits until it's ready:
 
+    stet build
     export ADMIN_TOKEN=$(openssl rand -hex 16)
     kit/bin/with-database tmp/main &
+    curl -s --retry 30 --retry-connrefused --retry-delay 1 -o /dev/null 127.0.0.1:8080/healthz
 
 That serves http://127.0.0.1:8080 on a development database. For a database of your own, set `DATABASE_URL` and run the program itself. `HOST` and `PORT` say where it listens, and `HOSTS` lists the names that it answers to. `ADMIN_TOKEN` signs in as account 1, which is in payroll.
 
-Once it's ready, this has Ann work six hours in the kitchen and then four at the bar:
+The example needs a new database, and curl 7.82 or later. Payroll first sets up the employer, makes itself the supervisor of both departments, and hires Ann at 20.00 an hour:
 
-    call() { curl -s -X "$2" "127.0.0.1:8080$3" -H "Authorization: Bearer $1" --json "${4:-}"; }
+    call() { curl -s -w '\n' -X "$2" "127.0.0.1:8080$3" -H "Authorization: Bearer $1" --json "${4:-}"; }
     call $ADMIN_TOKEN PUT /calendar '{"time_zone": "America/Chicago", "week_starts_on": "monday"}'
     call $ADMIN_TOKEN PUT /overtime-rules/2026-01-05 '{"daily_threshold_minutes": 480, "weekly_threshold_minutes": 2400}'
     call $ADMIN_TOKEN POST /departments '{"name": "Kitchen"}'
@@ -24,6 +28,8 @@ Once it's ready, this has Ann work six hours in the kitchen and then four at the
     call $ADMIN_TOKEN POST /accounts '{"name": "Ann", "role": "employee"}'
     call $ADMIN_TOKEN PUT /accounts/2/rates/2026-01-05 '{"hourly_rate": 20}'
     ANN=$(call $ADMIN_TOKEN POST /accounts/2/token | cut -d '"' -f 4)
+
+Ann works six hours in the kitchen and then four at the bar, and both shifts are approved:
 
     call $ANN POST /shifts '{"department_id": 1, "starts_at": "2026-02-02T08:00:00-06:00", "ends_at": "2026-02-02T14:00:00-06:00"}'
     call $ANN POST /shifts '{"department_id": 2, "starts_at": "2026-02-02T15:00:00-06:00", "ends_at": "2026-02-02T19:00:00-06:00"}'
@@ -36,6 +42,29 @@ Both hours of overtime fell at the bar, but the kitchen used 60% of her time, so
     {"week":"2026-02-02","employees":[{"employee_id":2,"name":"Ann","overtime_minutes":120,"premium":20.00,"departments":[
       {"department_id":1,"minutes":360,"overtime_minutes":0,"premium":12.00},
       {"department_id":2,"minutes":240,"overtime_minutes":120,"premium":8.00}]}]}
+
+Her pay statement has the same split, and its `total_due` is what to pay her:
+
+    call $ANN GET '/reports/pay?week=2026-02-02'
+
+The reply is:
+
+    {"week":"2026-02-02","closed":false,"statements":[{"employee_id":2,"name":"Ann",
+      "regular_minutes":480,"daily_overtime_minutes":120,"weekly_overtime_minutes":0,"base":200.00,"premium":20.00,"gross":220.00,
+      "charges":[
+        {"department_id":1,"minutes":360,"overtime_minutes":0,"base":120.00,"premium":12.00},
+        {"department_id":2,"minutes":240,"overtime_minutes":120,"base":80.00,"premium":8.00}],
+      "lines":[
+        {"shift_id":1,"department_id":1,"date":"2026-02-02","hourly_rate":20.00,"regular_minutes":360,"daily_overtime_minutes":0,"weekly_overtime_minutes":0},
+        {"shift_id":2,"department_id":2,"date":"2026-02-02","hourly_rate":20.00,"regular_minutes":120,"daily_overtime_minutes":120,"weekly_overtime_minutes":0}],
+      "adjustments":[],"total_due":220.00}]}
+
+Once she's paid, payroll closes the week. **That can't be undone,** and the first closing decides for good which week the closed ones begin with, so check its date.
+
+    call $ADMIN_TOKEN POST /closed-weeks '{"week": "2026-02-02"}'
+    call $ANN GET '/reports/pay?week=2026-02-02'
+
+Her statement is the same, but now has `"closed":true`, and will never change. If the bar's shift were voided now, the next week's statement would take back 100.00.
 
 ## Routes
 An account's role is `employee` or `payroll`, and any account can be made a supervisor of a department.
@@ -88,9 +117,21 @@ Shifts, rates and rules can still be changed for a closed week. The difference i
 - **`total_due` is what to pay.** It's the statement's own `gross` plus its adjustments', and may be negative. The statement's other figures cover only its own week.
 - Each cell and total of the labor cost has an `adjustment`, with `minutes`, `base` and `premium`. Its money is in `total`, and not in the cell's own `base` or `premium`.
 
-With 5,000 employees, a closing took about 0.4 seconds, whether one week was closed before it or fifty, and recording their names has since added about 0.1. Only the weeks that have changed since the last closing are worked out again. When new rules changed a whole year for everyone, the carrying week's reports took 3 to 5 seconds, its pay report was 176 MB and needed up to 660 MB of memory, and closing it took 12 to 15 seconds, even with 120 shifts a second being submitted. A supervisor's labor cost only works out those who have worked for their departments, and took 0.2 seconds for 100 of them. Entering 1.6 million shifts for weeks before the first closed one slowed neither the open week's reports nor its closing.
-
 **Approvals, voids, and changes to rates or rules wait for a closing,** whichever week they're for. Once it has run for five seconds, they get 503 until it ends, and can be retried. Shifts can still be submitted. Each copy of the server has up to four database connections for closings, besides its usual 16.
+
+## How long it takes
+These times are for 5,000 employees who each work six days a week, in 50 departments, which is 1.6 million shifts in a year. The server shared four cores with Postgres.
+
+| Request | Time |
+|-|-|
+| One person's statement | 2 ms |
+| Any report of a week, for everyone | 0.1 s |
+| The labor cost of 52 open weeks | 4 s |
+| Closing a week | 0.6 s |
+| The pay or labor cost of a week that carries a year's adjustments for everyone, as after backdated rules | 7 s |
+| Closing that week | 24 s |
+
+The server usually needs about 60 MB of memory, but needed 470 MB for that week's pay report, which was 175 MB long. Only the closed weeks that have changed since the last closing are worked out again, so a closing takes no longer when many are already closed. A supervisor's labor cost only works out those who have ever worked for their departments. With a year to adjust, it took 0.3 seconds for 100 people, and 9 seconds for all 5,000.
 
 ## Whom it trusts
 - **Payroll is trusted.** Being in payroll doesn't let anyone approve a shift, but payroll appoints the supervisors and issues every token.
@@ -132,27 +173,27 @@ The compiler also refuses a route that takes one of the server library's signed-
 
 **Checked on every call:** an employee's shifts reach the calculation in order, and don't overlap.
 
-**Checked by the database on every write:** an employee's pending and approved shifts never overlap. A shift begins as pending, and its employee, department and times never change. It's decided in the name of one of its department's supervisors, who isn't its employee. A decided shift isn't deleted, and its status only changes from approved to voided. A department that's added or renamed doesn't get a name that matches another's. Closed weeks follow one another with no gap. No shift is approved or voided, and no rate or rules change, while a closing is working out pay. Neither they nor their recorded pay, names and costs are ever edited or deleted.
+**Checked by the database on every write:**
+- An employee's pending and approved shifts never overlap. A shift begins as pending, and its employee, department and times never change.
+- A shift is decided in the name of one of its department's supervisors, who isn't its employee. A decided shift isn't deleted, and its status only changes from approved to voided.
+- A department that's added or renamed doesn't get a name that matches another's.
+- Closed weeks follow one another with no gap. Neither a closed week nor its recorded pay, names and costs are ever edited or deleted.
+- No shift is approved or voided, and no rate or rules change, while a closing is working out pay.
 
-**Only tested:**
-- Finding the right shifts, rates, rules and local midnights, and reading whether a shift is approved.
-- Which employees and departments a report lists, their names, that each employee is added to the labor cost once, and the JSON.
-- Which department gets an odd cent.
-- When a week may be closed, that its record is what its reports showed and reads back the same, and that nothing is added to it later.
-- Finding which closed weeks have changed and what was recorded for them, and that each adjustment reaches one statement and the labor cost once, even if a change races a closing. test/adjustments.py sends both to two copies of the server at once, and compares the pay and labor cost reports with a model.
-- That a closing isn't held up by work for other weeks, or restarted by other writes. test/backlog.py compares what it reads before and after each kind of backlog, and test/busy_closing.py stops closings partway and sends writes meanwhile.
-- That a supervisor's reports take effort in line with their own staff, which test/supervisors.py compares with payroll's.
-- That a multiplier or a margin that's left out of new rules is copied from the right entry.
-- That no report or list ignores part of a query. The test finds each route by itself.
-- That a new department's name, or one that's given by renaming, is trimmed and isn't blank.
-- That a renaming changes nothing but the name, and no closed statement, and that a department's former name is free once none has it. test/renames.py races renamings with each other, with new departments and with closings, on two copies of the server.
-- That a removal is refused just when it would leave an approved minute with no rate or rules, even if it races an approval. test/removals.py sends both to two copies of the server at once, and compares what happens with a model.
-- The rest of the warnings: their levels and minutes, and that none is a false alarm.
-- Who may see or do what, and that the name on a decision is the caller's.
-- That every route refuses a token that was revoked or replaced while the request was arriving.
-- That no reply to an ordinary employee depends on a colleague's rate or pay. Four scenes are each played with two different secrets, and the replies of every route are compared. They don't compare how long a reply takes. A supervisor whose department is charged can work out a wage, as NOTES.md says.
-
-test/model.py sends random shifts to two copies of the server at once, for past weeks and those around today. It then reads every report as payroll, as supervisors and as staff, and compares each whole reply with a model that goes a minute at a time. test/large.py runs each report on a year of 500 employees, and closes and adjusts some of its weeks. With `EMPLOYEES=5000`, which is 1.6 million shifts, a year's labor cost took 4 to 8 seconds, a weekly report took under half a second, and the server used about 40 MB. test/history.py counts the shifts and records that Postgres reads for a page of a list, a week's report, a removal or a closing, for six kinds of caller, and fails if it goes through the other years, even once four of them are closed.
+**Everything else is only tested,** by the scenes in src/scenes/ and by the scripts in test/. Those that use a model send their requests to two copies of the server at once.
+- **What goes into the calculation.** Tests cover finding the right shifts, rates, rules and local midnights, and reading whether a shift is approved. They check that a multiplier or a margin that's left out of new rules is copied from the right entry. They also check that a removal is refused just when it would leave an approved minute with no rate or rules, and test/removals.py races removals with approvals against a model.
+- **What the reports show.** Tests cover which employees and departments are listed, their names, which department gets an odd cent, that each employee is added to the labor cost once, and the JSON. They cover the warnings' levels and minutes, that none is a false alarm, and that no report or list ignores part of a query. test/model.py submits random shifts, reads every report as payroll, as supervisors and as staff, and compares each whole reply with a model that goes a minute at a time.
+- **Closed weeks and adjustments.** Tests cover when a week may be closed, that its record is what its reports showed and reads back the same, and that nothing is added to it later. They cover finding which closed weeks have changed and what was recorded for them, and that each adjustment reaches one statement and the labor cost once. test/adjustments.py races changes with closings against a model, and test/busy_closing.py stops closings partway to check that other writes don't restart them.
+- **Names.** Tests check that a new department's name, or one that's given by renaming, is trimmed and isn't blank. They check that a renaming changes nothing but the name, and no closed statement, and that a department's former name is free once none has it. test/renames.py races renamings with each other, with new departments and with closings.
+- **Access and privacy.** Tests cover who may see or do what, that the name on a decision is the caller's, and that every route refuses a token that was revoked or replaced while the request was arriving. They check that no reply to an ordinary employee depends on a colleague's rate or pay, by playing four scenes with two different secrets each and comparing the replies of every route. They don't compare how long a reply takes, and a supervisor whose department is charged can work out a wage, as NOTES.md says.
+- **Size.** test/history.py checks that a page of a list, a week's report, a removal or a closing doesn't read through the other years. test/backlog.py checks that work entered for other weeks doesn't hold up a closing, and test/supervisors.py that a supervisor's reports take effort in line with their own staff. test/large.py runs each report on a year of 500 employees, or of as many as `EMPLOYEES` says, and closes and adjusts some of its weeks.
 
 ## The code
-In src/, weeks.stet cuts shifts into days, classify.stet sorts their minutes, pricing.stet prices and charges them, and timesheets.stet feeds those from the database. closing.stet closes a week, and records.stet stores it. changes.stet finds the closed weeks that have changed, and adjustments.stet works out what's owed for them, by ledger.stet. statements.stet, warnings.stet and pivot.stet shape reports. access.stet says who reaches which rows, database.stet has the tables, naming.stet checks a name, queries.stet checks a query, and the rest are routes.
+All of it is in src/.
+- **Pay.** weeks.stet cuts shifts into days, classify.stet sorts their minutes, pricing.stet prices and charges them, and timesheets.stet feeds those from the database.
+- **Closed weeks.** closing.stet closes a week, and records.stet stores it. changes.stet finds the closed weeks that have changed, and adjustments.stet works out what's owed for them, by ledger.stet. labor_cost.stet adds up a week's cost, for both its report and its record.
+- **Reports.** reports.stet has their routes, and statements.stet, pivot.stet, overtime.stet and warnings.stet each shape one.
+- **Access.** access.stet says who reaches which rows. Its parts in access/ sign callers in, declare the tables and say whose pay a report covers.
+- **The rest.** database.stet has the migrations, naming.stet checks a name, and queries.stet checks a query. main.stet starts the server, and the other files are routes.
+
+`stet prove` proves the claims, and `stet test --scripts` runs all the tests.
